@@ -1,0 +1,58 @@
+const half_past_five = Moment.from_seconds(1_799_213_400)
+
+test "a line gives a time and four measurements" {
+  expect parse("2027-01-06T05:30:00Z -12.5 81 742.35 14.2\n") == Reading {
+    time: half_past_five,
+    temperature: -12.5,
+    humidity: 81,
+    pressure: 742.35,
+    wind: 14.2,
+  }
+}
+
+test "an offset, tabs, CR LF and silent sensors are accepted" {
+  expect parse(" 2027-01-06T06:30:00+01:00\t-  - - -\r\n") == Reading {
+    time: half_past_five,
+    temperature: none,
+    humidity: none,
+    pressure: none,
+    wind: none,
+  }
+}
+
+test "the ends of each range are accepted" {
+  expect parse("2027-01-06T05:30:00Z -100 0 250 0\n") succeeds
+  expect parse("2027-01-06T05:30:00Z 70 100 1100 150\n") succeeds
+}
+
+test "a line that's cut short is refused, wherever the cut is" {
+  line = "2027-01-06T05:30:00Z -12.5 81 742.3 14.2\n"
+  expect parse(line[..each(0..line.size)]) fails :unfinished
+}
+
+fn problem(line: Str) -> BadLine? {
+  _ = parse("{line}\n") catch e { return e }
+  none
+}
+
+test problem {
+  "2027-01-06T05:30:00Z 1 2 700"         => :wrong_fields
+  "2027-01-06T05:30:00Z 1 2 700 4 5"     => :wrong_fields
+  "2027-02-30T05:30:00Z 1 2 700 4"       => :bad_time
+  "2027-01-06T05:30:00 1 2 700 4"        => :bad_time
+  "2027-01-06T05:30:00Z nan 2 700 4"     => :bad_number
+  "2027-01-06T05:30:00Z 1.234 2 700 4"   => :bad_number
+  "2027-01-06T05:30:00Z -100.01 2 700 4" => :bad_temperature
+  "2027-01-06T05:30:00Z 70.01 2 700 4"   => :bad_temperature
+  "2027-01-06T05:30:00Z 1 -0.01 700 4"   => :bad_humidity
+  "2027-01-06T05:30:00Z 1 100.01 700 4"  => :bad_humidity
+  "2027-01-06T05:30:00Z 1 2 249.99 4"    => :bad_pressure
+  "2027-01-06T05:30:00Z 1 2 1100.01 4"   => :bad_pressure
+  "2027-01-06T05:30:00Z 1 2 700 -0.01"   => :bad_wind
+  "2027-01-06T05:30:00Z 1 2 700 150.01"  => :bad_wind
+}
+
+test "a time is shown in UTC" {
+  expect time_text(half_past_five) == "2027-01-06T05:30:00Z"
+  expect time_text(half_past_five + 250ms) == "2027-01-06T05:30:00.25Z"
+}
