@@ -1,0 +1,129 @@
+// The bytes of a journal file: a header block, and then one block for each slot of the ring.
+//
+// A block is a row of 64-bit little-endian fields, then zeros, and last a CRC-32 of all the rest.
+//
+//   field   0        1           2         3         4 to 7
+//   header  HUTHEAD1 journal id  capacity  interval
+//   unused  HUTFREE1 journal id
+//   record  HUTREAD1 journal id  number    time      temperature, humidity, pressure, wind
+//
+// The interval is in seconds, the time is in microseconds since 1970, and the measurements are in
+// hundredths.
+must not panic
+
+import crc
+import ./readings { Reading, Value, Temperature, Humidity, Pressure, Wind }
+
+// The kernel writes whole pages, and a power cut can ruin all of the page that's being written. So
+// a record has a page to itself, and saving one never puts its neighbors at risk.
+pub const block_size = 4096
+const checksum_at = block_size - 4
+
+const header_tag = 0x3144_4145_4854_5548  // HUTHEAD1
+const unused_tag = 0x3145_4552_4654_5548  // HUTFREE1
+const record_tag = 0x3144_4145_5254_5548  // HUTREAD1
+const not_measured = Int.min_value()
+
+pub type Capacity = Int where 2 <= it <= 0xffff_ffff, "has to be from 2 to 4294967295"
+pub type Seconds = Int where it >= 1
+pub type Number = Int where 1 <= it <= 1 << 62  // Records are numbered from 1, and never wrap.
+
+// The id is random, so that blocks left on the disk by another journal can be told from ours. The
+// interval is how often a reading is expected.
+pub data Header { id: Int, capacity: Capacity, interval: Seconds }
+
+pub data Record { number: Number, reading: Reading }
+
+pub type Slot = unused | whole(Record) | damaged(Damage)
+
+pub type Damage =
+  | torn        // Its checksum is wrong.
+  | stray       // Its checksum is right, but it doesn't belong in this slot of this journal.
+  | unreadable  // The disk reported an error.
+
+pub fn Header.slot_of(self, number: Number) -> Size { (number - 1) % @capacity }
+
+pub fn Header.file_size(self) -> Size { (@capacity + 1) * block_size }
+
+pub fn Header.offset_of(self, slot: Size) -> Size {
+  require slot < @capacity
+
+  (slot + 1) * block_size
+}
+
+pub fn Header.encode(self) -> List<u8> { seal([header_tag, @id, @capacity, @interval, 0, 0, 0, 0]) }
+
+// An unused slot has a mark of its own, so that a record that's wiped to zeros counts as damage.
+pub fn Header.encode_unused(self) -> List<u8> { seal([unused_tag, @id, 0, 0, 0, 0, 0, 0]) }
+
+pub fn Header.encode_record(self, record: Record) -> List<u8> {
+  reading = record.reading
+  seal([
+    record_tag,
+    @id,
+    record.number,
+    reading.time.micros(),
+    reading.temperature?.units else not_measured,
+    reading.humidity?.units else not_measured,
+    reading.pressure?.units else not_measured,
+    reading.wind?.units else not_measured,
+  ])
+}
+
+pub fn Header.decode(block: [u8]) -> Header? {
+  fields = try unseal(block)
+  if fields[0] != header_tag { return none }
+  Header {
+    id: fields[1],
+    capacity: try Capacity.of(fields[2]),
+    interval: try Seconds.of(fields[3]),
+  }
+}
+
+pub fn Header.decode_slot(self, slot: Size, block: [u8]) -> Slot {
+  fields = unseal(block) else return :damaged(:torn)
+  if fields[1] != @id { return :damaged(:stray) }
+  if fields[0] == unused_tag { return :unused }
+  if fields[0] == record_tag
+      and record_in(fields) is some(record)
+      and @slot_of(record.number) == slot {
+    return :whole(record)
+  }
+
+  :damaged(:stray)
+}
+
+type Fields = [Int; 8]
+
+fn record_in(fields: Fields) -> Record? {
+  reading = Reading {
+    time: try Moment.checked_from_micros(fields[3]),
+    temperature: try measurement_in(fields[4], value => Temperature.of(value)),
+    humidity: try measurement_in(fields[5], value => Humidity.of(value)),
+    pressure: try measurement_in(fields[6], value => Pressure.of(value)),
+    wind: try measurement_in(fields[7], value => Wind.of(value)),
+  }
+
+  Record { number: try Number.of(fields[2]), reading }
+}
+
+// Returns none for a value that's out of range, and some(none) for one that wasn't measured.
+fn measurement_in<T: Plain>(field: Int, in_range: fn(Value) -> T?) -> T?? {
+  if field == not_measured { return some(none) }
+  some(some(try in_range(Value.units(field))))
+}
+
+fn seal(fields: Fields) -> List<u8> {
+  var block = List.filled(block_size, u8(0))
+  for index, field in fields { block.store_le64(8 * index, u64.wrap(field)) }
+  block.store_le32(checksum_at, crc.crc32(0, block[..checksum_at]))
+  block
+}
+
+fn unseal(block: [u8]) -> Fields? {
+  if block.size != block_size { return none }
+  if block.load_le32(checksum_at) != crc.crc32(0, block[..checksum_at]) { return none }
+  var fields = [0; 8]
+  for index in 0..8 { fields[index] = Int.wrap(block.load_le64(8 * index)) }
+  fields
+}

@@ -1,0 +1,77 @@
+import codec
+
+const header = Header { id: 7, capacity: 5, interval: 600 }
+
+fn sample(number: Number) -> Record {
+  reading = Reading {
+    time: Moment.from_seconds(1_799_213_400 + number),
+    temperature: -12.5,
+    humidity: none,
+    pressure: 742.35,
+    wind: 0,
+  }
+
+  Record { number, reading }
+}
+
+test "what's written reads back the same" (any_header: Header, record: Record) {
+  expect Header.decode(any_header.encode()) == any_header
+  slot = any_header.slot_of(record.number)
+  expect any_header.decode_slot(slot, any_header.encode_record(record)) == :whole(record)
+  expect any_header.decode_slot(slot, any_header.encode_unused()) == :unused
+}
+
+// These bytes were worked out with Python's struct and zlib. Journals in the field depend on them.
+test "the layout doesn't change" {
+  block = header.encode_record(sample(2))
+  expect codec.hex(block[..64])
+    == "485554524541443107000000000000000200000000000000808ab30360640600"
+      + "1efbffffffffffff0000000000000080fb210100000000000000000000000000"
+  expect block[64..4092].all(byte => byte == 0) and codec.hex(block[4092..]) == "d23bebc8"
+  expect header.encode().starts_with("HUTHEAD1") and header.encode().le32(4092) == 0xb6b4a307
+  expect header.encode_unused().starts_with("HUTFREE1")
+    and header.encode_unused().le32(4092) == 0x5efe3935
+}
+
+test "a write that's cut at any byte leaves the old record or a torn slot" {
+  before = header.encode_record(sample(2))
+  after = header.encode_record(sample(7))
+  for cut in 0..block_size {
+    for mixed in [after[..cut] + before[cut..], before[..cut + 1] + after[cut + 1..]] {
+      expect header.decode_slot(1, mixed)
+        == if mixed == before {
+          :whole(sample(2))
+        } else if mixed == after {
+          :whole(sample(7))
+        } else {
+          :damaged(:torn)
+        }
+    }
+  }
+}
+
+test "a wiped or short block is torn" {
+  expect header.decode_slot(0, List.filled(block_size, each(u8(0), u8(0xff)))) == :damaged(:torn)
+  expect header.decode_slot(0, header.encode_record(sample(1))[..4095]) == :damaged(:torn)
+}
+
+test "a block from another journal or another slot is stray" {
+  other = Header { ..header, id: 8 }
+  expect header.decode_slot(0, other.encode_record(sample(1))) == :damaged(:stray)
+  expect header.decode_slot(0, other.encode_unused()) == :damaged(:stray)
+  expect header.decode_slot(0, header.encode_record(sample(2))) == :damaged(:stray)
+  expect header.decode_slot(0, header.encode()) == :damaged(:stray)
+}
+
+test "a right checksum doesn't excuse an impossible field" {
+  var fields = [record_tag, 7, 1, 0, 0, 0, 70_000, 0]
+  expect header.decode_slot(0, seal(fields)) is :whole(_)
+  fields[each(2..8)] = Int.max_value()
+  expect header.decode_slot(0, seal(fields)) == :damaged(:stray)
+}
+
+test "only a sound header is accepted" {
+  expect Header.decode(header.encode_record(sample(2))) is none
+  expect Header.decode(seal([header_tag, 7, 0, 600, 0, 0, 0, 0])) is none
+  expect Header.decode(seal([header_tag, 7, 5, 0, 0, 0, 0, 0])) is none
+}
