@@ -81,6 +81,16 @@ pub fn Header.decode(block: [u8]) -> Header? {
 }
 
 pub fn Header.decode_slot(self, slot: Size, block: [u8]) -> Slot {
+  // A block only counts as a record if its checksum is right, it has this journal's id, and its
+  // number belongs in this slot.
+  claim if result is :whole(record) {
+    block.size == 4096
+      and block.le32(4092) == crc.crc32(0, block[..4092])
+      and block.le_i64(8) == @id
+      and block.le_i64(16) == record.number
+      and (record.number - 1) % @capacity == slot
+  }
+
   fields = unseal(block) else return :damaged(:torn)
   if fields[1] != @id { return :damaged(:stray) }
   if fields[0] == unused_tag { return :unused }
@@ -92,6 +102,13 @@ pub fn Header.decode_slot(self, slot: Size, block: [u8]) -> Slot {
 
   :damaged(:stray)
 }
+
+pub proof fn record_reads_back(header: Header, record: Record) {
+  claim header.decode_slot(header.slot_of(record.number), header.encode_record(record))
+    == :whole(record)
+}
+
+pub proof fn header_reads_back(header: Header) { claim Header.decode(header.encode()) == header }
 
 type Fields = [Int; 8]
 
@@ -114,6 +131,10 @@ fn measurement_in<T: Plain>(field: Int, in_range: fn(Value) -> T?) -> T?? {
 }
 
 fn seal(fields: Fields) -> List<u8> {
+  claim result.size == block_size
+  claim result.load_le32(checksum_at) == crc.crc32(0, result[..checksum_at])
+  claim every index in 0..8 { result.load_le64(8 * index) == u64.wrap(fields[index]) }
+
   var block = List.filled(block_size, u8(0))
   for index, field in fields { block.store_le64(8 * index, u64.wrap(field)) }
   block.store_le32(checksum_at, crc.crc32(0, block[..checksum_at]))
