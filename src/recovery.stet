@@ -1,0 +1,127 @@
+// Decides, from what the slots hold, which readings are whole and where writing resumes.
+import ./layout { Header, Slot }
+import ./readings { Reading }
+
+pub table Loss | explanation: Str {
+  torn         | "torn by a cut write or damaged since"
+  stale        | "stale (the slot still holds an older lap's record)"
+  unwritten    | "never reached the disk"
+  stray        | "overwritten by a block that belongs elsewhere"
+  unreadable   | "the disk can't read it"
+}
+
+pub type Entry = kept(Reading) | lost(Loss)
+
+// What became of each number that's still in the ring. Those below `first` have been replaced.
+pub data Recovery { first: Int, entries: List<Entry> }
+
+// The number that the next reading gets.
+pub fn Recovery.next(self) -> Int { @first + @entries.size }
+
+pub fn recover(header: Header, slots: [Slot]) -> Recovery {
+  require slots.size == header.capacity
+
+  // Every number in the ring's last lap is accounted for, and a whole record's is never reused.
+  claim result.first == max(1, result.next() - header.capacity)
+  claim every slot in slots {
+    if slot is :whole(record) { record.number < result.next() }
+  }
+
+  // A number has a reading just if its slot holds a whole record with that very number.
+  claim every index, entry in result.entries {
+    match slots[(result.first + index - 1) % header.capacity] {
+      :whole(record) if record.number == result.first + index => entry == :kept(record.reading)
+      else => entry is :lost(_)
+    }
+  }
+
+  next = resume_at(header, slots)
+  first = max(1, next - header.capacity)
+  entries = List.filled_by(
+    next - first,
+    index => entry_for(first + index, slots[(first + index - 1) % header.capacity]),
+  )
+
+  Recovery { first, entries }
+}
+
+// Writing resumes after the newest whole record, and after any damaged slots that follow it. One of
+// those may have held a reading that was called saved. Passing over it keeps the gap in view, never
+// gives its number to another reading, and leaves it there in case the disk can read it later.
+fn resume_at(header: Header, slots: [Slot]) -> Int {
+  require slots.size == header.capacity
+
+  newest = newest_number(slots)
+  var next = newest + 1
+  while next <= newest + header.capacity and slots[(next - 1) % header.capacity] is :damaged(_) {
+    next += 1
+  }
+
+  next
+}
+
+// Returns 0 if no record is whole.
+fn newest_number(slots: [Slot]) -> Int {
+  var newest = 0
+  for slot in slots {
+    if slot is :whole(record) { newest = max(newest, record.number) }
+  }
+
+  newest
+}
+
+fn entry_for(number: Int, slot: Slot) -> Entry {
+  match slot {
+    :whole(record) if record.number == number => :kept(record.reading)
+    :whole(_) => :lost(:stale)
+    :unused => :lost(:unwritten)
+    :damaged(:torn) => :lost(:torn)
+    :damaged(:stray) => :lost(:stray)
+    :damaged(:unreadable) => :lost(:unreadable)
+  }
+}
+
+// Consecutive numbers that were lost in the same way.
+pub data LostRun { first: Int, last: Int, loss: Loss }
+
+pub fn Recovery.lost_runs(self) -> List<LostRun> {
+  var runs = List<LostRun>()
+  for index, entry in @entries {
+    :lost(loss) = entry else continue
+    if index > 0 and @entries[index - 1] == entry {
+      runs[runs.size - 1].last += 1
+    } else {
+      runs.push(LostRun { first: @first + index, last: @first + index, loss })
+    }
+  }
+
+  runs
+}
+
+pub fn LostRun.text(self) -> Text { "lost {numbers_text(@first, @last)}: {@loss.explanation}" }
+
+fn numbers_text(first: Int, last: Int) -> Text {
+  if first == last { "#{first}" } else { "#{first} to #{last}" }
+}
+
+// The lines that tell the operator what was recovered.
+pub fn Recovery.report(self) -> List<Text> {
+  whole = @entries.count(entry => entry is :kept(_))
+  var summary = "recovered {whole.with_noun("whole reading", "whole readings")}"
+  if not @entries.is_empty() { summary.add(" out of {numbers_text(@first, @next() - 1)}") }
+
+  var lines: List<Text> = [summary]
+  if @first > 1 {
+    lines.push("the ring has replaced {numbers_text(1, @first - 1)}")
+  }
+
+  for run in @lost_runs() { lines.push(run.text()) }
+  for index, entry in reverse @entries {
+    :kept(reading) = entry else continue
+    lines.push("the last whole reading is #{@first + index}, of {readings.time_text(reading.time)}")
+    break
+  }
+
+  lines.push("writing resumes at #{@next()}")
+  lines
+}

@@ -1,0 +1,55 @@
+import ./samples { reading_at, whole }
+
+const torn: Slot = :damaged(:torn)
+
+fn recovered(slots: [Slot]) -> Recovery {
+  recover(Header { id: 1, capacity: slots.size, interval: 600 }, slots)
+}
+
+test "a new journal starts at 1" {
+  expect recovered([:unused, :unused]).report()
+    == ["recovered 0 whole readings", "writing resumes at #1"]
+}
+
+test "a ring that has come around is read from its oldest record" {
+  expect recovered([whole(4), whole(2), whole(3)]) == Recovery {
+    first: 2,
+    entries: [:kept(reading_at(20)), :kept(reading_at(30)), :kept(reading_at(40))],
+  }
+}
+
+test "writing resumes past a torn write, which stays in view" {
+  expect recovered([whole(5), torn, whole(3), whole(4)]).report() == [
+    "recovered 3 whole readings out of #3 to #6",
+    "the ring has replaced #1 to #2",
+    "lost #6: torn by a cut write or damaged since",
+    "the last whole reading is #5, of 2027-01-06T00:50:00Z",
+    "writing resumes at #7",
+  ]
+
+  expect recovered([whole(5), torn, whole(7), whole(4)]).lost_runs()
+    == [LostRun { first: 6, last: 6, loss: :torn }]
+}
+
+test "damage is passed over across the end of the file" {
+  recovery = recovered([:damaged(:unreadable), whole(2), torn])
+  expect recovery
+    == Recovery { first: 2, entries: [:kept(reading_at(20)), :lost(:torn), :lost(:unreadable)] }
+}
+
+test "a record from an older lap is a gap, and not a reading" {
+  expect recovered([whole(4), whole(2), whole(6)]).entries
+    == [:kept(reading_at(40)), :lost(:stale), :kept(reading_at(60))]
+}
+
+test "losses are grouped by their cause" {
+  expect recovered([torn, torn, :unused, :damaged(:stray), whole(5), :unused]).lost_runs() == [
+    LostRun { first: 1, last: 2, loss: :torn },
+    LostRun { first: 3, last: 3, loss: :unwritten },
+    LostRun { first: 4, last: 4, loss: :stray },
+  ]
+}
+
+test "a ring with nothing whole loses one lap" {
+  expect recovered([torn, torn]) == Recovery { first: 1, entries: [:lost(:torn), :lost(:torn)] }
+}
