@@ -1,0 +1,74 @@
+// The one open file that a journal lives in. It's a port so that the drill and the tests can put
+// a failing disk in its place.
+import ./posix { File, LockAction, SystemError }
+
+pub port Storage {
+  size() -> Size fails SystemError
+
+  // Like pread and pwrite, these may do only part of the work.
+  read(at: Size, size: Size) -> List<u8> fails SystemError
+  write(at: Size, bytes: [u8]) -> Int fails SystemError
+
+  sync() fails SystemError
+  drop_cache() fails SystemError
+  lock(lock: Lock, action: LockAction) fails SystemError
+}
+
+pub type Lock =
+  | recorder  // Owned for as long as a recorder runs, so that there's only one.
+  | contents  // Owned while a record is saved, and shared while the ring is read.
+
+pub data OpenFile { file: File }
+
+pub OpenFile is Storage {
+  fn size(self) -> Size { @file.size() }
+  fn read(self, at: Size, size: Size) -> List<u8> { @file.pread(at, size) }
+  fn write(self, at: Size, bytes: [u8]) -> Int { @file.pwrite(at, bytes) }
+
+  fn sync(self) {
+    claim if succeeds { posix.Posix.fdatasync returned _ }
+
+    @file.fdatasync()
+  }
+
+  fn drop_cache(self) { @file.drop_cache() }
+  fn lock(self, lock: Lock, action: LockAction) { @file.lock_byte(Int(lock), action) }
+}
+
+pub fn write_all(at: Size, bytes: [u8]) {
+  // Each write starts where the counts so far have reached, and success means that they add up.
+  claim before Storage.write(offset, part) {
+    offset == at + Storage.write.calls.sum(call => call.result else 0)
+      and at <= offset < at + bytes.size
+      and part == bytes[offset - at..]
+  }
+
+  claim if succeeds {
+    Storage.write never failed and Storage.write.calls.sum(call => call.result else 0) == bytes.size
+  }
+
+  var done = 0
+  while done < bytes.size {
+    count = Storage.write(at + done, bytes[done..])
+    if not (0 < count <= bytes.size - done) { fail bad_count("pwrite", count, bytes.size - done) }
+    done += count
+  }
+}
+
+pub fn read_exact(at: Size, size: Size) -> List<u8> {
+  claim if succeeds { result.size == size }
+
+  var bytes = List<u8>()
+  while bytes.size < size {
+    left = size - bytes.size
+    part = Storage.read(at + bytes.size, left)
+    if not (0 < part.size <= left) { fail bad_count("pread", part.size, left) }
+    bytes.append(part)
+  }
+
+  bytes
+}
+
+fn bad_count(call: Str, count: Int, asked: Int) -> SystemError {
+  SystemError { call, cause: :other, message: "returned {count} when asked for {asked} bytes" }
+}
