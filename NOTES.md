@@ -13,3 +13,8 @@
 4. Every gap is shown plainly.
 5. An export has every reading that the journal holds for that stretch, just as I gave it.
 6. The journal never changes size, and neither a drill nor a second `init` touches it.
+
+## Other rules
+- A damaged slot just after the newest whole record may have held the oldest reading or a newer one.
+  Nothing can tell which, so it's reported as the loss of the newer number, and the older one as
+  replaced.
