@@ -1,0 +1,48 @@
+// Creates and opens journals by name, in the folder that the operator gave.
+import ./journal
+import ./layout { Capacity, Header, Seconds }
+import ./posix { Access, Folder, SystemError }
+import ./storage { OpenFile, Storage }
+
+pub const journal_name = "weather.journal"
+
+pub table Refusal | message: Str {
+  no_journal      | "there's no journal here yet, so run init first"
+  has_journal     | "there's already a journal here"
+}
+
+// The journal only gets its name once it's complete, so a power cut leaves all of it or none.
+pub fn create(folder: Folder, name: Str, capacity: Capacity, interval: Seconds) -> Header {
+  folder.lock()
+  if exists(folder, name) { fail Refusal.has_journal }
+
+  draft = "{name}.new"
+  remove(folder, draft)
+  header = Header { id: Random.below(Int.max_value()), capacity, interval }
+  file = OpenFile { file: folder.open_file(draft, :create) }
+  with Storage = file { journal.format(header) } catch e {
+    remove(folder, draft)  // The disk may be full, so give its space back.
+    fail e
+  }
+
+  folder.rename(draft, name)
+  folder.fsync()
+  header
+}
+
+pub fn open(folder: Folder, name: Str, access: Access) -> OpenFile {
+  file = folder.open_file(name, access) catch SystemError { cause: :missing, .. } {
+    fail Refusal.no_journal
+  }
+
+  OpenFile { file }
+}
+
+fn remove(folder: Folder, name: Str) {
+  folder.unlink(name) catch SystemError { cause: :missing, .. } {}
+}
+
+fn exists(folder: Folder, name: Str) -> Bool {
+  _file = folder.open_file(name, :read) catch SystemError { cause: :missing, .. } { return false }
+  true
+}
