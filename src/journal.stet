@@ -1,5 +1,5 @@
 // Lays out a new journal in Storage, and reads one back.
-import ./layout { Header, Slot, block_size }
+import ./layout { Header, Number, Slot, block_size }
 import ./posix { SystemError }
 import ./recovery { Recovery }
 import ./storage { Storage }
@@ -17,7 +17,7 @@ pub BadJournal is Shown {
   }
 }
 
-pub data Contents { header: Header, recovery: Recovery }
+pub data Contents { header: Header, recovery: Recovery, to_mark: List<Number> }
 
 // Writes every block, so that the file has all of its space from the start.
 pub fn format(header: Header) {
@@ -42,7 +42,11 @@ pub fn load() -> Contents {
   header = read_header()
   slots = read_slots(header)
   Storage.lock(:contents, :release)
-  Contents { header, recovery: recovery.recover(header, slots) }
+  Contents {
+    header,
+    recovery: recovery.recover(header, slots),
+    to_mark: recovery.numbers_to_mark(header, slots),
+  }
 }
 
 fn read_header() -> Header {

@@ -20,7 +20,7 @@ test "a new journal is empty, has its full size and survives a power cut" {
   format(header)
   Storage.cut_power(:dropped)
   expect Storage.durable.size == 4096 * (header.capacity + 1)
-  expect load() == Contents { header, recovery: Recovery { first: 1, entries: [] } }
+  expect load() == Contents { header, recovery: Recovery { first: 1, entries: [] }, to_mark: [] }
 }
 
 test "a bad sector costs only its own record" {

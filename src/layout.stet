@@ -5,6 +5,7 @@
 //   field   0        1           2         3         4 to 7
 //   header  HUTHEAD1 journal id  capacity  interval
 //   unused  HUTFREE1 journal id
+//   marker  HUTTORN1 journal id  number
 //   record  HUTREAD1 journal id  number    time      temperature, humidity, pressure, wind
 //
 // The interval is in seconds, the time is in microseconds since 1970, and the measurements are in
@@ -21,6 +22,7 @@ const checksum_at = block_size - 4
 
 const header_tag = 0x3144_4145_4854_5548  // HUTHEAD1
 const unused_tag = 0x3145_4552_4654_5548  // HUTFREE1
+const marker_tag = 0x314e_524f_5454_5548  // HUTTORN1
 const record_tag = 0x3144_4145_5254_5548  // HUTREAD1
 const not_measured = Int.min_value()
 
@@ -34,7 +36,11 @@ pub data Header { id: Int, capacity: Capacity, interval: Seconds }
 
 pub data Record { number: Number, reading: Reading }
 
-pub type Slot = unused | whole(Record) | damaged(Damage)
+pub type Slot =
+  | unused
+  | whole(Record)
+  | marker(Number)  // A recorder found this number's record torn, and left this in its place.
+  | damaged(Damage)
 
 pub type Damage =
   | torn        // Its checksum is wrong.
@@ -55,6 +61,10 @@ pub fn Header.encode(self) -> List<u8> { seal([header_tag, @id, @capacity, @inte
 
 // An unused slot has a mark of its own, so that a record that's wiped to zeros counts as damage.
 pub fn Header.encode_unused(self) -> List<u8> { seal([unused_tag, @id, 0, 0, 0, 0, 0, 0]) }
+
+pub fn Header.encode_marker(self, number: Number) -> List<u8> {
+  seal([marker_tag, @id, number, 0, 0, 0, 0, 0])
+}
 
 pub fn Header.encode_record(self, record: Record) -> List<u8> {
   reading = record.reading
@@ -94,6 +104,10 @@ pub fn Header.decode_slot(self, slot: Size, block: [u8]) -> Slot {
   fields = unseal(block) else return :damaged(:torn)
   if fields[1] != @id { return :damaged(:stray) }
   if fields[0] == unused_tag { return :unused }
+  if fields[0] == marker_tag and Number.of(fields[2]) is some(number) and @slot_of(number) == slot {
+    return :marker(number)
+  }
+
   if fields[0] == record_tag
       and record_in(fields) is some(record)
       and @slot_of(record.number) == slot {

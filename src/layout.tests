@@ -18,6 +18,8 @@ test "what's written reads back the same" (any_header: Header, record: Record) {
   expect Header.decode(any_header.encode()) == any_header
   slot = any_header.slot_of(record.number)
   expect any_header.decode_slot(slot, any_header.encode_record(record)) == :whole(record)
+  expect any_header.decode_slot(slot, any_header.encode_marker(record.number))
+    == :marker(record.number)
   expect any_header.decode_slot(slot, any_header.encode_unused()) == :unused
 }
 
@@ -28,6 +30,7 @@ test "the layout doesn't change" {
     == "485554524541443107000000000000000200000000000000808ab30360640600"
       + "1efbffffffffffff0000000000000080fb210100000000000000000000000000"
   expect block[64..4092].all(byte => byte == 0) and codec.hex(block[4092..]) == "d23bebc8"
+  expect header.encode_marker(2).starts_with("HUTTORN1") and header.encode_marker(2).le64(16) == 2
   expect header.encode().starts_with("HUTHEAD1") and header.encode().le32(4092) == 0xb6b4a307
   expect header.encode_unused().starts_with("HUTFREE1")
     and header.encode_unused().le32(4092) == 0x5efe3935
@@ -60,6 +63,7 @@ test "a block from another journal or another slot is stray" {
   expect header.decode_slot(0, other.encode_record(sample(1))) == :damaged(:stray)
   expect header.decode_slot(0, other.encode_unused()) == :damaged(:stray)
   expect header.decode_slot(0, header.encode_record(sample(2))) == :damaged(:stray)
+  expect header.decode_slot(0, header.encode_marker(2)) == :damaged(:stray)
   expect header.decode_slot(0, header.encode()) == :damaged(:stray)
 }
 

@@ -1,5 +1,5 @@
 // Decides, from what the slots hold, which readings are whole and where writing resumes.
-import ./layout { Header, Slot }
+import ./layout { Header, Number, Slot }
 import ./readings { Reading }
 
 pub table Loss | explanation: Str {
@@ -45,9 +45,9 @@ pub fn recover(header: Header, slots: [Slot]) -> Recovery {
   Recovery { first, entries }
 }
 
-// Writing resumes after the newest whole record, and after any damaged slots that follow it. One of
-// those may have held a reading that was called saved. Passing over it keeps the gap in view, never
-// gives its number to another reading, and leaves it there in case the disk can read it later.
+// Writing resumes after the newest record or marker, and after any damaged slots that follow it.
+// One of those may have held a reading that was called saved. Passing over it keeps the gap in
+// view, and never gives its number to another reading.
 fn resume_at(header: Header, slots: [Slot]) -> Int {
   require slots.size == header.capacity
 
@@ -60,11 +60,30 @@ fn resume_at(header: Header, slots: [Slot]) -> Int {
   next
 }
 
-// Returns 0 if no record is whole.
+// The numbers of the torn slots that writing will pass over. Unless they get markers, they'd look
+// like new torn writes a lap later. Unreadable slots are left, in case the disk can read them
+// again.
+pub fn numbers_to_mark(header: Header, slots: [Slot]) -> List<Number> {
+  require slots.size == header.capacity
+
+  claim every number in result { slots[(number - 1) % header.capacity] == :damaged(:torn) }
+
+  var numbers = List<Number>()
+  for passed in newest_number(slots) + 1..resume_at(header, slots) {
+    if Number.of(passed) is some(number) and slots[header.slot_of(number)] == :damaged(:torn) {
+      numbers.push(number)
+    }
+  }
+
+  numbers
+}
+
+// Returns 0 if there's no record or marker.
 fn newest_number(slots: [Slot]) -> Int {
   var newest = 0
   for slot in slots {
     if slot is :whole(record) { newest = max(newest, record.number) }
+    if slot is :marker(number) { newest = max(newest, number) }
   }
 
   newest
@@ -73,7 +92,8 @@ fn newest_number(slots: [Slot]) -> Int {
 fn entry_for(number: Int, slot: Slot) -> Entry {
   match slot {
     :whole(record) if record.number == number => :kept(record.reading)
-    :whole(_) => :lost(:stale)
+    :marker(marked) if marked == number => :lost(:torn)
+    :whole(_) | :marker(_) => :lost(:stale)
     :unused => :lost(:unwritten)
     :damaged(:torn) => :lost(:torn)
     :damaged(:stray) => :lost(:stray)

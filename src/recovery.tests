@@ -50,6 +50,17 @@ test "losses are grouped by their cause" {
   ]
 }
 
+test "a marker keeps a gap in view, and isn't a new loss when the ring comes around" {
+  expect recovered([:marker(1), :unused]) == Recovery { first: 1, entries: [:lost(:torn)] }
+  expect recovered([:marker(1), whole(2)])
+    == Recovery { first: 1, entries: [:lost(:torn), :kept(reading_at(20))] }
+}
+
+test "only the torn slots after the newest record get markers" {
+  slots: List<Slot> = [torn, whole(2), torn, :damaged(:unreadable), torn, :unused]
+  expect numbers_to_mark(Header { id: 1, capacity: 6, interval: 600 }, slots) == [3, 5]
+}
+
 test "a ring with nothing whole loses one lap" {
   expect recovered([torn, torn]) == Recovery { first: 1, entries: [:lost(:torn), :lost(:torn)] }
 }

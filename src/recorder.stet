@@ -1,0 +1,107 @@
+// Saves readings, one at a time, each in the next slot of the ring.
+import ./journal
+import ./layout { Header, Number, Record }
+import ./posix { SystemError }
+import ./readings { Reading }
+import ./recovery { Recovery }
+import ./storage { Storage }
+
+pub type Recorder { header: Header, next: Int, has_failed: Bool = false }
+
+pub table CannotRecord | message: Str {
+  in_use               | "another recorder is running"
+  nothing_readable     | "no record is whole and some can't be read, so it isn't safe to resume"
+  failed_before        | "an earlier write or sync failed"
+  out_of_numbers       | "the journal has used all of its numbers"
+}
+
+pub CannotRecord is Shown {
+  fn text(self) -> Text { @message }
+}
+
+pub fn Recorder.start() -> (Recorder, Recovery) {
+  // It writes only to the pages of slots that it found torn.
+  claim before Storage.write(at, bytes) {
+    any journal.load() returned found {
+      any number in found.to_mark { is_in_page(at, bytes.size, found.header, number) }
+    }
+  }
+
+  claim if succeeds { result.0.next == result.1.next() }
+
+  Storage.lock(:recorder, :own_now) catch SystemError { cause: :locked, .. } {
+    fail CannotRecord.in_use
+  }
+
+  // A recorder that was killed may have left a record in the cache, so settle that first.
+  Storage.sync()
+  contents = journal.load()
+  if is_blind(contents) { fail CannotRecord.nothing_readable }
+  for number in contents.to_mark {
+    write_and_sync(contents.header, number, contents.header.encode_marker(number))
+  }
+
+  (Recorder { header: contents.header, next: contents.recovery.next() }, contents.recovery)
+}
+
+// With no whole record to go by, any slot that can't be read just now may hold the newest reading.
+fn is_blind(contents: journal.Contents) -> Bool {
+  entries = contents.recovery.entries
+  entries.size == contents.header.capacity
+    and entries.all(entry => entry is :lost(_))
+    and entries.has(:lost(:unreadable))
+}
+
+// Returns only once the reading is on the disk.
+pub fn Recorder.save(edit self, reading: Reading) -> Record {
+  // It succeeds only if all of this reading's block was written, and then synced without a failure.
+  claim if succeeds {
+    result.reading == reading
+      and result.number == old @next
+      and @next == result.number + 1
+      and Storage.sync returned _
+      and Storage.sync never failed
+      and Storage.write never failed
+  }
+
+  claim before Storage.sync() {
+    any storage.write_all(at, block) returned _ {
+      any Header.encode_record(_, record) returned encoded {
+        block == encoded
+          and record.reading == reading
+          and record.number == old @next
+          and at == page_of(old @header, old @next)
+      }
+    }
+  }
+
+  claim before Storage.write(_, _) { Storage.sync never called }
+
+  // Whatever happens, it touches only the page of the reading that's a whole lap older.
+  claim before Storage.write(at, bytes) { is_in_page(at, bytes.size, old @header, old @next) }
+
+  // After a failure it writes no more, since a later sync could succeed with a write still lost.
+  claim if fails { @has_failed }
+  claim if old @has_failed { fails and Storage.write never called }
+
+  if @has_failed { fail CannotRecord.failed_before }
+  @has_failed = true
+  record = Record { number: Number.of(@next) else fail CannotRecord.out_of_numbers, reading }
+  write_and_sync(@header, record.number, @header.encode_record(record))
+  @next += 1
+  @has_failed = false
+  record
+}
+
+fn write_and_sync(header: Header, number: Number, block: [u8]) {
+  Storage.lock(:contents, :own)
+  storage.write_all(header.offset_of(header.slot_of(number)), block)
+  Storage.sync()
+  Storage.lock(:contents, :release)
+}
+
+spec fn is_in_page(at: Int, size: Int, header: Header, number: Int) -> Bool {
+  page_of(header, number) <= at and at + size <= page_of(header, number) + 4096
+}
+
+spec fn page_of(header: Header, number: Int) -> Int { 4096 * (1 + (number - 1) % header.capacity) }

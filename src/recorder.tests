@@ -1,0 +1,122 @@
+import ./fake_disk { FakeDisk, Fate }
+import ./samples { reading_at }
+
+with Storage = FakeDisk {}
+
+fn new_journal(capacity: Int) -> Recorder {
+  journal.format(Header { id: 1, capacity, interval: 600 })
+  Recorder.start().0
+}
+
+test "saved readings survive a power cut, and the ring keeps the newest" {
+  var recorder = new_journal(3)
+  for minute in 1..=5 { expect recorder.save(reading_at(minute)).number == minute }
+  Storage.cut_power(:scrambled)
+  expect Recorder.start().1 == Recovery {
+    first: 3,
+    entries: [:kept(reading_at(3)), :kept(reading_at(4)), :kept(reading_at(5))],
+  }
+}
+
+test "after a failed sync, nothing more is saved until a restart" {
+  var recorder = new_journal(3)
+  Storage.loses_next_sync = true
+  expect recorder.save(reading_at(1)) fails SystemError { call: "fdatasync", .. }
+  expect recorder.save(reading_at(2)) fails CannotRecord.failed_before
+  recorder = Recorder.start().0
+  expect recorder.save(reading_at(3)).number == 1
+}
+
+test "a recorder won't guess where to resume in a ring that it can't read" {
+  _ = new_journal(2)
+  Storage.bad_pages = [1, 2]
+  expect Recorder.start() fails CannotRecord.nothing_readable
+}
+
+test "saved readings that can't be read for a while aren't overwritten" {
+  var recorder = new_journal(4)
+  for minute in 1..=3 { _ = recorder.save(reading_at(minute)) }
+  Storage.bad_pages = [2, 3]
+  recorder = Recorder.start().0
+  _ = recorder.save(reading_at(4))
+  Storage.bad_pages = []
+  expect Recorder.start().1.entries
+    == List.filled_by(4, index => recovery.Entry.kept(reading_at(index + 1)))
+}
+
+test "a torn write isn't reported again as a new loss, a lap later" {
+  var recorder = new_journal(2)
+  Storage.calls_left = 2
+  expect recorder.save(reading_at(1)) fails SystemError { call: "fdatasync", .. }
+  Storage.cut_power(:cut_at(100))
+  recorder = Recorder.start().0
+  _ = recorder.save(reading_at(2))
+  expect Recorder.start().1 == Recovery { first: 1, entries: [:lost(:torn), :kept(reading_at(2))] }
+}
+
+type Calls = Int where 0 <= it <= 6
+type Slots = Int where 2 <= it <= 5
+
+type Step =
+  | save
+  | power_cut(Calls, Fate)  // The power fails after this many of a save's calls.
+  | two_cuts(Calls, Fate)   // It fails again as the recorder starts up.
+  | kill(Calls)             // The recorder dies, but the cache lives on.
+  | failed_sync
+
+type Steps = List<Step> where it.size <= 24
+
+test "whatever fails, what was called saved is kept for a lap, and nothing else is made up" (
+  capacity: Slots,
+  steps: Steps,
+  has_short_writes: Bool,
+) {
+  var recorder = new_journal(capacity), saved = List<Record>()
+
+  // Each reading is unique, and this has the number that it was written with.
+  var tried = List<(Int, Reading)>()
+  for minute, step in steps {
+    if has_short_writes { Storage.max_transfer = 1500 }
+    match step {
+      :save => {}
+      :power_cut(calls, _) | :kill(calls) => Storage.calls_left = calls
+      :two_cuts(_, _) => Storage.calls_left = 2
+      :failed_sync => Storage.loses_next_sync = true
+    }
+
+    tried.push((recorder.next, reading_at(minute)))
+    outcome = some(recorder.save(reading_at(minute))) catch _ { none }
+    if step is :save { expect outcome is not none }
+    if step is :failed_sync { expect outcome is none }
+    if outcome is some(record) {
+      expect saved.all(earlier => earlier.number < record.number)
+      saved.push(record)
+    }
+
+    Storage.calls_left = none
+    if step is :power_cut(_, fate) { Storage.cut_power(fate) }
+    if step is :two_cuts(calls, fate) {
+      Storage.cut_power(fate)
+      Storage.max_transfer = 1 << 30
+      Storage.calls_left = 6 + calls  // The marker's write is the tenth call.
+      _ = some(Recorder.start()) catch _ { none }
+      Storage.cut_power(fate)
+    }
+
+    if step is not :save { recorder = Recorder.start().0 }
+
+    found = journal.load().recovery
+    expect found.next() <= minute + 2  // Each try moves the ring on by at most one slot.
+    for record in saved {
+      if record.number + capacity >= found.next() {
+        expect found.entries.get(record.number - found.first) == some(:kept(record.reading))
+      }
+    }
+
+    for index, entry in found.entries {
+      if entry is :kept(reading) { expect tried.has((found.first + index, reading)) }
+    }
+
+    expect Storage.durable.size == 4096 * (capacity + 1)
+  }
+}
