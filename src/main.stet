@@ -4,9 +4,11 @@ import grants
 import io
 import system
 import ./files { journal_name }
+import ./intake
 import ./journal
 import ./layout { Capacity }
 import ./posix { Folder }
+import ./recorder { Recorder }
 import ./storage { Storage }
 
 // Keeps a weather hut's readings in a journal that survives power cuts.
@@ -17,6 +19,7 @@ data Options {
 
 type Command =
   | init(Init)  // create the journal
+  | record      // save lines of TIME TEMPERATURE HUMIDITY PRESSURE WIND from standard input
   | check       // say what's whole and what's lost, and change nothing
 
 data Init {
@@ -30,6 +33,7 @@ type Interval = Duration
 Options is cli.Cli { folder as "FOLDER", command as "COMMAND" }
 Init is cli.Cli { slots as "--slots N", every as "--every TIME" }
 
+const bad_lines: u8 = 1
 const refused: u8 = 2
 const failed: u8 = 3
 
@@ -38,6 +42,16 @@ fn init(folder: Folder, options: Init) {
   io.write_stdout(
     "created {journal_name}: {header.capacity} slots, {header.file_size()} bytes, a reading every {options.every}\n"
   )
+}
+
+fn record(folder: Folder) -> u8 {
+  with Storage = files.open(folder, journal_name, :update) {
+    // If init was killed just before its last sync, the journal's name isn't on the disk yet.
+    folder.fsync()
+    var (writer, found) = Recorder.start()
+    for line in found.report() { io.print_error("hut: {line}") }
+    if intake.save_all(edit writer) == 0 { 0 } else { bad_lines }
+  }
 }
 
 fn load(folder: Folder) -> journal.Contents {
@@ -52,6 +66,7 @@ fn run(options: Options) -> u8 {
   folder = Folder.open(grants.writable(options.folder.path()))
   match options.command {
     :init(settings) => init(folder, settings)
+    :record => return record(folder)
     :check => check(folder)
   }
 
@@ -68,6 +83,10 @@ fn main() -> u8 {
   run(options) catch e {
     match e {
       files.Refusal(refusal) => stop(refused, "{place}: {refusal.message}")
+      recorder.CannotRecord(:in_use) => stop(refused, "{place}: {recorder.CannotRecord.in_use}")
+      recorder.CannotRecord(problem) => stop(failed, "{place}: {problem}")
+      intake.NotSaved(line) =>
+        stop(failed, "line {line.line_number} was NOT saved, and recording has stopped: {line.why}")
       journal.BadJournal(problem) => stop(failed, "{place}/{journal_name}: {problem}")
       posix.SystemError(problem) => stop(failed, "{place}: {problem}")
       io.Error(problem) => stop(failed, "{problem}")

@@ -1,16 +1,27 @@
 // These tests run the real main and the real C code, each in an empty folder.
-import system { FakeEnv, FakeLog, FakeStdout }
+import system { FakeEnv, FakeLog, FakeStdin, FakeStdout }
+import unix { FakeStderr }
 
-with Env = FakeEnv.new(), Log = FakeLog.new(), Stdout, Console = FakeStdout.new()
+with Env = FakeEnv.new(),
+  Log = FakeLog.new(),
+  Stdin = FakeStdin.new(""),
+  Stderr = FakeStderr {},
+  Stdout, Console = FakeStdout.new()
 
 data Outcome { code: u8 = 0, out: Text = "", errors: List<Text> = [] }
 
-fn hut(command: Str) -> Outcome {
+fn hut(command: Str, input: Str = "") -> Outcome {
+  Stdin.input = copy input.bytes
+  Stderr.bytes = []
   Env.arguments = "hut {command}".words().map(word => Text(word))
   Stdout.out = []
   Log.lines = []
   code = main()
-  Outcome { code, out: Stdout.out.utf8_lossy(), errors: Log.lines }
+  Outcome {
+    code,
+    out: Stdout.out.utf8_lossy(),
+    errors: Stderr.bytes.utf8_lossy().lines().map(line => Text(line)) + Log.lines,
+  }
 }
 
 test "init makes an empty journal, and only once" {
@@ -41,4 +52,55 @@ test "a size or an interval that makes no sense is refused" {
   expect hut("init {each("--slots 1", "--slots 4294967296", "--every 0s", "--every 1.5s")}").code
     == 2
   expect hut("check").code == 2
+}
+
+const first_line = "2027-01-06T05:30:00Z -12.5 81 742.3 14.2\n"
+const second_line = "2027-01-06T05:40:00Z -12.75 83 742.1 -\n"
+
+test "each reading is called saved, and the next run carries on after it" {
+  _ = hut("init --slots 4")
+  expect hut("record", first_line).out == "saved #1 2027-01-06T05:30:00Z\n"
+  expect hut("record", second_line) == Outcome {
+    out: "saved #2 2027-01-06T05:40:00Z\n",
+    errors: [
+      "hut: recovered 1 whole reading out of #1",
+      "hut: the last whole reading is #1, of 2027-01-06T05:30:00Z",
+      "hut: writing resumes at #2",
+    ],
+  }
+}
+
+test "a garbled or unfinished line is refused, and the rest are saved" {
+  _ = hut("init --slots 4")
+  outcome = hut("record", "@#!\n\n{first_line}{first_line.trim_suffix("4.2\n")}")
+  expect outcome.code == 1 and outcome.out == "saved #1 2027-01-06T05:30:00Z\n"
+  expect outcome.errors[2..] == [
+    "hut: line 1 was NOT saved: expected TIME TEMPERATURE HUMIDITY PRESSURE WIND",
+    "hut: line 4 was NOT saved: it has no line ending, so it may have been cut short",
+  ]
+}
+
+test "a reading whose sync fails isn't called saved, and recording stops" {
+  _ = hut("init --slots 4")
+  posix.Posix.fdatasync.answer_next(())  // This is the sync at startup.
+  posix.Posix.fdatasync.answer_next(posix.SystemError {
+    call: "fdatasync",
+    cause: :other,
+    message: "no",
+  })
+
+  outcome = hut("record", first_line + second_line)
+  expect outcome.code == 3 and outcome.out == ""
+  expect outcome.errors[2..]
+    == ["hut: line 1 was NOT saved, and recording has stopped: fdatasync: no"]
+}
+
+test "a second recorder is refused" {
+  _ = hut("init --slots 4")
+  with Storage = files.open(Folder.open(grants.writable("hut")), journal_name, :update) {
+    _ = Recorder.start()
+    expect hut("record", first_line)
+      == Outcome { code: 2, errors: ["hut: hut: another recorder is running"] }
+    expect hut("check").code == 0
+  }
 }

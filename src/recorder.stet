@@ -6,7 +6,7 @@ import ./readings { Reading }
 import ./recovery { Recovery }
 import ./storage { Storage }
 
-pub type Recorder { header: Header, next: Int, has_failed: Bool = false }
+pub unique type Recorder { header: Header, next: Int, has_failed: Bool = false }
 
 pub table CannotRecord | message: Str {
   in_use               | "another recorder is running"

@@ -1,0 +1,47 @@
+// Saves the readings on standard input, and tells the operator about each one.
+import io
+import ./layout { Record }
+import ./readings
+import ./recorder { Recorder }
+import ./storage { Storage }
+
+pub data NotSaved { line_number: Int, why: Text }
+
+// Returns how many lines were refused. It stops at the first reading that it can't save.
+pub fn save_all(edit recorder: Recorder) -> Int {
+  // "Saved" is only said of the record that was just saved, and never once a write or a sync
+  // failed.
+  claim before say_saved(record) { last Recorder.save returned saved and saved == record }
+  claim before say_saved(_) { Storage.sync never failed and Storage.write never failed }
+  claim never uses Stdout except [say_saved]
+
+  var input = io.stdin(), line_number = 0, refused_count = 0
+  while next_line(edit input) is some(line) {
+    line_number += 1
+    if line.trim().is_empty() { continue }
+
+    // One garbled line mustn't stop an unattended recorder.
+    reading = readings.parse(line) catch problem {
+      io.print_error("hut: line {line_number} was NOT saved: {problem.message}")
+      refused_count += 1
+      continue
+    }
+
+    record = recorder.save(reading) catch e { fail NotSaved { line_number, why: "{e}" } }
+    say_saved(record)
+  }
+
+  refused_count
+}
+
+// Returns the next line with its line ending, if it has one.
+fn next_line(edit input: io.Reader) -> List<u8>? {
+  start = input.position()
+  var line = try input.read_until('\n')
+  if input.position() - start > line.size { line.push('\n') }
+  line
+}
+
+fn say_saved(record: Record) {
+  io.write_stdout("saved #{record.number} {readings.time_text(record.reading.time)}\n")
+}
