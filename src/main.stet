@@ -3,6 +3,7 @@ import cli
 import grants
 import io
 import system
+import ./export { Stretch }
 import ./files { journal_name }
 import ./intake
 import ./journal
@@ -18,20 +19,29 @@ data Options {
 }
 
 type Command =
-  | init(Init)  // create the journal
-  | record      // save lines of TIME TEMPERATURE HUMIDITY PRESSURE WIND from standard input
-  | check       // say what's whole and what's lost, and change nothing
+  | init(Init)      // create the journal
+  | record          // save lines of TIME TEMPERATURE HUMIDITY PRESSURE WIND from standard input
+  | check           // say what's whole and what's lost, and change nothing
+  | export(Export)  // print a stretch of time as CSV, with its gaps
 
 data Init {
   slots: Capacity = 10_000,  // how many readings to keep, at 4 KiB each
   every: Interval = 10m,     // how often a reading is expected
 }
 
+data Export {
+  from: Moment?,  // start at this time, such as 2027-01-06T00:00:00Z
+  to: Moment?,    // stop just before this time
+}
+  where from is none or to is none or (from is some(start) and to is some(end) and start < end),
+    "--from has to be before --to"
+
 type Interval = Duration
   where it >= 1s and it.micros() % 1_000_000 == 0, "has to be a whole number of seconds, from 1s"
 
 Options is cli.Cli { folder as "FOLDER", command as "COMMAND" }
 Init is cli.Cli { slots as "--slots N", every as "--every TIME" }
+Export is cli.Cli { from as "--from TIME", to as "--to TIME" }
 
 const bad_lines: u8 = 1
 const refused: u8 = 2
@@ -62,12 +72,23 @@ fn check(folder: Folder) {
   io.write_stdout("{load(folder).recovery.report().join("\n")}\n")
 }
 
+fn print_stretch(folder: Folder, stretch: Stretch) {
+  contents = load(folder)
+  interval = Duration.from_seconds(contents.header.interval)
+  rows = export.rows(contents.recovery, interval, stretch, Clock.now())
+  io.with_stdout(add => {
+    add(export.heading)
+    for row in rows { add(row.csv()) }
+  })
+}
+
 fn run(options: Options) -> u8 {
   folder = Folder.open(grants.writable(options.folder.path()))
   match options.command {
     :init(settings) => init(folder, settings)
     :record => return record(folder)
     :check => check(folder)
+    :export(Export { from, to }) => print_stretch(folder, Stretch { from, to })
   }
 
   0

@@ -104,3 +104,19 @@ test "a second recorder is refused" {
     expect hut("check").code == 0
   }
 }
+
+test "an export gives back what was recorded, and shows an outage" {
+  _ = hut("init --slots 4")
+  _ = hut("record", "{first_line}{second_line}2027-01-06T09:00:00Z -9 70 744 2\n")
+  expect hut("export --to 2027-01-06T09:00:00Z") == Outcome {
+    out: """
+      kind,number,time,temperature_c,humidity_percent,pressure_hpa,wind_m_s,note
+      reading,1,2027-01-06T05:30:00Z,-12.50,81.00,742.30,14.20,
+      reading,2,2027-01-06T05:40:00Z,-12.75,83.00,742.10,,
+      GAP,,,,,,,no readings between 2027-01-06T05:40:00Z and 2027-01-06T09:00:00Z
+
+      """,
+  }
+
+  expect hut("export --from 2027-01-06T09:00:00Z --to 2027-01-06T08:00:00Z").code == 2
+}

@@ -1,0 +1,147 @@
+// Picks out a stretch of time, with its gaps, and words it as CSV.
+import ./readings { Reading, Value, time_text }
+import ./recovery { LostRun, Recovery }
+
+// It includes `from`, but not `to`, so that one day's export doesn't overlap the next.
+pub data Stretch { from: Moment?, to: Moment? }
+
+pub data Numbered { number: Int, reading: Reading }
+
+pub type Row =
+  | reading(Numbered)
+  | lost(LostRun)
+  | silence(after: Moment, before: Moment)
+  | nothing_before(Moment, was_replaced: Bool)
+  | nothing_after(Moment)
+  | nothing_at_all
+
+pub fn Stretch.has(self, time: Moment) -> Bool {
+  claim result == ((@from else time) <= time and (@to is none or (@to is some(to) and time < to)))
+
+  @starts_by(time) and @ends_after(time)
+}
+
+fn Stretch.starts_by(self, time: Moment) -> Bool {
+  if @from is some(from) { from <= time } else { true }
+}
+
+fn Stretch.ends_after(self, time: Moment) -> Bool {
+  if @to is some(to) { time < to } else { true }
+}
+
+// The rows are in time order. `interval` is how often a reading is expected.
+pub fn rows(found: Recovery, interval: Duration, stretch: Stretch, now: Moment) -> List<Row> {
+  kept = kept_readings(found)
+  times = kept.map(each => each.reading.time).sorted()
+
+  // Each row has the time that it sorts by. A gap has that of the reading that it follows.
+  var timeline = kept
+    .filter(each => stretch.has(each.reading.time))
+    .map(each => (each.reading.time.micros(), Row.reading(each)))
+  timeline.append(losses(found, kept, stretch))
+  timeline.append(silences(times, interval, stretch))
+  timeline.append(ends(times, found.first > 1, interval, stretch, now))
+  timeline.sort_by_int(((time, _)) => time)
+  timeline.map(((_, row)) => row)
+}
+
+const before_all = Int.min_value()
+
+fn kept_readings(found: Recovery) -> List<Numbered> {
+  var kept = List<Numbered>()
+  for index, entry in found.entries {
+    if entry is :kept(reading) { kept.push(Numbered { number: found.first + index, reading }) }
+  }
+
+  kept
+}
+
+// A lost record's time is lost with it, so go by the whole records on either side.
+fn losses(found: Recovery, kept: [Numbered], stretch: Stretch) -> List<(Int, Row)> {
+  found.lost_runs().filter_map(run => {
+    index = kept.partition_point(each => each.number < run.first)
+    after = kept.get(index - 1)?.reading.time
+    before = kept.get(index)?.reading.time
+    if not may_overlap(stretch, after, before) { return none }
+    (after?.micros() else before_all, Row.lost(run))
+  })
+}
+
+fn may_overlap(stretch: Stretch, after: Moment?, before: Moment?) -> Bool {
+  // If the clock went back meanwhile, the lost reading could have had any time.
+  if after is some(start) and before is some(end) and end < start { return true }
+  if after is some(start) and not stretch.ends_after(start) { return false }
+  if before is some(end) and not stretch.starts_by(end) { return false }
+  true
+}
+
+// Half an interval is allowed for a reading that's merely late.
+fn is_overdue(wait: Duration, interval: Duration) -> Bool { wait > interval + interval / 2 }
+
+fn silences(times: [Moment], interval: Duration, stretch: Stretch) -> List<(Int, Row)> {
+  var gaps = List<(Int, Row)>()
+  for index in 1..times.size {
+    after = times[index - 1]
+    before = times[index]
+    if is_overdue(before - after, interval)
+        and stretch.ends_after(after)
+        and (stretch.from else after) < before {
+      gaps.push((after.micros(), :silence(after, before)))
+    }
+  }
+
+  gaps
+}
+
+// The gaps where the stretch reaches past the first or the last reading.
+fn ends(
+  times: [Moment],
+  was_replaced: Bool,
+  interval: Duration,
+  stretch: Stretch,
+  now: Moment,
+) -> List<(Int, Row)> {
+  if times.is_empty() { return [(before_all, :nothing_at_all)] }
+  first = times[0]
+  last = times[times.size - 1]
+  var gaps = List<(Int, Row)>()
+  if (stretch.from else first) < first or not stretch.ends_after(first) {
+    gaps.push((before_all, :nothing_before(first, was_replaced)))
+  }
+
+  if is_overdue((stretch.to else now) - last, interval) or not stretch.starts_by(last) {
+    gaps.push((last.micros(), :nothing_after(last)))
+  }
+
+  gaps
+}
+
+pub const heading = "kind,number,time,temperature_c,humidity_percent,pressure_hpa,wind_m_s,note\n"
+
+pub fn Row.csv(self) -> Text {
+  match self {
+    :reading(Numbered { number, reading }) => {
+      values = [
+        cell(reading.temperature),
+        cell(reading.humidity),
+        cell(reading.pressure),
+        cell(reading.wind),
+      ]
+      "reading,{number},{time_text(reading.time)},{values.join(",")},\n"
+    }
+    :lost(run) => gap(run.text())
+    :silence(after, before) => gap("no readings between {time_text(after)} and {time_text(before)}")
+    :nothing_before(first, false) => gap("no readings before {time_text(first)}")
+    :nothing_before(first, true) =>
+      gap("no readings before {time_text(first)} (the ring has replaced older records)")
+    :nothing_after(last) => gap("no readings after {time_text(last)}")
+    :nothing_at_all => gap("the journal has no whole readings")
+  }
+}
+
+fn cell(value: Value?) -> Text {
+  if value is some(measured) { measured.text() } else { "" }
+}
+
+// A gap's other cells are empty, so that nothing can mistake it for weather.
+fn gap(note: Str) -> Text { "GAP,,,,,,,{note}\n" }

@@ -1,0 +1,122 @@
+import ./recovery { Entry, Loss }
+import ./samples { midnight, reading_at }
+
+fn at(minute: Int) -> Moment { midnight + 1m * minute }
+
+fn kept(minute: Int) -> Entry { :kept(reading_at(minute)) }
+
+// Each row as its number or its note, for a hut that expects a reading every ten minutes.
+fn outline(
+  entries: List<Entry>,
+  from: Int? = none,
+  to: Int? = none,
+  first: Int = 1,
+  now: Int = 0,
+) -> List<Text> {
+  stretch = Stretch { from: from.map(minute => at(minute)), to: to.map(minute => at(minute)) }
+  rows(Recovery { first, entries }, 10m, stretch, at(now)).map(row => {
+    if row is :reading(each) {
+      "{each.number}"
+    } else {
+      row.csv().trim().replace("GAP,,,,,,,", "").replace("2027-01-06T", "")
+    }
+  })
+}
+
+test "a reading's row has each measurement in its column" {
+  expect Row.reading(Numbered { number: 7, reading: reading_at(10) }).csv()
+    == "reading,7,2027-01-06T00:10:00Z,-4.50,80.00,,3.00,\n"
+}
+
+test "a note never spills into another column" {
+  expect Row.lost(LostRun { first: 1, last: 2, loss: each(Loss.all) }).csv().count(",") == 7
+}
+
+test "a stretch includes its start, but not its end" {
+  expect outline([kept(0), kept(10), kept(20), kept(30)], from: 10, to: 30) == ["2", "3"]
+}
+
+test "a late reading isn't a gap, but a missed one is" {
+  expect outline([kept(0), kept(15), kept(31)])
+    == ["1", "2", "no readings between 00:15:00Z and 00:31:00Z", "3"]
+}
+
+test "a stretch inside an outage shows the outage" {
+  expect outline([kept(0), kept(300)], from: 60, to: 120)
+    == ["no readings between 00:00:00Z and 05:00:00Z"]
+}
+
+test "a lost record is shown in its place, and only in stretches that it may belong to" {
+  entries: List<Entry> = [kept(0), kept(10), :lost(:unreadable), kept(20), kept(30)]
+  expect outline(entries) == ["1", "2", "lost #3: the disk can't read it", "4", "5"]
+  expect outline(entries, to: 10) == ["1"]
+  expect outline(entries, from: 21) == ["5"]
+}
+
+test "a stretch that reaches past either end says so" {
+  expect outline([kept(60)], from: 0, to: 120)
+    == ["no readings before 01:00:00Z", "1", "no readings after 01:00:00Z"]
+  expect outline([kept(60)], to: 30, first: 9)
+    == ["no readings before 01:00:00Z (the ring has replaced older records)"]
+  expect outline([kept(60)], from: 61) == ["no readings after 01:00:00Z"]
+  expect outline([kept(60)], now: 76) == ["1", "no readings after 01:00:00Z"]
+  expect outline([]) == ["the journal has no whole readings"]
+}
+
+test "readings from a clock that jumped are put in time order" {
+  expect outline([kept(20), kept(10), kept(20), kept(0)]) == ["4", "2", "1", "3"]
+  expect outline([kept(20), :lost(:unreadable), kept(10), kept(0)], to: 5)
+    == ["4", "lost #2: the disk can't read it"]
+}
+
+type Minute = Int where 0 <= it <= 90
+
+// Each record has a time, and one that's marked is lost.
+test "a stretch has just its readings, and nothing is missing from it without a gap" (
+  records: List<(Minute, Bool)>,
+  from: Minute,
+  length: Minute,
+) {
+  to = from + length + 1
+  entries =
+    records.map(((minute, is_lost)) => if is_lost { Entry.lost(:torn) } else { kept(minute) })
+  shown = rows(Recovery { first: 1, entries }, 10m, Stretch { from: at(from), to: at(to) }, at(0))
+
+  var expected = List<Row>(), quiet_minutes = 0
+  for minute in from..to {
+    quiet_minutes += 1
+    for index, record in records {
+      if record != (minute, false) { continue }
+      expected.push(:reading(Numbered { number: index + 1, reading: reading_at(minute) }))
+      quiet_minutes = 0
+    }
+
+    if quiet_minutes > 15 {
+      expect shown.any(row => match row {
+        :silence(after, before) => after < at(minute) < before
+        :nothing_before(first, _) => at(minute) < first
+        :nothing_after(last) => last < at(minute)
+        :nothing_at_all => true
+        :reading(_) | :lost(_) => false
+      })
+    }
+  }
+
+  expect shown.filter(row => row is :reading(_)) == expected
+
+  // With a steady clock, each record that was lost from the stretch is named.
+  steady = records.sorted()
+  in_order =
+    steady.map(((minute, is_lost)) => if is_lost { Entry.lost(:torn) } else { kept(minute) })
+  named = rows(
+    Recovery { first: 1, entries: in_order },
+    10m,
+    Stretch { from: at(from), to: at(to) },
+    at(0),
+  )
+  for index, (minute, is_lost) in steady {
+    if is_lost and from <= minute < to {
+      expect named.any(row => row is :lost(run) and run.first <= index + 1 <= run.last)
+    }
+  }
+}
