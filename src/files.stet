@@ -38,7 +38,7 @@ pub fn open(folder: Folder, name: Str, access: Access) -> OpenFile {
   OpenFile { file }
 }
 
-fn remove(folder: Folder, name: Str) {
+pub fn remove(folder: Folder, name: Str) {
   folder.unlink(name) catch SystemError { cause: :missing, .. } {}
 }
 

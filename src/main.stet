@@ -3,6 +3,7 @@ import cli
 import grants
 import io
 import system
+import ./drill
 import ./export { Stretch }
 import ./files { journal_name }
 import ./intake
@@ -23,6 +24,7 @@ type Command =
   | record          // save lines of TIME TEMPERATURE HUMIDITY PRESSURE WIND from standard input
   | check           // say what's whole and what's lost, and change nothing
   | export(Export)  // print a stretch of time as CSV, with its gaps
+  | drill           // cut writes short on a scratch journal, and show recovery at work
 
 data Init {
   slots: Capacity = 10_000,  // how many readings to keep, at 4 KiB each
@@ -44,6 +46,7 @@ Init is cli.Cli { slots as "--slots N", every as "--every TIME" }
 Export is cli.Cli { from as "--from TIME", to as "--to TIME" }
 
 const bad_lines: u8 = 1
+const drill_went_wrong: u8 = 1
 const refused: u8 = 2
 const failed: u8 = 3
 
@@ -87,6 +90,7 @@ fn run(options: Options) -> u8 {
   match options.command {
     :init(settings) => init(folder, settings)
     :record => return record(folder)
+    :drill => if not drill.run(folder) { return drill_went_wrong }
     :check => check(folder)
     :export(Export { from, to }) => print_stretch(folder, Stretch { from, to })
   }

@@ -120,3 +120,14 @@ test "an export gives back what was recorded, and shows an outage" {
 
   expect hut("export --from 2027-01-06T09:00:00Z --to 2027-01-06T08:00:00Z").code == 2
 }
+
+test "the drill passes, clears up, and leaves the real journal alone" {
+  _ = hut("init --slots 4")
+  _ = hut("record", first_line)
+  folder = Folder.open(grants.writable("hut"))
+  before = folder.open_file(journal_name, :read).pread(0, 1 << 20)
+  outcome = hut("drill")
+  expect outcome.code == 0 and outcome.out.ends_with("7 of 7 drills ended as they should\n")
+  expect folder.open_file(journal_name, :read).pread(0, 1 << 20) == before
+  expect folder.open_file("drill.journal", :read) fails posix.SystemError { cause: :missing, .. }
+}
