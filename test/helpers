@@ -15,3 +15,13 @@ expect_exit() {
 expect_text() {
   grep -qF -- "$2" "$1" || { echo "expected '$2' in $1, but got: $(cat "$1")"; exit 1; }
 }
+
+# Prints readings FIRST to LAST, a minute apart. Each one's wind speed comes from its number.
+readings() {
+  python3 -c '
+import sys, time
+for n in range(int(sys.argv[1]), int(sys.argv[2]) + 1):
+    when = time.strftime("%Y-%m-%dT%H:%M:%SZ", time.gmtime(1798761600 + 60 * n))
+    print(when, -5, 80, 742, n % 150)
+' "$1" "$2"
+}
