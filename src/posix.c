@@ -3,6 +3,7 @@
 #define _FILE_OFFSET_BITS 64
 #include <errno.h>
 #include <fcntl.h>
+#include <signal.h>
 #include <stdio.h>
 #include <stdlib.h>
 #include <string.h>
@@ -45,6 +46,7 @@ static void posix_free_Folder(Folder *self) { close(self->fd); free(self); }
 static void posix_free_File(File *self) { close(self->fd); free(self); }
 
 static StetOutcome posix_Folder_open(Text path, StetOutcome ok(Folder *result)) {
+  signal(SIGXFSZ, SIG_IGN);  // So that pwrite reports a limit on file size, and doesn't end the process.
   int fd = open(path.data, O_RDONLY | O_DIRECTORY | O_CLOEXEC);
   if (fd < 0) return failure("open", errno);
   Folder *folder = allocate(sizeof *folder);

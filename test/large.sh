@@ -11,3 +11,13 @@ expect_text out 'recovered 10,000 whole readings out of #501 to #10500'
 expect_exit 0 "$PROGRAM" hut export --to 2027-01-08T07:01:00Z
 readings 501 10500 | awk '{ print "reading," NR + 500 "," $1 ",-5.00,80.00,742.00," $5 ".00," }' > expected
 tail -n +2 out | cmp - expected
+
+# A limit on file size has the kernel itself cut a write short, 100 bytes into #10502's page.
+limited='import os, resource, sys
+resource.setrlimit(resource.RLIMIT_FSIZE, (502 * 4096 + 100,) * 2)
+os.execv(sys.argv[1], sys.argv[1:])'
+readings 10501 10503 | expect_exit 3 python3 -c "$limited" "$PROGRAM" hut record
+[ "$(cat out)" = 'saved #10501 2027-01-08T07:01:00Z' ]
+expect_text err 'line 2 was NOT saved, and recording has stopped: pwrite: File too large'
+expect_exit 0 "$PROGRAM" hut check
+expect_text out 'lost #10502: torn'
