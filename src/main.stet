@@ -88,7 +88,10 @@ fn print_stretch(folder: Folder, stretch: Stretch) {
 fn run(options: Options) -> u8 {
   folder = Folder.open(grants.writable(options.folder.path()))
   match options.command {
-    :init(settings) => init(folder, settings)
+    :init(settings) => {
+      io.sync_parent(options.folder.path())  // The folder itself may only just have been made.
+      init(folder, settings)
+    }
     :record => return record(folder)
     :drill => if not drill.run(folder) { return drill_went_wrong }
     :check => check(folder)

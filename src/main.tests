@@ -1,8 +1,9 @@
 // These tests run the real main and the real C code, each in an empty folder.
-import system { FakeEnv, FakeLog, FakeStdin, FakeStdout }
+import system { FakeDisk, FakeEnv, FakeLog, FakeStdin, FakeStdout }
 import unix { FakeStderr }
 
 with Env = FakeEnv.new(),
+  Fs, Disk, FileInfo, FileControl = FakeDisk.new(),
   Log = FakeLog.new(),
   Stdin = FakeStdin.new(""),
   Stderr = FakeStderr {},
