@@ -31,6 +31,23 @@ fn Stretch.ends_after(self, time: Moment) -> Bool {
 
 // The rows are in time order. `interval` is how often a reading is expected.
 pub fn rows(found: Recovery, interval: Duration, stretch: Stretch, now: Moment) -> List<Row> {
+  // Each reading that's shown was recovered, with that number, and is in the stretch.
+  claim every row in result {
+    if row is :reading(shown) {
+      found.entries.get(shown.number - found.first) == some(:kept(shown.reading))
+        and stretch.has(shown.reading.time)
+    }
+  }
+
+  // And none that's in the stretch is left out.
+  claim every index, entry in found.entries {
+    if entry is :kept(reading) and stretch.has(reading.time) {
+      any row in result {
+        row is :reading(shown) and shown.number == found.first + index and shown.reading == reading
+      }
+    }
+  }
+
   kept = kept_readings(found)
   times = kept.map(each => each.reading.time).sorted()
 
@@ -48,6 +65,18 @@ pub fn rows(found: Recovery, interval: Duration, stretch: Stretch, now: Moment) 
 const before_all = Int.min_value()
 
 fn kept_readings(found: Recovery) -> List<Numbered> {
+  claim every each in result {
+    found.entries.get(each.number - found.first) == some(:kept(each.reading))
+  }
+
+  claim every index, entry in found.entries {
+    if entry is :kept(reading) {
+      any each in result {
+        each.number == found.first + index and each.reading == reading
+      }
+    }
+  }
+
   var kept = List<Numbered>()
   for index, entry in found.entries {
     if entry is :kept(reading) { kept.push(Numbered { number: found.first + index, reading }) }
@@ -58,6 +87,8 @@ fn kept_readings(found: Recovery) -> List<Numbered> {
 
 // A lost record's time is lost with it, so go by the whole records on either side.
 fn losses(found: Recovery, kept: [Numbered], stretch: Stretch) -> List<(Int, Row)> {
+  claim result.all(((_, row)) => row is not :reading(_))
+
   found.lost_runs().filter_map(run => {
     index = kept.partition_point(each => each.number < run.first)
     after = kept.get(index - 1)?.reading.time
@@ -79,6 +110,8 @@ fn may_overlap(stretch: Stretch, after: Moment?, before: Moment?) -> Bool {
 fn is_overdue(wait: Duration, interval: Duration) -> Bool { wait > interval + interval / 2 }
 
 fn silences(times: [Moment], interval: Duration, stretch: Stretch) -> List<(Int, Row)> {
+  claim result.all(((_, row)) => row is not :reading(_))
+
   var gaps = List<(Int, Row)>()
   for index in 1..times.size {
     after = times[index - 1]
@@ -101,6 +134,8 @@ fn ends(
   stretch: Stretch,
   now: Moment,
 ) -> List<(Int, Row)> {
+  claim result.all(((_, row)) => row is not :reading(_))
+
   if times.is_empty() { return [(before_all, :nothing_at_all)] }
   first = times[0]
   last = times[times.size - 1]

@@ -72,10 +72,14 @@ fn load(folder: Folder) -> journal.Contents {
 }
 
 fn check(folder: Folder) {
+  claim posix.Posix.pwrite never called
+
   io.write_stdout("{load(folder).recovery.report().join("\n")}\n")
 }
 
 fn print_stretch(folder: Folder, stretch: Stretch) {
+  claim posix.Posix.pwrite never called
+
   contents = load(folder)
   interval = Duration.from_seconds(contents.header.interval)
   rows = export.rows(contents.recovery, interval, stretch, Clock.now())

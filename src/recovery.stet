@@ -35,6 +35,16 @@ pub fn recover(header: Header, slots: [Slot]) -> Recovery {
     }
   }
 
+  // Passing over damage never costs a reading. A whole record is only left behind if the ring holds
+  // something that's at least a lap newer.
+  claim every index, slot in slots {
+    if slot is :whole(record)
+        and (record.number - 1) % header.capacity == index
+        and record.number < result.first {
+      any other in slots { number_in(other) >= record.number + header.capacity }
+    }
+  }
+
   next = resume_at(header, slots)
   first = max(1, next - header.capacity)
   entries = List.filled_by(
@@ -45,11 +55,24 @@ pub fn recover(header: Header, slots: [Slot]) -> Recovery {
   Recovery { first, entries }
 }
 
+spec fn number_in(slot: Slot) -> Int {
+  match slot {
+    :whole(record) => record.number
+    :marker(number) => number
+    :unused | :damaged(_) => 0
+  }
+}
+
 // Writing resumes after the newest record or marker, and after any damaged slots that follow it.
 // One of those may have held a reading that was called saved. Passing over it keeps the gap in
 // view, and never gives its number to another reading.
 fn resume_at(header: Header, slots: [Slot]) -> Int {
   require slots.size == header.capacity
+
+  claim newest_number(slots) < result <= newest_number(slots) + header.capacity + 1
+  claim every passed in newest_number(slots) + 1..result {
+    slots[(passed - 1) % header.capacity] is :damaged(_)
+  }
 
   newest = newest_number(slots)
   var next = newest + 1
@@ -80,6 +103,9 @@ pub fn numbers_to_mark(header: Header, slots: [Slot]) -> List<Number> {
 
 // Returns 0 if there's no record or marker.
 fn newest_number(slots: [Slot]) -> Int {
+  claim result >= 0 and every slot in slots { number_in(slot) <= result }
+  claim result == 0 or any slot in slots { number_in(slot) == result }
+
   var newest = 0
   for slot in slots {
     if slot is :whole(record) { newest = max(newest, record.number) }
