@@ -18,3 +18,19 @@
 - A damaged slot just after the newest whole record may have held the oldest reading or a newer one.
   Nothing can tell which, so it's reported as the loss of the newer number, and the older one as
   replaced.
+- A lost record keeps its number and its slot for a lap. `record` replaces a torn one at the end of
+  the journal with a marker, which is still reported as torn.
+- A write that left no trace at the end of the journal isn't reported, and its number is used again.
+- A reading that wasn't called saved may still be recovered, if all of it reached the disk. If it's
+  sent again, it's kept twice: readings with the same time are never merged.
+- A last line with no line ending is refused, since it may have been cut short. Blank lines are skipped.
+- A wait of more than one and a half intervals between readings is a gap. So is one from the last
+  reading to `--to`, or to now if there's no `--to`, and any part of the stretch before the first.
+- A lost record's time isn't known. An export shows it if the stretch overlaps the time between the
+  whole records on either side of it, or if the clock went back between those.
+- Only one `record` runs at a time. The other commands may run beside it, and it waits while `check`
+  or `export` reads the ring, though not while they print.
+- A slot that the disk can't read is a gap. `record` won't start if some slots can't be read and all
+  the others are lost too.
+- A journal whose header is damaged, or whose size is wrong, is refused and left as it is.
+- Any command creates FOLDER if it's missing.
