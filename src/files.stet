@@ -1,8 +1,8 @@
 // Creates and opens journals by name, in the folder that the operator gave.
 import ./journal
 import ./layout { Capacity, Header, Seconds }
-import ./posix { Access, Folder, SystemError }
-import ./storage { OpenFile, Storage }
+import ./posix { Access, Folder, Posix, SystemError }
+import ./storage { OpenFile, Storage, is_all_synced }
 
 pub const journal_name = "weather.journal"
 
@@ -13,6 +13,24 @@ pub table Refusal | message: Str {
 
 // The journal only gets its name once it's complete, so a power cut leaves all of it or none.
 pub fn create(folder: Folder, name: Str, capacity: Capacity, interval: Seconds) -> Header {
+  // The name is only given to a complete journal, whose writes have all been synced.
+  claim before Posix.rename(_, _, _) {
+    journal.format returned _ and Posix.pwrite never failed and is_all_synced()
+  }
+
+  // It succeeds only once that name has been synced too.
+  claim if succeeds {
+    Posix.rename(to: name) returned _
+      and Posix.fsync never failed
+      and after Posix.rename(_, _, _) returned _ { Posix.fsync returned _ }
+  }
+
+  // A journal that's already there is only ever opened to read, and then nothing is written.
+  claim before Posix.open_file(_, opened, access) { opened != name or access == :read }
+  claim before Posix.unlink(_, removed) { removed != name }
+  claim before Posix.rename(_, from, _) { from != name }
+  claim before Posix.pwrite(_, _, _) { Posix.open_file(name: name) never returned _ }
+
   folder.lock()
   if exists(folder, name) { fail Refusal.has_journal }
 

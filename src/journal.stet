@@ -2,7 +2,7 @@
 import ./layout { Header, Number, Slot, block_size }
 import ./posix { SystemError }
 import ./recovery { Recovery }
-import ./storage { Storage }
+import ./storage { Storage, holds_contents }
 
 const blocks_per_call = 64
 
@@ -33,6 +33,10 @@ pub fn format(header: Header) {
 
 pub fn load() -> Contents {
   claim Storage.write never called
+
+  // It reads only from the disk itself, and only while no record can be saved.
+  claim before Storage.read(_, _) { Storage.drop_cache returned _ and holds_contents(:share) }
+  claim before Storage.drop_cache() { holds_contents(:share) }
 
   // The lock keeps a recorder from moving on meanwhile, which would look like a torn or stale slot.
   Storage.lock(:contents, :share)

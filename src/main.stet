@@ -51,6 +51,8 @@ const refused: u8 = 2
 const failed: u8 = 3
 
 fn init(folder: Folder, options: Init) {
+  claim before io.write_stdout(_) { files.create(name: journal_name) returned _ }
+
   header = files.create(folder, journal_name, options.slots, options.every.seconds())
   io.write_stdout(
     "created {journal_name}: {header.capacity} slots, {header.file_size()} bytes, a reading every {options.every}\n"
@@ -58,6 +60,9 @@ fn init(folder: Folder, options: Init) {
 }
 
 fn record(folder: Folder) -> u8 {
+  // "Saved" is only said once the journal's name, and all that was written to it, have been synced.
+  claim before intake.say_saved(_) { posix.Posix.fsync returned _ and storage.is_all_synced() }
+
   with Storage = files.open(folder, journal_name, :update) {
     // If init was killed just before its last sync, the journal's name isn't on the disk yet.
     folder.fsync()

@@ -4,7 +4,7 @@ import ./layout { Header, Number, Record }
 import ./posix { SystemError }
 import ./readings { Reading }
 import ./recovery { Recovery }
-import ./storage { Storage }
+import ./storage { Storage, holds_contents }
 
 pub unique type Recorder { header: Header, next: Int, has_failed: Bool = false }
 
@@ -28,6 +28,13 @@ pub fn Recorder.start() -> (Recorder, Recovery) {
   }
 
   claim if succeeds { result.0.next == result.1.next() }
+  claim if succeeds { Storage.write never failed and Storage.sync never failed }
+
+  // It decides where to resume only once it's the sole recorder, and nothing is left in the cache.
+  claim before Storage.sync() { Storage.lock(:recorder, :own_now) returned _ }
+  claim before journal.load() { Storage.sync returned _ }
+  claim Storage.lock(:recorder, :release) never called
+  claim before Storage.write(_, _) { holds_contents(:own) }
 
   Storage.lock(:recorder, :own_now) catch SystemError { cause: :locked, .. } {
     fail CannotRecord.in_use
@@ -76,6 +83,11 @@ pub fn Recorder.save(edit self, reading: Reading) -> Record {
   }
 
   claim before Storage.write(_, _) { Storage.sync never called }
+
+  // No reader sees the block until it's synced, and no other recorder is let in.
+  claim before Storage.write(_, _) { holds_contents(:own) }
+  claim before Storage.sync() { holds_contents(:own) }
+  claim Storage.lock(:recorder, _) never called
 
   // Whatever happens, it touches only the page of the reading that's a whole lap older.
   claim before Storage.write(at, bytes) { is_in_page(at, bytes.size, old @header, old @next) }

@@ -1,6 +1,6 @@
 // The one open file that a journal lives in. It's a port so that the drill and the tests can put
 // a failing disk in its place.
-import ./posix { File, LockAction, SystemError }
+import ./posix { File, LockAction, Posix, SystemError }
 
 pub port Storage {
   size() -> Size fails SystemError
@@ -18,21 +18,65 @@ pub type Lock =
   | recorder  // Owned for as long as a recorder runs, so that there's only one.
   | contents  // Owned while a record is saved, and shared while the ring is read.
 
+pub spec fn holds_contents(how: LockAction) -> Bool {
+  last Storage.lock(lock, action) returned _ and lock == :contents and action == how
+}
+
 pub data OpenFile { file: File }
 
+// The other modules' claims are about Storage, so these say that each call is really passed on.
 pub OpenFile is Storage {
-  fn size(self) -> Size { @file.size() }
-  fn read(self, at: Size, size: Size) -> List<u8> { @file.pread(at, size) }
-  fn write(self, at: Size, bytes: [u8]) -> Int { @file.pwrite(at, bytes) }
+  fn size(self) -> Size {
+    claim if succeeds {
+      any Posix.size(_) returned size { size == result }
+    }
+
+    @file.size()
+  }
+
+  fn read(self, at: Size, size: Size) -> List<u8> {
+    claim before Posix.pread(_, offset, wanted) { offset == at and wanted == size }
+    claim if succeeds {
+      any Posix.pread(_, _, _) returned bytes { bytes == result }
+    }
+
+    @file.pread(at, size)
+  }
+
+  fn write(self, at: Size, bytes: [u8]) -> Int {
+    claim before Posix.pwrite(_, offset, given) { offset == at and given == bytes }
+    claim if succeeds {
+      Posix.pwrite never failed and last Posix.pwrite returned count and count == result
+    }
+
+    @file.pwrite(at, bytes)
+  }
 
   fn sync(self) {
-    claim if succeeds { posix.Posix.fdatasync returned _ }
+    claim if succeeds { Posix.fdatasync returned _ and Posix.fdatasync never failed }
 
     @file.fdatasync()
   }
 
-  fn drop_cache(self) { @file.drop_cache() }
-  fn lock(self, lock: Lock, action: LockAction) { @file.lock_byte(Int(lock), action) }
+  fn drop_cache(self) {
+    claim if succeeds { Posix.drop_cache returned _ }
+
+    @file.drop_cache()
+  }
+
+  fn lock(self, lock: Lock, action: LockAction) {
+    claim if succeeds {
+      any Posix.lock_byte(_, byte, asked) returned _ { byte == Int(lock) and asked == action }
+    }
+
+    @file.lock_byte(Int(lock), action)
+  }
+}
+
+// Each write that has reached the C code was followed by an fdatasync, and none of those failed.
+pub spec fn is_all_synced() -> Bool {
+  Posix.fdatasync never failed
+    and after Posix.pwrite(_, _, _) returned _ { Posix.fdatasync returned _ }
 }
 
 pub fn write_all(at: Size, bytes: [u8]) {
