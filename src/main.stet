@@ -63,12 +63,27 @@ fn record(folder: Folder) -> u8 {
   // "Saved" is only said once the journal's name, and all that was written to it, have been synced.
   claim before intake.say_saved(_) { posix.Posix.fsync returned _ and storage.is_all_synced() }
 
+  // The report is shown before anything is recorded.
+  claim before intake.save_all(_) {
+    any Recorder.start() returned started { warn_of(started.1.report()) returned _ }
+  }
+
   with Storage = files.open(folder, journal_name, :update) {
     // If init was killed just before its last sync, the journal's name isn't on the disk yet.
     folder.fsync()
     var (writer, found) = Recorder.start()
-    for line in found.report() { io.print_error("hut: {line}") }
+    warn_of(found.report())
     if intake.save_all(edit writer) == 0 { 0 } else { bad_lines }
+  }
+}
+
+fn warn_of(lines: [Text]) {
+  claim every line in lines { io.print_error("hut: {line}") called }
+
+  for index, line in lines {
+    invariant every done in lines[..index] { io.print_error("hut: {done}") called }
+
+    io.print_error("hut: {line}")
   }
 }
 
@@ -78,6 +93,11 @@ fn load(folder: Folder) -> journal.Contents {
 
 fn check(folder: Folder) {
   claim posix.Posix.pwrite never called
+  claim if succeeds {
+    any load(_) returned found {
+      io.printed() == "{found.recovery.report().join("\n")}\n".bytes
+    }
+  }
 
   io.write_stdout("{load(folder).recovery.report().join("\n")}\n")
 }

@@ -130,9 +130,43 @@ fn entry_for(number: Int, slot: Slot) -> Entry {
 // Consecutive numbers that were lost in the same way.
 pub data LostRun { first: Int, last: Int, loss: Loss }
 
+pub spec fn LostRun.names(self, number: Int, loss: Loss) -> Bool {
+  @first <= number <= @last and @loss == loss
+}
+
+// Each of the run's numbers really was lost, in the way that it says.
+pub spec fn Recovery.confirms(self, run: LostRun) -> Bool {
+  @first <= run.first <= run.last < @first + @entries.size
+    and every index in run.first - @first..run.last - @first + 1 {
+      @entries[index] == :lost(run.loss)
+    }
+}
+
 pub fn Recovery.lost_runs(self) -> List<LostRun> {
+  // Every lost number is in a run, with its cause, and no other number is.
+  claim every index, entry in @entries {
+    if entry is :lost(loss) {
+      any run in result { run.names(@first + index, loss) }
+    }
+  }
+
+  claim every run in result { @confirms(run) }
+
   var runs = List<LostRun>()
   for index, entry in @entries {
+    invariant every run in runs { @confirms(run) }
+    invariant if index > 0 and @entries[index - 1] is :lost(loss) {
+      runs.size > 0
+        and runs[runs.size - 1].last == @first + index - 1
+        and runs[runs.size - 1].loss == loss
+    }
+
+    invariant every done in 0..index {
+      if @entries[done] is :lost(loss) {
+        any run in runs { run.names(@first + done, loss) }
+      }
+    }
+
     :lost(loss) = entry else continue
     if index > 0 and @entries[index - 1] == entry {
       runs[runs.size - 1].last += 1
@@ -144,7 +178,16 @@ pub fn Recovery.lost_runs(self) -> List<LostRun> {
   runs
 }
 
-pub fn LostRun.text(self) -> Text { "lost {numbers_text(@first, @last)}: {@loss.explanation}" }
+pub fn LostRun.text(self) -> Text {
+  claim result
+    == if @first == @last {
+      "lost #{@first}: {@loss.explanation}"
+    } else {
+      "lost #{@first} to #{@last}: {@loss.explanation}"
+    }
+
+  "lost {numbers_text(@first, @last)}: {@loss.explanation}"
+}
 
 fn numbers_text(first: Int, last: Int) -> Text {
   if first == last { "#{first}" } else { "#{first} to #{last}" }
@@ -152,6 +195,13 @@ fn numbers_text(first: Int, last: Int) -> Text {
 
 // The lines that tell the operator what was recovered.
 pub fn Recovery.report(self) -> List<Text> {
+  // Every lost number is named in a line, with its cause.
+  claim every index, entry in @entries {
+    if entry is :lost(loss) {
+      any run in @lost_runs() { run.names(@first + index, loss) and result.has(run.text()) }
+    }
+  }
+
   whole = @entries.count(entry => entry is :kept(_))
   var summary = "recovered {whole.with_noun("whole reading", "whole readings")}"
   if not @entries.is_empty() { summary.add(" out of {numbers_text(@first, @next() - 1)}") }
