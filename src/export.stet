@@ -1,4 +1,5 @@
 // Picks out a stretch of time, with its gaps, and words it as CSV.
+import ./gaps { may_be_from, may_have_had }
 import ./readings { Reading, Value, time_text }
 import ./recovery { LostRun, Recovery }
 
@@ -48,6 +49,19 @@ pub fn rows(found: Recovery, interval: Duration, stretch: Stretch, now: Moment) 
     }
   }
 
+  // Each lost record that may have been in the stretch is named, and no loss is made up.
+  claim every index, entry in found.entries {
+    every time: Moment {
+      if entry is :lost(loss) and stretch.has(time) and may_be_from(found, index, time) {
+        any row in result { row is :lost(run) and run.names(found.first + index, loss) }
+      }
+    }
+  }
+
+  claim every row in result {
+    if row is :lost(run) { found.confirms(run) }
+  }
+
   kept = kept_readings(found)
   times = kept.map(each => each.reading.time).sorted()
 
@@ -65,6 +79,7 @@ pub fn rows(found: Recovery, interval: Duration, stretch: Stretch, now: Moment) 
 const before_all = Int.min_value()
 
 fn kept_readings(found: Recovery) -> List<Numbered> {
+  claim is_by_number(result)
   claim every each in result {
     found.entries.get(each.number - found.first) == some(:kept(each.reading))
   }
@@ -79,15 +94,47 @@ fn kept_readings(found: Recovery) -> List<Numbered> {
 
   var kept = List<Numbered>()
   for index, entry in found.entries {
+    invariant is_by_number(kept) and every each in kept { each.number < found.first + index }
+
     if entry is :kept(reading) { kept.push(Numbered { number: found.first + index, reading }) }
   }
 
   kept
 }
 
+spec fn is_by_number(kept: [Numbered]) -> Bool {
+  every later in 0..kept.size {
+    every earlier in 0..later { kept[earlier].number < kept[later].number }
+  }
+}
+
+// These are all of the recovered readings, in the order of their numbers.
+spec fn are_kept(found: Recovery, kept: [Numbered]) -> Bool {
+  is_by_number(kept)
+    and (every each in kept {
+      found.entries.get(each.number - found.first) == some(:kept(each.reading))
+    })
+    and (every index, entry in found.entries {
+      if entry is :kept(reading) {
+        any each in kept {
+          each.number == found.first + index and each.reading == reading
+        }
+      }
+    })
+}
+
 // A lost record's time is lost with it, so go by the whole records on either side.
 fn losses(found: Recovery, kept: [Numbered], stretch: Stretch) -> List<(Int, Row)> {
-  claim result.all(((_, row)) => row is not :reading(_))
+  proved require are_kept(found, kept)
+
+  claim every (_, row) in result { row is :lost(run) and found.confirms(run) }
+  claim every index, entry in found.entries {
+    every time: Moment {
+      if entry is :lost(loss) and stretch.has(time) and may_be_from(found, index, time) {
+        any (_, row) in result { row is :lost(run) and run.names(found.first + index, loss) }
+      }
+    }
+  }
 
   found.lost_runs().filter_map(run => {
     index = kept.partition_point(each => each.number < run.first)
@@ -99,6 +146,10 @@ fn losses(found: Recovery, kept: [Numbered], stretch: Stretch) -> List<(Int, Row
 }
 
 fn may_overlap(stretch: Stretch, after: Moment?, before: Moment?) -> Bool {
+  claim every time: Moment {
+    if stretch.has(time) and may_have_had(time, after, before) { result }
+  }
+
   // If the clock went back meanwhile, the lost reading could have had any time.
   if after is some(start) and before is some(end) and end < start { return true }
   if after is some(start) and not stretch.ends_after(start) { return false }
@@ -110,7 +161,7 @@ fn may_overlap(stretch: Stretch, after: Moment?, before: Moment?) -> Bool {
 fn is_overdue(wait: Duration, interval: Duration) -> Bool { wait > interval + interval / 2 }
 
 fn silences(times: [Moment], interval: Duration, stretch: Stretch) -> List<(Int, Row)> {
-  claim result.all(((_, row)) => row is not :reading(_))
+  claim every (_, row) in result { row is :silence(_, _) }
 
   var gaps = List<(Int, Row)>()
   for index in 1..times.size {
@@ -134,7 +185,7 @@ fn ends(
   stretch: Stretch,
   now: Moment,
 ) -> List<(Int, Row)> {
-  claim result.all(((_, row)) => row is not :reading(_))
+  claim every (_, row) in result { row is not :reading(_) | :lost(_) }
 
   if times.is_empty() { return [(before_all, :nothing_at_all)] }
   first = times[0]

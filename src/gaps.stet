@@ -1,0 +1,31 @@
+// What counts as a gap, in the terms of NOTES.md. Only claims use this, and it shares no code with
+// the export that it judges.
+import ./recovery { Recovery }
+
+// The time of the reading at this index, if there's one.
+pub spec fn time_at(found: Recovery, index: Int) -> Moment? {
+  if found.entries.get(index) is some(:kept(reading)) { reading.time } else { none }
+}
+
+// Every record between these indexes was lost, and each is a whole record or just past an end.
+pub spec fn is_hole(found: Recovery, left: Int, right: Int) -> Bool {
+  (left == -1 or time_at(found, left) is not none)
+    and (right == found.entries.size or time_at(found, right) is not none)
+    and every index in left + 1..right { time_at(found, index) is none }
+}
+
+// Whether a record that was lost between readings of these times may have had this one.
+pub spec fn may_have_had(time: Moment, after: Moment?, before: Moment?) -> Bool {
+  (after else time) <= time <= (before else time)
+    or (after is some(start) and before is some(end) and end < start)
+}
+
+// The lost record at this index may have been a reading of this time.
+pub spec fn may_be_from(found: Recovery, index: Int, time: Moment) -> Bool {
+  any left in -1..index {
+    any right in index + 1..=found.entries.size {
+      is_hole(found, left, right)
+        and may_have_had(time, time_at(found, left), time_at(found, right))
+    }
+  }
+}
