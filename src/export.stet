@@ -1,5 +1,8 @@
 // Picks out a stretch of time, with its gaps, and words it as CSV.
-import ./gaps { may_be_from, may_have_had }
+import ./gaps {
+  are_neighbors, has_no_readings, has_time, is_earliest, is_latest, is_long_wait, may_be_from,
+  may_have_had,
+}
 import ./readings { Reading, Value, time_text }
 import ./recovery { LostRun, Recovery }
 
@@ -32,6 +35,8 @@ fn Stretch.ends_after(self, time: Moment) -> Bool {
 
 // The rows are in time order. `interval` is how often a reading is expected.
 pub fn rows(found: Recovery, interval: Duration, stretch: Stretch, now: Moment) -> List<Row> {
+  require interval > 0s
+
   // Each reading that's shown was recovered, with that number, and is in the stretch.
   claim every row in result {
     if row is :reading(shown) {
@@ -49,7 +54,7 @@ pub fn rows(found: Recovery, interval: Duration, stretch: Stretch, now: Moment) 
     }
   }
 
-  // Each lost record that may have been in the stretch is named, and no loss is made up.
+  // Each lost record that may have been in the stretch is named.
   claim every index, entry in found.entries {
     every time: Moment {
       if entry is :lost(loss) and stretch.has(time) and may_be_from(found, index, time) {
@@ -58,22 +63,83 @@ pub fn rows(found: Recovery, interval: Duration, stretch: Stretch, now: Moment) 
     }
   }
 
-  claim every row in result {
-    if row is :lost(run) { found.confirms(run) }
+  // Each long wait between readings has a row, if any of it is in the stretch.
+  claim every after: Moment, before: Moment, time: Moment {
+    if are_neighbors(found, after, before)
+        and is_long_wait(after, before, interval)
+        and after < time < before
+        and stretch.has(time) {
+      result.has(:silence(after, before))
+    }
   }
 
+  // So does any of the stretch that's before the first reading, and a long wait after the last.
+  claim every first: Moment {
+    if is_earliest(found, first) and stretch.opens_before(first) {
+      result.has(:nothing_before(first, found.first > 1))
+    }
+  }
+
+  claim every last: Moment {
+    if is_latest(found, last) and is_long_wait(last, stretch.to else now, interval) {
+      result.has(:nothing_after(last))
+    }
+  }
+
+  claim if has_no_readings(found) { result.has(:nothing_at_all) }
+
+  // And no gap is made up.
+  claim every row in result { is_true(row, found, interval) }
+
   kept = kept_readings(found)
-  times = kept.map(each => each.reading.time).sorted()
 
   // Each row has the time that it sorts by. A gap has that of the reading that it follows.
   var timeline = kept
     .filter(each => stretch.has(each.reading.time))
     .map(each => (each.reading.time.micros(), Row.reading(each)))
   timeline.append(losses(found, kept, stretch))
-  timeline.append(silences(times, interval, stretch))
-  timeline.append(ends(times, found.first > 1, interval, stretch, now))
+  times = kept.map(each => each.reading.time).sorted()
+  timeline.append(silences(proof_only(found), times, interval, stretch))
+  timeline.append(ends(found, times, interval, stretch, now))
+  in_time_order(timeline)
+}
+
+fn in_time_order(take timeline: List<(Int, Row)>) -> List<Row> {
+  claim every (_, row) in old timeline { result.has(row) }
+  claim every row in result {
+    any (_, given) in old timeline { given == row }
+  }
+
   timeline.sort_by_int(((time, _)) => time)
   timeline.map(((_, row)) => row)
+}
+
+spec fn Stretch.opens_before(self, time: Moment) -> Bool {
+  (@from is some(from) and from < time) or (@to is some(to) and to <= time)
+}
+
+spec fn is_true(row: Row, found: Recovery, interval: Duration) -> Bool {
+  match row {
+    :reading(_) => true
+    :lost(run) => found.confirms(run)
+    :silence(after, before) =>
+      are_neighbors(found, after, before) and is_long_wait(after, before, interval)
+    :nothing_before(first, was_replaced) =>
+      is_earliest(found, first) and was_replaced == (found.first > 1)
+    :nothing_after(last) => is_latest(found, last)
+    :nothing_at_all => has_no_readings(found)
+  }
+}
+
+// These are the times of all the recovered readings, in order.
+spec fn are_times(found: Recovery, times: [Moment]) -> Bool {
+  (every later in 0..times.size {
+    every earlier in 0..later { times[earlier] <= times[later] }
+  })
+    and (every time in times { has_time(found, time) })
+    and (every entry in found.entries {
+      if entry is :kept(reading) { times.has(reading.time) }
+    })
 }
 
 const before_all = Int.min_value()
@@ -160,11 +226,36 @@ fn may_overlap(stretch: Stretch, after: Moment?, before: Moment?) -> Bool {
 // Half an interval is allowed for a reading that's merely late.
 fn is_overdue(wait: Duration, interval: Duration) -> Bool { wait > interval + interval / 2 }
 
-fn silences(times: [Moment], interval: Duration, stretch: Stretch) -> List<(Int, Row)> {
-  claim every (_, row) in result { row is :silence(_, _) }
+fn silences(
+  found: ProofOnly<Recovery>,
+  times: [Moment],
+  interval: Duration,
+  stretch: Stretch,
+) -> List<(Int, Row)> {
+  proved require are_times(found, times), interval > 0s
+
+  claim every (_, row) in result { row is :silence(_, _) and is_true(row, found, interval) }
+  claim every after: Moment, before: Moment, time: Moment {
+    if are_neighbors(found, after, before)
+        and is_long_wait(after, before, interval)
+        and after < time < before
+        and stretch.has(time) {
+      any (_, row) in result { row == :silence(after, before) }
+    }
+  }
 
   var gaps = List<(Int, Row)>()
   for index in 1..times.size {
+    invariant every done in 1..index {
+      every time: Moment {
+        if is_long_wait(times[done - 1], times[done], interval)
+            and times[done - 1] < time < times[done]
+            and stretch.has(time) {
+          any (_, row) in gaps { row == :silence(times[done - 1], times[done]) }
+        }
+      }
+    }
+
     after = times[index - 1]
     before = times[index]
     if is_overdue(before - after, interval)
@@ -174,25 +265,60 @@ fn silences(times: [Moment], interval: Duration, stretch: Stretch) -> List<(Int,
     }
   }
 
+  prove every after: Moment, before: Moment {
+    if after < before and are_neighbors(found, after, before) {
+      any index in 1..times.size { times[index - 1] == after and times[index] == before }
+    }
+  } by {
+    neighbors_are_adjacent(found, times, after, before)
+  }
+
   gaps
+}
+
+proof fn neighbors_are_adjacent(found: Recovery, times: [Moment], after: Moment, before: Moment) {
+  require are_times(found, times), after < before, are_neighbors(found, after, before)
+
+  claim any index in 1..times.size { times[index - 1] == after and times[index] == before }
+
+  prove times.has(after) and times.has(before)
+
+  if times.find(before) is some(index) { prove index > 0 and times[index - 1] == after }
 }
 
 // The gaps where the stretch reaches past the first or the last reading.
 fn ends(
+  found: Recovery,
   times: [Moment],
-  was_replaced: Bool,
   interval: Duration,
   stretch: Stretch,
   now: Moment,
 ) -> List<(Int, Row)> {
-  claim every (_, row) in result { row is not :reading(_) | :lost(_) }
+  proved require are_times(found, times), interval > 0s
+
+  claim every (_, row) in result { row is not :reading(_) and is_true(row, found, interval) }
+  claim every first: Moment {
+    if is_earliest(found, first) and stretch.opens_before(first) {
+      any (_, row) in result { row == :nothing_before(first, found.first > 1) }
+    }
+  }
+
+  claim every last: Moment {
+    if is_latest(found, last) and is_long_wait(last, stretch.to else now, interval) {
+      any (_, row) in result { row == :nothing_after(last) }
+    }
+  }
+
+  claim if has_no_readings(found) {
+    any (_, row) in result { row == :nothing_at_all }
+  }
 
   if times.is_empty() { return [(before_all, :nothing_at_all)] }
   first = times[0]
   last = times[times.size - 1]
   var gaps = List<(Int, Row)>()
   if (stretch.from else first) < first or not stretch.ends_after(first) {
-    gaps.push((before_all, :nothing_before(first, was_replaced)))
+    gaps.push((before_all, :nothing_before(first, found.first > 1)))
   }
 
   if is_overdue((stretch.to else now) - last, interval) or not stretch.starts_by(last) {

@@ -29,3 +29,35 @@ pub spec fn may_be_from(found: Recovery, index: Int, time: Moment) -> Bool {
     }
   }
 }
+
+pub spec fn has_time(found: Recovery, time: Moment) -> Bool {
+  any entry in found.entries { entry is :kept(reading) and reading.time == time }
+}
+
+pub spec fn has_no_readings(found: Recovery) -> Bool {
+  every entry in found.entries { entry is :lost(_) }
+}
+
+pub spec fn is_earliest(found: Recovery, time: Moment) -> Bool {
+  has_time(found, time) and every entry in found.entries {
+    if entry is :kept(reading) { time <= reading.time }
+  }
+}
+
+pub spec fn is_latest(found: Recovery, time: Moment) -> Bool {
+  has_time(found, time) and every entry in found.entries {
+    if entry is :kept(reading) { reading.time <= time }
+  }
+}
+
+// There are readings of both these times, and none between them.
+pub spec fn are_neighbors(found: Recovery, after: Moment, before: Moment) -> Bool {
+  has_time(found, after) and has_time(found, before) and every entry in found.entries {
+    if entry is :kept(reading) { reading.time <= after or before <= reading.time }
+  }
+}
+
+// It's more than one and a half intervals.
+pub spec fn is_long_wait(from: Moment, to: Moment, interval: Duration) -> Bool {
+  2 * (to.micros() - from.micros()) > 3 * interval.micros()
+}
