@@ -54,6 +54,15 @@ pub fn rows(found: Recovery, interval: Duration, stretch: Stretch, now: Moment) 
     }
   }
 
+  // They come in time order.
+  claim every later in 0..result.size {
+    every earlier in 0..later {
+      if result[earlier] is :reading(one) and result[later] is :reading(next) {
+        one.reading.time <= next.reading.time
+      }
+    }
+  }
+
   // Each lost record that may have been in the stretch is named.
   claim every index, entry in found.entries {
     every time: Moment {
@@ -105,6 +114,18 @@ pub fn rows(found: Recovery, interval: Duration, stretch: Stretch, now: Moment) 
 }
 
 fn in_time_order(take timeline: List<(Int, Row)>) -> List<Row> {
+  proved require every (time, row) in timeline {
+    if row is :reading(shown) { time == shown.reading.time.micros() }
+  }
+
+  claim every later in 0..result.size {
+    every earlier in 0..later {
+      if result[earlier] is :reading(one) and result[later] is :reading(next) {
+        one.reading.time <= next.reading.time
+      }
+    }
+  }
+
   claim every (_, row) in old timeline { result.has(row) }
   claim every row in result {
     any (_, given) in old timeline { given == row }
