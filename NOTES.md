@@ -5,6 +5,9 @@
   a power cut usually leaves. So a journal is told how often to expect a reading.
 - **May readings come out of time order?** We say yes. The hut's clock may jump after a power cut,
   and if order were required, one date far in the future would block every later reading.
+- **Does "just as I gave it" cover the last digits of a time?** We say no. A time is kept to the
+  microsecond, and a leap second as the second after it. The `saved` line shows what was kept. If
+  such lines were refused, a sender that prints nanoseconds would lose nearly all of its readings.
 
 ## Rules that must always hold
 1. A reading that I was told is saved survives a power cut, until the ring comes around to it.

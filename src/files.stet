@@ -15,7 +15,10 @@ pub table Refusal | message: Str {
 pub fn create(folder: Folder, name: Str, capacity: Capacity, interval: Seconds) -> Header {
   // The name is only given to a complete journal, whose writes have all been synced.
   claim before Posix.rename(_, _, _) {
-    journal.format returned _ and Posix.pwrite never failed and is_all_synced()
+    journal.format returned _
+      and Posix.pwrite never failed
+      and Posix.fdatasync never failed
+      and is_all_synced()
   }
 
   // It succeeds only once that name has been synced too.

@@ -15,6 +15,11 @@ pub fn save_all(edit recorder: Recorder) -> Int {
   claim before say_saved(_) { Storage.sync never failed and Storage.write never failed }
   claim never uses Stdout except [say_saved]
 
+  // What's saved is what the latest line says.
+  claim before Recorder.save(_, reading) {
+    last next_line returned some(line) and readings.says(line, reading)
+  }
+
   var input = io.stdin(), line_number = 0, refused_count = 0
   while next_line(edit input) is some(line) {
     line_number += 1
@@ -43,5 +48,14 @@ fn next_line(edit input: io.Reader) -> List<u8>? {
 }
 
 fn say_saved(record: Record) {
+  claim before io.write_stdout(line) {
+    any readings.time_text(_) returned when {
+      line == "saved #{record.number} {when}\n".bytes
+        and readings.is_time(when, record.reading.time)
+    }
+  }
+
+  claim if succeeds { io.write_stdout returned _ }
+
   io.write_stdout("saved #{record.number} {readings.time_text(record.reading.time)}\n")
 }

@@ -13,7 +13,7 @@
 must not panic
 
 import crc
-import ./readings { Reading, Value, Temperature, Humidity, Pressure, Wind }
+import ./readings { Reading, Time, Value, Temperature, Humidity, Pressure, Wind }
 
 // The kernel writes whole pages, and a power cut can ruin all of the page that's being written. So
 // a record has a page to itself, and saving one never puts its neighbors at risk.
@@ -128,7 +128,7 @@ type Fields = [Int; 8]
 
 fn record_in(fields: Fields) -> Record? {
   reading = Reading {
-    time: try Moment.checked_from_micros(fields[3]),
+    time: try Time.of(try Moment.checked_from_micros(fields[3])),
     temperature: try measurement_in(fields[4], value => Temperature.of(value)),
     humidity: try measurement_in(fields[5], value => Humidity.of(value)),
     pressure: try measurement_in(fields[6], value => Pressure.of(value)),

@@ -1,4 +1,5 @@
 import codec
+import time
 
 const header = Header { id: 7, capacity: 5, interval: 600 }
 
@@ -72,6 +73,12 @@ test "a right checksum doesn't excuse an impossible field" {
   expect header.decode_slot(0, seal(fields)) is :whole(_)
   fields[each(2..8)] = Int.max_value()
   expect header.decode_slot(0, seal(fields)) == :damaged(:stray)
+}
+
+test "a record whose time can't be shown is stray" {
+  micros = each(time.min_millis * 1000 - 1, (time.max_millis + 1) * 1000)
+  expect header.decode_slot(0, seal([record_tag, 7, 1, micros, 0, 0, 70_000, 0]))
+    == :damaged(:stray)
 }
 
 test "only a sound header is accepted" {

@@ -3,6 +3,9 @@ import time
 
 pub type Value = Decimal(2)
 
+// The years 0 to 9999, which are all that RFC 3339 can spell.
+pub type Time = Moment where time.min_millis <= it.ms() <= time.max_millis
+
 // The ranges are wider than any weather at a hut, so a value outside them is a sensor's fault.
 pub type Temperature = Value where -100 <= it <= 70  // degrees Celsius
 pub type Humidity = Value where 0 <= it <= 100       // percent
@@ -11,7 +14,7 @@ pub type Wind = Value where 0 <= it <= 150           // meters per second
 
 // A measurement is none if its sensor gave nothing, as when the wind vane is iced up.
 pub data Reading {
-  time: Moment,
+  time: Time,
   temperature: Temperature?,
   humidity: Humidity?,
   pressure: Pressure?,
@@ -34,6 +37,9 @@ pub table BadLine | message: Str {
 pub fn parse(line: [u8]) -> Reading {
   claim if not line.ends_with("\n") { fails }
 
+  // The reading is what the line's five words say, each in its own field.
+  claim if succeeds { says(line, result) }
+
   if not line.ends_with("\n") { fail BadLine.unfinished }
   text = line.utf8() else fail BadLine.wrong_fields
   [when, temperature, humidity, pressure, wind] = text.words().list() else fail BadLine.wrong_fields
@@ -46,6 +52,30 @@ pub fn parse(line: [u8]) -> Reading {
   }
 }
 
+pub spec fn says(line: [u8], reading: Reading) -> Bool {
+  words = line.word_list()
+  words.size == 5
+    and is_time(words[0], reading.time)
+    and is_measurement(words[1], reading.temperature)
+    and is_measurement(words[2], reading.humidity)
+    and is_measurement(words[3], reading.pressure)
+    and is_measurement(words[4], reading.wind)
+}
+
+// By RFC 3339, the word means this time, to the microsecond.
+pub spec fn is_time(word: [u8], moment: Moment) -> Bool {
+  time.parsed_timestamp(word) is some((seconds, nanos, _))
+    and moment.micros() == seconds * 1_000_000 + nanos / 1000
+}
+
+pub spec fn is_number(word: [u8], value: Value) -> Bool {
+  word.utf8() is some(text) and Value.read(text) == value
+}
+
+spec fn is_measurement(word: [u8], value: Value?) -> Bool {
+  if value is some(measured) { is_number(word, measured) } else { word == "-".bytes }
+}
+
 fn measurement<T: Plain>(word: Str, in_range: fn(Value) -> T?, out_of_range: BadLine) -> T? {
   if word == "-" { return none }
   value = Value.read(word) else fail BadLine.bad_number
@@ -53,4 +83,14 @@ fn measurement<T: Plain>(word: Str, in_range: fn(Value) -> T?, out_of_range: Bad
 }
 
 // Formats a time in UTC, with a fraction of a second only if it has one.
-pub fn time_text(moment: Moment) -> Text { "{time.Timestamp.of(moment)}" }
+pub fn time_text(moment: Moment) -> Text {
+  claim if time.min_millis <= moment.ms() <= time.max_millis { is_time(result, moment) }
+  claim time.has_only_timestamp_bytes(result)
+
+  stamp = time.Timestamp.of(moment)
+  text = "{stamp}"
+  prove time.Timestamp.parse(text) == stamp
+  prove time.parsed_timestamp(text) is some((seconds, nanos, _))
+    and (seconds, nanos) == time.seconds_and_nanos(moment)
+  text
+}

@@ -56,3 +56,12 @@ test "a time is shown in UTC" {
   expect time_text(half_past_five) == "2027-01-06T05:30:00Z"
   expect time_text(half_past_five + 250ms) == "2027-01-06T05:30:00.25Z"
 }
+
+fn time_kept(when: Str) -> Text { time_text(parse("{when} - - - -\n").time) }
+
+test time_kept {
+  "0000-01-01T00:00:00Z"           => "0000-01-01T00:00:00Z"
+  "9999-12-31T23:59:59.999999Z"    => "9999-12-31T23:59:59.999999Z"
+  "2027-01-06T05:30:00.123456789Z" => "2027-01-06T05:30:00.123456Z"
+  "2016-12-31T23:59:60Z"           => "2017-01-01T00:00:00Z"
+}

@@ -73,10 +73,9 @@ pub OpenFile is Storage {
   }
 }
 
-// Each write that has reached the C code was followed by an fdatasync, and none of those failed.
+// Each write that has reached the C code was followed by an fdatasync that succeeded.
 pub spec fn is_all_synced() -> Bool {
-  Posix.fdatasync never failed
-    and after Posix.pwrite(_, _, _) returned _ { Posix.fdatasync returned _ }
+  after Posix.pwrite(_, _, _) returned _ { Posix.fdatasync returned _ }
 }
 
 pub fn write_all(at: Size, bytes: [u8]) {
