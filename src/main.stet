@@ -107,9 +107,29 @@ fn check(folder: Folder) {
 fn print_stretch(folder: Folder, stretch: Stretch) {
   claim posix.Posix.pwrite never called
 
+  // It prints the heading and then every row, for this stretch of what's in the journal.
+  claim before export.rows(found, interval, asked, now) {
+    asked == stretch and Clock.now returned now and any load(_) returned contents {
+      found == contents.recovery and interval == Duration.from_seconds(contents.header.interval)
+    }
+  }
+
+  claim if succeeds {
+    any export.rows(_, _, _, _) returned rows { io.printed() == csv_of(rows) }
+  }
+
   contents = load(folder)
   interval = Duration.from_seconds(contents.header.interval)
-  rows = export.rows(contents.recovery, interval, stretch, Clock.now())
+  print_rows(export.rows(contents.recovery, interval, stretch, Clock.now()))
+}
+
+spec fn csv_of(rows: [export.Row]) -> [u8] {
+  export.heading.bytes + rows.flat_map(row => row.csv().bytes)
+}
+
+fn print_rows(rows: [export.Row]) {
+  claim if succeeds { io.printed() == csv_of(rows) }
+
   io.with_stdout(add => {
     add(export.heading)
     for row in rows { add(row.csv()) }
