@@ -1,5 +1,5 @@
 // Lays out a new journal in Storage, and reads one back.
-import ./layout { Header, Number, Slot, block_size }
+import ./layout { Header, Number, Record, Slot, block_size, page_of }
 import ./posix { SystemError }
 import ./recovery { Recovery }
 import ./storage { Storage, holds_contents }
@@ -38,6 +38,56 @@ pub fn load() -> Contents {
   claim before Storage.read(_, _) { Storage.drop_cache returned _ and holds_contents(:share) }
   claim before Storage.drop_cache() { holds_contents(:share) }
 
+  // The header is the disk's, and each slot's page is inside the file.
+  claim if succeeds {
+    last Storage.size returned size and size == 4096 * (result.header.capacity + 1)
+  }
+
+  claim every disk: List<u8> {
+    if succeeds and storage.holds(disk) {
+      disk.size >= 4096 and Header.decode(disk[..4096]) == result.header
+    }
+  }
+
+  // A record that's still on the page that `save` wrote it to is recovered, if that can be read,
+  // unless the ring has come around to it.
+  claim every disk: List<u8>, record: Record {
+    if succeeds
+        and storage.holds(disk)
+        and appears_at(
+          disk,
+          result.header.encode_record(record),
+          page_of(result.header, record.number),
+        )
+        and not storage.is_unreadable(page_of(result.header, record.number), 4096) {
+      result.recovery.entries.get(record.number - result.recovery.first)
+          == some(:kept(record.reading))
+        or is_lapped(record.number, result.header, disk)
+    }
+  }
+
+  // Each reading that's recovered is on the disk, whole, on its own page and with its own number.
+  claim every disk: List<u8> {
+    if succeeds and storage.holds(disk) {
+      every index, entry in result.recovery.entries {
+        if entry is :kept(reading) {
+          on_page(result.header, result.recovery.first + index, disk) is some(:whole(record))
+            and record.number == result.recovery.first + index
+            and record.reading == reading
+        }
+      }
+    }
+  }
+
+  // A marker only ever replaces a torn page.
+  claim every disk: List<u8> {
+    if succeeds and storage.holds(disk) {
+      every number in result.to_mark {
+        on_page(result.header, number, disk) == some(:damaged(:torn))
+      }
+    }
+  }
+
   // The lock keeps a recorder from moving on meanwhile, which would look like a torn or stale slot.
   Storage.lock(:contents, :share)
 
@@ -46,14 +96,73 @@ pub fn load() -> Contents {
   header = read_header()
   slots = read_slots(header)
   Storage.lock(:contents, :release)
-  Contents {
-    header,
-    recovery: recovery.recover(header, slots),
-    to_mark: recovery.numbers_to_mark(header, slots),
+  found = recovery.recover(header, slots)
+  prove every disk: List<u8>, record: Record {
+    if storage.holds(disk)
+        and appears_at(disk, header.encode_record(record), page_of(header, record.number))
+        and not storage.is_unreadable(page_of(header, record.number), 4096) {
+      found.entries.get(record.number - found.first) == some(:kept(record.reading))
+        or is_lapped(record.number, header, disk)
+    }
+  } by {
+    saved_record_is_on_its_page(header, record, disk)
+    prove slots[(record.number - 1) % header.capacity] == :whole(record)
+    prove if record.number >= found.first {
+      found.entries.get(record.number - found.first) == some(:kept(record.reading))
+    }
+
+    prove if record.number < found.first {
+      any other in slots { recovery.number_in(other) >= record.number + header.capacity }
+    }
+  }
+
+  Contents { header, recovery: found, to_mark: recovery.numbers_to_mark(header, slots) }
+}
+
+proof fn saved_record_is_on_its_page(header: Header, record: Record, disk: List<u8>) {
+  require appears_at(disk, header.encode_record(record), page_of(header, record.number))
+
+  claim on_page(header, record.number, disk) == some(:whole(record))
+
+  layout.record_reads_back(header, record)
+  at = page_of(header, record.number)
+  prove disk[at..at + 4096] == header.encode_record(record)
+}
+
+// The slot is what its own page of the disk decodes to, unless a read of that page alone failed.
+spec fn is_from_disk(found: Slot, header: Header, slot: Size, disk: [u8]) -> Bool {
+  (found == :damaged(:unreadable) and storage.is_unreadable(4096 * (slot + 1), 4096))
+    or in_slot(header, slot, disk) == found
+}
+
+spec fn in_slot(header: Header, slot: Int, disk: [u8]) -> Slot? {
+  if slot < 0 or slot >= header.capacity or disk.size < 4096 * (slot + 2) { return none }
+  header.decode_slot(slot, disk[4096 * (slot + 1)..4096 * (slot + 2)])
+}
+
+spec fn on_page(header: Header, number: Int, disk: [u8]) -> Slot? {
+  in_slot(header, (number - 1) % header.capacity, disk)
+}
+
+// The disk has a record or a marker that's at least a lap newer.
+spec fn is_lapped(number: Int, header: Header, disk: [u8]) -> Bool {
+  any slot in 0..header.capacity {
+    in_slot(header, slot, disk) is some(found)
+      and recovery.number_in(found) >= number + header.capacity
   }
 }
 
 fn read_header() -> Header {
+  claim every disk: List<u8> {
+    if succeeds and storage.holds(disk) {
+      disk.size >= 4096 and Header.decode(disk[..4096]) == result
+    }
+  }
+
+  claim if succeeds {
+    last Storage.size returned size and size == 4096 * (result.capacity + 1)
+  }
+
   size = Storage.size()
   if size < block_size { fail BadJournal.no_header }
   header = Header.decode(storage.read_exact(0, block_size)) else fail BadJournal.no_header
@@ -62,8 +171,22 @@ fn read_header() -> Header {
 }
 
 fn read_slots(header: Header) -> List<Slot> {
+  claim if succeeds { result.size == header.capacity }
+  claim every disk: List<u8> {
+    if succeeds and storage.holds(disk) {
+      every slot, found in result { is_from_disk(found, header, slot, disk) }
+    }
+  }
+
   var slots = List<Slot>()
   for first in 0..header.capacity by blocks_per_call {
+    invariant slots.size == min(first, header.capacity)
+    invariant every disk: List<u8> {
+      if storage.holds(disk) {
+        every slot, found in slots { is_from_disk(found, header, slot, disk) }
+      }
+    }
+
     count = min(blocks_per_call, header.capacity - first)
 
     // A power cut can leave a sector unreadable, and that mustn't hide the records around it.
@@ -77,11 +200,25 @@ fn read_slots(header: Header) -> List<Slot> {
 }
 
 fn read_alone(header: Header, slot: Size) -> Slot {
+  claim every disk: List<u8> {
+    if succeeds and storage.holds(disk) { is_from_disk(result, header, slot, disk) }
+  }
+
   if read_run(header, slot, 1) is some(run) { run[0] } else { :damaged(:unreadable) }
 }
 
 // Returns none if there's a bad sector among these slots.
 fn read_run(header: Header, first: Size, count: Size) -> List<Slot>? {
+  require first + count <= header.capacity
+
+  claim if succeeds and result is none { storage.is_unreadable(4096 * (first + 1), 4096 * count) }
+  claim if succeeds and result is some(run) { run.size == count }
+  claim every disk: List<u8> {
+    if succeeds and result is some(run) and storage.holds(disk) {
+      every index, found in run { in_slot(header, first + index, disk) == found }
+    }
+  }
+
   bytes = storage.read_exact(
     header.offset_of(first),
     count * block_size,

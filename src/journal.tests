@@ -23,6 +23,17 @@ test "a new journal is empty, has its full size and survives a power cut" {
   expect load() == Contents { header, recovery: Recovery { first: 1, entries: [] }, to_mark: [] }
 }
 
+// The claims on load are conditional on `storage.holds`, so they'd be empty if no real load met it.
+test "each of a load's reads agrees with the disk, however short the reads are" {
+  with_records(66, 70)
+  Storage.max_transfer = each(3000, 1 << 30)
+  expect load().recovery.entries
+    == List.filled_by(66, index => recovery.Entry.kept(reading_at(index + 5)))
+  for call in Storage.read.calls {
+    expect call.result is some(bytes) and Storage.durable[call.args.at..].starts_with(bytes)
+  }
+}
+
 test "a bad sector costs only its own record" {
   with_records(71, 70)
   lost = each(1, 64, 65, 70)

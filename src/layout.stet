@@ -57,6 +57,11 @@ pub fn Header.offset_of(self, slot: Size) -> Size {
   (slot + 1) * block_size
 }
 
+// Where the record with this number belongs. The claims on saving and on loading both go by this.
+pub spec fn page_of(header: Header, number: Int) -> Int {
+  4096 * (1 + (number - 1) % header.capacity)
+}
+
 pub fn Header.encode(self) -> List<u8> { seal([header_tag, @id, @capacity, @interval, 0, 0, 0, 0]) }
 
 // An unused slot has a mark of its own, so that a record that's wiped to zeros counts as damage.

@@ -1,6 +1,6 @@
 // Saves readings, one at a time, each in the next slot of the ring.
 import ./journal
-import ./layout { Header, Number, Record }
+import ./layout { Header, Number, Record, page_of }
 import ./posix { SystemError }
 import ./readings { Reading }
 import ./recovery { Recovery }
@@ -28,6 +28,12 @@ pub fn Recorder.start() -> (Recorder, Recovery) {
   }
 
   claim if succeeds { result.0.next == result.1.next() }
+  claim if succeeds {
+    any journal.load() returned found {
+      result.0.header == found.header and result.1 == found.recovery
+    }
+  }
+
   claim if succeeds { Storage.write never failed and Storage.sync never failed }
 
   // It decides where to resume only once it's the sole recorder, and nothing is left in the cache.
@@ -73,8 +79,9 @@ pub fn Recorder.save(edit self, reading: Reading) -> Record {
 
   claim before Storage.sync() {
     any storage.write_all(at, block) returned _ {
-      any Header.encode_record(_, record) returned encoded {
+      any Header.encode_record(header, record) returned encoded {
         block == encoded
+          and header == old @header
           and record.reading == reading
           and record.number == old @next
           and at == page_of(old @header, old @next)
@@ -83,6 +90,7 @@ pub fn Recorder.save(edit self, reading: Reading) -> Record {
   }
 
   claim before Storage.write(_, _) { Storage.sync never called }
+  claim @header == old @header
 
   // No reader sees the block until it's synced, and no other recorder is let in.
   claim before Storage.write(_, _) { holds_contents(:own) }
@@ -115,5 +123,3 @@ fn write_and_sync(header: Header, number: Number, block: [u8]) {
 spec fn is_in_page(at: Int, size: Int, header: Header, number: Int) -> Bool {
   page_of(header, number) <= at and at + size <= page_of(header, number) + 4096
 }
-
-spec fn page_of(header: Header, number: Int) -> Int { 4096 * (1 + (number - 1) % header.capacity) }

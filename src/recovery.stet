@@ -55,7 +55,7 @@ pub fn recover(header: Header, slots: [Slot]) -> Recovery {
   Recovery { first, entries }
 }
 
-spec fn number_in(slot: Slot) -> Int {
+pub spec fn number_in(slot: Slot) -> Int {
   match slot {
     :whole(record) => record.number
     :marker(number) => number

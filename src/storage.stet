@@ -98,11 +98,33 @@ pub fn write_all(at: Size, bytes: [u8]) {
   }
 }
 
+// Each read so far gave what `disk` has there. This is what claims assume of a file that's only
+// read.
+pub spec fn holds(disk: [u8]) -> Bool {
+  every Storage.read(at, _) returned bytes { appears_at(disk, bytes, at) }
+}
+
+// A read that asked for nothing outside these bytes has failed.
+pub spec fn is_unreadable(at: Int, size: Int) -> Bool {
+  any Storage.read(offset, wanted) failed _ { at <= offset and offset + wanted <= at + size }
+}
+
 pub fn read_exact(at: Size, size: Size) -> List<u8> {
   claim if succeeds { result.size == size }
+  claim every disk: List<u8> {
+    if succeeds and size > 0 and holds(disk) {
+      at + size <= disk.size and result == disk[at..at + size]
+    }
+  }
+
+  claim if fails SystemError { cause: :bad_sector, .. } { is_unreadable(at, size) }
 
   var bytes = List<u8>()
   while bytes.size < size {
+    invariant every disk: List<u8> {
+      if holds(disk) and bytes.size > 0 { appears_at(disk, bytes, at) }
+    }
+
     left = size - bytes.size
     part = Storage.read(at + bytes.size, left)
     if not (0 < part.size <= left) { fail bad_count("pread", part.size, left) }
