@@ -20,6 +20,10 @@ pub fn save_all(edit recorder: Recorder) -> Int {
     last next_line returned some(line) and readings.says(line, reading)
   }
 
+  // No good line is dropped, and no saved one goes unmentioned.
+  claim after readings.parse returned reading { Recorder.save(reading: reading) called }
+  claim after Recorder.save returned record { say_saved(record) called }
+
   var input = io.stdin(), line_number = 0, refused_count = 0
   while next_line(edit input) is some(line) {
     line_number += 1

@@ -45,6 +45,12 @@ Options is cli.Cli { folder as "FOLDER", command as "COMMAND" }
 Init is cli.Cli { slots as "--slots N", every as "--every TIME" }
 Export is cli.Cli { from as "--from TIME", to as "--to TIME" }
 
+// The C code only writes, renames or removes for these functions, whose own claims say what and
+// when.
+claim never uses posix.Posix.pwrite except [files.create, Recorder.start, Recorder.save]
+claim never uses posix.Posix.rename except [files.create]
+claim never uses posix.Posix.unlink except [files.create, drill.run]
+
 const bad_lines: u8 = 1
 const drill_went_wrong: u8 = 1
 const refused: u8 = 2
@@ -64,6 +70,8 @@ fn record(folder: Folder) -> u8 {
   claim before intake.say_saved(_) { posix.Posix.fsync returned _ }
   claim before intake.say_saved(_) { posix.Posix.fdatasync never failed }
   claim before intake.say_saved(_) { storage.is_all_synced() }
+
+  claim never uses Stdout except [intake.save_all]
 
   // The report is shown before anything is recorded.
   claim before intake.save_all(_) {

@@ -27,6 +27,11 @@ pub fn recover(header: Header, slots: [Slot]) -> Recovery {
     if slot is :whole(record) { record.number < result.next() }
   }
 
+  // Damage at the end of the journal is counted as lost, and isn't quietly written over.
+  claim slots[(result.next() - 1) % header.capacity] is not :damaged(_)
+    or (result.entries.size == header.capacity
+      and every entry in result.entries { entry is :lost(_) })
+
   // A number has a reading just if its slot holds a whole record with that very number.
   claim every index, entry in result.entries {
     match slots[(result.first + index - 1) % header.capacity] {
@@ -73,6 +78,9 @@ fn resume_at(header: Header, slots: [Slot]) -> Int {
   claim every passed in newest_number(slots) + 1..result {
     slots[(passed - 1) % header.capacity] is :damaged(_)
   }
+
+  claim slots[(result - 1) % header.capacity] is not :damaged(_)
+    or result == newest_number(slots) + header.capacity + 1
 
   newest = newest_number(slots)
   var next = newest + 1
