@@ -1,6 +1,9 @@
 // These tests run the real main and the real C code, each in an empty folder.
 import system { FakeDisk, FakeEnv, FakeLog, FakeStdin, FakeStdout }
+import tasks
+import time
 import unix { FakeStderr }
+import ./readings { Reading, Value }
 
 with Env = FakeEnv.new(),
   Fs, Disk, FileInfo, FileControl = FakeDisk.new(),
@@ -120,6 +123,51 @@ test "an export gives back what was recorded, and shows an outage" {
   }
 
   expect hut("export --from 2027-01-06T09:00:00Z --to 2027-01-06T08:00:00Z").code == 2
+}
+
+// This doesn't use the program's own way of writing a number.
+fn spelled(value: Value?, missing: Str) -> Text {
+  units = value?.units else return missing
+  "{if units < 0 { "-" } else { "" }}{units.abs() / 100}.{(units.abs() % 100).zero_pad(2)}"
+}
+
+fn measurements(reading: Reading, missing: Str) -> List<Text> {
+  values: List<Value?> = [reading.temperature, reading.humidity, reading.pressure, reading.wind]
+  values.map(value => spelled(value, missing))
+}
+
+type Sent = List<Reading> where it.size <= 8
+
+// The claims allow a line to be refused, so this shows that good ones aren't.
+test "any good readings are saved, and the newest come back just as they were sent" (sent: Sent) {
+  files.remove(Folder.open(grants.writable("hut")), journal_name)
+  _ = hut("init --slots 5")
+  var input = "", saved = "", kept = List<(Moment, Text)>()
+  for index, reading in sent {
+    input.add("{time.format(reading.time)} {measurements(reading, "-").join(" ")}\n")
+    when = "{time.Timestamp.of(reading.time)}"
+    saved.add("saved #{index + 1} {when}\n")
+    if index >= sent.size - 5 {
+      kept.push((reading.time, "reading,{index + 1},{when},{measurements(reading, "").join(",")},"))
+    }
+  }
+
+  recorded = hut("record", input)
+  expect recorded.code == 0 and recorded.out == saved
+  exported = hut("export")
+  expect exported.code == 0
+  expect exported.out.lines()[1..].filter(row => not row.starts_with("GAP,")).map(row => Text(row))
+    == kept.sorted_by(((when, _)) => when).map(((_, row)) => row)
+}
+
+test "with no --to, a wait until now is judged by the journal's own interval" {
+  _ = hut("init --slots 4 --every 2h")
+  when = "{time.Timestamp.of(Clock.now())}"
+  _ = hut("record", "{when} 1 2 700 4\n")
+  _ = tasks.sleep(179m)
+  expect not hut("export").out.contains("GAP")
+  _ = tasks.sleep(2m)
+  expect hut("export").out.ends_with("GAP,,,,,,,no readings after {when}\n")
 }
 
 test "the drill passes, clears up, and leaves the real journal alone" {
