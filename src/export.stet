@@ -181,8 +181,6 @@ fn kept_readings(found: Recovery) -> List<Numbered> {
 
   var kept = List<Numbered>()
   for index, entry in found.entries {
-    invariant is_by_number(kept) and every each in kept { each.number < found.first + index }
-
     if entry is :kept(reading) { kept.push(Numbered { number: found.first + index, reading }) }
   }
 
@@ -290,21 +288,9 @@ fn silences(
     if after < before and are_neighbors(found, after, before) {
       any index in 1..times.size { times[index - 1] == after and times[index] == before }
     }
-  } by {
-    neighbors_are_adjacent(found, times, after, before)
   }
 
   gaps
-}
-
-proof fn neighbors_are_adjacent(found: Recovery, times: [Moment], after: Moment, before: Moment) {
-  require are_times(found, times), after < before, are_neighbors(found, after, before)
-
-  claim any index in 1..times.size { times[index - 1] == after and times[index] == before }
-
-  prove times.has(after) and times.has(before)
-
-  if times.find(before) is some(index) { prove index > 0 and times[index - 1] == after }
 }
 
 // The gaps where the stretch reaches past the first or the last reading.

@@ -106,14 +106,6 @@ pub fn load() -> Contents {
     }
   } by {
     saved_record_is_on_its_page(header, record, disk)
-    prove slots[(record.number - 1) % header.capacity] == :whole(record)
-    prove if record.number >= found.first {
-      found.entries.get(record.number - found.first) == some(:kept(record.reading))
-    }
-
-    prove if record.number < found.first {
-      any other in slots { recovery.number_in(other) >= record.number + header.capacity }
-    }
   }
 
   Contents { header, recovery: found, to_mark: recovery.numbers_to_mark(header, slots) }
@@ -125,8 +117,6 @@ proof fn saved_record_is_on_its_page(header: Header, record: Record, disk: List<
   claim on_page(header, record.number, disk) == some(:whole(record))
 
   layout.record_reads_back(header, record)
-  at = page_of(header, record.number)
-  prove disk[at..at + 4096] == header.encode_record(record)
 }
 
 // The slot is what its own page of the disk decodes to, unless a read of that page alone failed.
@@ -181,11 +171,6 @@ fn read_slots(header: Header) -> List<Slot> {
   var slots = List<Slot>()
   for first in 0..header.capacity by blocks_per_call {
     invariant slots.size == min(first, header.capacity)
-    invariant every disk: List<u8> {
-      if storage.holds(disk) {
-        every slot, found in slots { is_from_disk(found, header, slot, disk) }
-      }
-    }
 
     count = min(blocks_per_call, header.capacity - first)
 

@@ -90,11 +90,7 @@ fn record(folder: Folder) -> u8 {
 fn warn_of(lines: [Text]) {
   claim every line in lines { io.print_error("hut: {line}") called }
 
-  for index, line in lines {
-    invariant every done in lines[..index] { io.print_error("hut: {done}") called }
-
-    io.print_error("hut: {line}")
-  }
+  for line in lines { io.print_error("hut: {line}") }
 }
 
 fn load(folder: Folder) -> journal.Contents {

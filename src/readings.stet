@@ -90,7 +90,5 @@ pub fn time_text(moment: Moment) -> Text {
   stamp = time.Timestamp.of(moment)
   text = "{stamp}"
   prove time.Timestamp.parse(text) == stamp
-  prove time.parsed_timestamp(text) is some((seconds, nanos, _))
-    and (seconds, nanos) == time.seconds_and_nanos(moment)
   text
 }

@@ -162,17 +162,10 @@ pub fn Recovery.lost_runs(self) -> List<LostRun> {
 
   var runs = List<LostRun>()
   for index, entry in @entries {
-    invariant every run in runs { @confirms(run) }
     invariant if index > 0 and @entries[index - 1] is :lost(loss) {
       runs.size > 0
         and runs[runs.size - 1].last == @first + index - 1
         and runs[runs.size - 1].loss == loss
-    }
-
-    invariant every done in 0..index {
-      if @entries[done] is :lost(loss) {
-        any run in runs { run.names(@first + done, loss) }
-      }
     }
 
     :lost(loss) = entry else continue

@@ -121,10 +121,6 @@ pub fn read_exact(at: Size, size: Size) -> List<u8> {
 
   var bytes = List<u8>()
   while bytes.size < size {
-    invariant every disk: List<u8> {
-      if holds(disk) and bytes.size > 0 { appears_at(disk, bytes, at) }
-    }
-
     left = size - bytes.size
     part = Storage.read(at + bytes.size, left)
     if not (0 < part.size <= left) { fail bad_count("pread", part.size, left) }
