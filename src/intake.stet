@@ -21,6 +21,10 @@ pub fn save_all(edit recorder: Recorder) -> Int {
   }
 
   // No good line is dropped, and no saved one goes unmentioned.
+  claim after next_line returned some(line) {
+    line.trim().is_empty() or readings.parse(line) called
+  }
+
   claim after readings.parse returned reading { Recorder.save(reading: reading) called }
   claim after Recorder.save returned record { say_saved(record) called }
 

@@ -2,7 +2,7 @@
 import ./layout { Header, Number, Record, Slot, block_size, page_of }
 import ./posix { SystemError }
 import ./recovery { Recovery }
-import ./storage { Storage, holds_contents }
+import ./storage { Storage, contents_lock_is }
 
 const blocks_per_call = 64
 
@@ -35,8 +35,8 @@ pub fn load() -> Contents {
   claim Storage.write never called
 
   // It reads only from the disk itself, and only while no record can be saved.
-  claim before Storage.read(_, _) { Storage.drop_cache returned _ and holds_contents(:share) }
-  claim before Storage.drop_cache() { holds_contents(:share) }
+  claim before Storage.read(_, _) { Storage.drop_cache returned _ and contents_lock_is(:share) }
+  claim before Storage.drop_cache() { contents_lock_is(:share) }
 
   // The header is the disk's, and each slot's page is inside the file.
   claim if succeeds {

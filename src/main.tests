@@ -40,6 +40,11 @@ test "init clears away what an interrupted init left" {
   expect hut("init --slots 2").code == 0
 }
 
+test "each journal has an id of its own, so that an older one's blocks can't pass as its readings" {
+  folder = Folder.open(grants.writable("hut"))
+  expect files.create(folder, "one", 2, 600).id != files.create(folder, "two", 2, 600).id
+}
+
 test "an init that can't sync leaves no journal" {
   posix.Posix.fdatasync.answer_next(posix.SystemError {
     call: "fdatasync",
@@ -48,6 +53,8 @@ test "an init that can't sync leaves no journal" {
   })
 
   expect hut("init --slots 2") == Outcome { code: 3, errors: ["hut: hut: fdatasync: no"] }
+  expect Folder.open(grants.writable("hut"))
+    .open_file("weather.journal.new", :read) fails posix.SystemError { cause: :missing, .. }
   expect hut("check")
     == Outcome { code: 2, errors: ["hut: hut: there's no journal here yet, so run init first"] }
 }

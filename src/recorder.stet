@@ -4,7 +4,7 @@ import ./layout { Header, Number, Record, page_of }
 import ./posix { SystemError }
 import ./readings { Reading }
 import ./recovery { Recovery }
-import ./storage { Storage, holds_contents }
+import ./storage { Storage, contents_lock_is }
 
 pub unique type Recorder { header: Header, next: Int, has_failed: Bool = false }
 
@@ -40,7 +40,7 @@ pub fn Recorder.start() -> (Recorder, Recovery) {
   claim before Storage.sync() { Storage.lock(:recorder, :own_now) returned _ }
   claim before journal.load() { Storage.sync returned _ }
   claim Storage.lock(:recorder, :release) never called
-  claim before Storage.write(_, _) { holds_contents(:own) }
+  claim before Storage.write(_, _) { contents_lock_is(:own) }
 
   Storage.lock(:recorder, :own_now) catch SystemError { cause: :locked, .. } {
     fail CannotRecord.in_use
@@ -93,9 +93,10 @@ pub fn Recorder.save(edit self, reading: Reading) -> Record {
   claim @header == old @header
 
   // No reader sees the block until it's synced, and no other recorder is let in.
-  claim before Storage.write(_, _) { holds_contents(:own) }
-  claim before Storage.sync() { holds_contents(:own) }
+  claim before Storage.write(_, _) { contents_lock_is(:own) }
+  claim before Storage.sync() { contents_lock_is(:own) }
   claim Storage.lock(:recorder, _) never called
+  claim if succeeds { contents_lock_is(:release) }
 
   // Whatever happens, it touches only the page of the reading that's a whole lap older.
   claim before Storage.write(at, bytes) { is_in_page(at, bytes.size, old @header, old @next) }

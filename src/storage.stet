@@ -18,7 +18,8 @@ pub type Lock =
   | recorder  // Owned for as long as a recorder runs, so that there's only one.
   | contents  // Owned while a record is saved, and shared while the ring is read.
 
-pub spec fn holds_contents(how: LockAction) -> Bool {
+// The latest call on a lock did this to the one on the contents.
+pub spec fn contents_lock_is(how: LockAction) -> Bool {
   last Storage.lock(lock, action) returned _ and lock == :contents and action == how
 }
 

@@ -10,7 +10,9 @@ from watcher import watch
 JOURNAL, DRAFT, PAGE = "hut/weather.journal", "hut/weather.journal.new", 4096
 LINES = "2027-01-06T05:30:00Z -12.5 81 742.3 14.2\n2027-01-06T05:40:00Z -12.75 83 742.1 -\n"
 
+SYNC_PARENT = ("fsync", ".")
 INIT = [
+    SYNC_PARENT,
     ("pwrite", DRAFT, 0, PAGE),
     ("pwrite", DRAFT, PAGE, 3 * PAGE),
     ("fdatasync", DRAFT),
@@ -61,7 +63,7 @@ def check_each_failure(prepare, arguments, expected):
     # Nothing follows a failure: no retry, even after EINTR from a sync, and no word of success.
     for index, event in enumerate(expected):
         call = event[0]
-        if call == "print":
+        if call == "print" or event == SYNC_PARENT:
             continue
         errors = [errno.ENOMEM] if event == READ_SLOTS else [errno.EIO, errno.ENOSPC]
         if call in ["fsync", "fdatasync"]:
@@ -76,6 +78,11 @@ def check_each_failure(prepare, arguments, expected):
 check_each_failure(empty_folder, ["init", "--slots", "3"], INIT)
 check_each_failure(torn_journal, ["check"], CHECK)
 check_each_failure(torn_journal, ["record"], RECORD)
+
+# Stet's library makes this call, and has its own words for a failure.
+empty_folder()
+run = watch("hut", "init", "--slots", "3", failing_at=INIT.index(SYNC_PARENT))
+assert run == (3, [SYNC_PARENT], 'hut: "hut": the system reported an error\n'), run
 
 # A bad sector is the one failure that's got past, by reading each slot alone.
 for error in [errno.EIO, errno.EBADMSG, errno.EILSEQ]:

@@ -39,6 +39,13 @@ expect_exit 2 "$PROGRAM" hut init
 cmp before hut/weather.journal
 [ "$(ls hut)" = weather.journal ]
 
+# Syncing the folder wouldn't make the name that a link leads to durable.
+mv hut/weather.journal hut/moved
+ln -s moved hut/weather.journal
+expect_exit 3 "$PROGRAM" hut record < in
+cmp before hut/moved
+rm hut/weather.journal
+
 head -c 20000 before > hut/weather.journal
 expect_exit 3 "$PROGRAM" hut record < in
 expect_text err 'it has 20000 bytes, but should have 20480'

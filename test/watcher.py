@@ -1,4 +1,4 @@
-"""Runs a program, lists the calls that it makes on a folder's files, and can make one of them fail.
+"""Runs a program, lists the calls that it makes on a folder, and can make one of them fail.
 
 It adds a seccomp filter, which has the kernel pause each of these calls and ask us about it. The
 program is the one that's shipped, and its C code still runs in its own sandbox.
@@ -85,7 +85,7 @@ def watch(folder, *arguments, input="", failing_at=None, error=errno.EIO):
             ticket, pid, _, number, _, _, *args = struct.unpack("QIIiIQ6Q", question)
             path = os.path.relpath(os.readlink(f"/proc/{pid}/fd/{args[0]}"))
             answer = (0, CONTINUE)
-            if path.split("/")[0] == folder:
+            if path.split("/")[0] in [".", folder]:
                 note_output()
                 if len(events) == failing_at:
                     answer = (-error, 0)
