@@ -94,6 +94,11 @@ fn warn_of(lines: [Text]) {
 }
 
 fn load(folder: Folder) -> journal.Contents {
+  claim before files.open(_, name, _) { name == journal_name }
+  claim if succeeds {
+    any journal.load() returned found { result == found }
+  }
+
   with Storage = files.open(folder, journal_name, :read) { journal.load() }
 }
 
