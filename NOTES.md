@@ -35,5 +35,6 @@
   or `export` reads the ring, though not while they print.
 - A slot that the disk can't read is a gap. `record` won't start if some slots can't be read and all
   the others are lost too.
-- A journal whose header is damaged, or whose size is wrong, is refused and left as it is.
+- A journal whose header is damaged, or whose size is wrong, is refused and left as it is. So is a
+  weather.journal that's a symbolic link.
 - Any command creates FOLDER if it's missing.

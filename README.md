@@ -41,22 +41,49 @@ It exits with 1 if a line was refused or a drill went wrong, with 2 if the comma
 given, and with 3 if the disk, the journal or the output failed. Gaps don't change the exit code.
 
 ## What's proved
-- **"Saved" comes after the sync.** `record` only says it of a reading whose block was written, with
-  byte counts that add up, and then synced. It never says it once a write or a sync has failed.
-- **A save writes only to its own slot.** `check` and `export` never write, and the drill only opens,
-  renames or removes files whose names begin with `drill.`.
-- **A record reads back as it was written.** A block only counts as a record if its CRC-32, its
-  journal id and its slot are right.
-- **Stale records aren't readings.** Given what each slot holds, recovery lists every number of the
-  last lap, as a reading if its slot has a whole record with that very number, and otherwise as lost.
-  It resumes above every whole record's number, and only drops one if the ring has come around to it.
-- **An export's rows have all the recovered readings in the stretch, and no others.**
+The proofs cover the Stet code, for calls that don't crash or run out of memory. They stop where it
+calls the C code, and they rely on Stet's library to read and write times and numbers.
+
+- **"Saved" comes after the sync.** `record` only says it of a reading whose block was written to its
+  own page, with byte counts that add up, and then synced, and only once the folder has been synced.
+  It never says it once a write or a sync has failed.
+- **A record that's still on that page is recovered,** unless the page can't be read, or the ring
+  holds something that's at least a lap newer. Writing resumes above every whole record's number. A
+  save writes only to its own page, and a marker only to a torn one. That a synced page stays as it
+  is through a power cut is assumed, and so is that the file doesn't change while it's read.
+- **Torn and stale records aren't readings.** A reading is only recovered from a block with the right
+  CRC-32, journal id and page, whose number is in the last lap. The kernel is asked to drop its cache
+  before any block is read.
+- **Each lost number is named.** Every number of the last lap is recovered or counted as lost,
+  including damage just after the newest record. The report that `check` and `record` print names
+  each lost one. An export names each that may belong to its stretch, going by the whole records on
+  either side.
+- **Each long wait has a `GAP` row:** one of more than one and a half intervals between readings, if
+  any of it is in the stretch, or from the last reading to the stretch's end. So has a stretch that
+  reaches back before the first reading. No `GAP` row denies a reading that was recovered.
+- **A reading comes back as it was sent.** What's saved is what the line's five words say, with the
+  time kept to the microsecond. The `saved` line has its number and time. An export prints all the
+  recovered readings in the stretch and no others, in time order, and each row's cells read back as
+  that reading. That a good line isn't refused is only tested.
+- **`init` says "created" only after** it has synced the file, renamed it and synced the folder. It
+  never writes if there's a journal already.
+- **Nothing else changes the journal.** `check` and `export` never write, and the drill only opens,
+  renames or removes files whose names begin with `drill.`. `record` writes only inside the file's size.
+- **The locks are asked for** before each save and each load, and before a recorder decides where to
+  resume. That they keep other runs out is only tested.
 
 ## What's only tested
-- That saved readings outlast power cuts, kills and failed syncs, from end to end. Random runs try
+- The C code. A script watches the built program's reads, writes, syncs, rename and cache drop as
+  they reach the kernel, checks their files and order, and makes each of them fail.
+- That saved readings outlast power cuts, kills and failed syncs, over many runs. Random runs try
   those on a simulated disk, and scripts kill the real program and have the kernel cut a write short.
-- The C code, the locks, creating a journal, reading its slots, and picking the torn ones to mark.
-- Parsing lines, finding an export's gaps, the order of its rows, and all wording.
+  No real power cut has been tried.
+- What a new journal holds, that every torn slot at the end gets a marker, and which cause a loss is given.
+- That no row is repeated, where `GAP` rows fall among the readings, and that a stretch which starts
+  after the last reading says so.
+- Splitting the input into lines, the options, the exit codes, the CSV heading, the report's other
+  lines, and the drill's verdicts.
 
-It relies on the disk keeping what `fdatasync` says it kept, and on a power cut harming only the
-4 KiB page that's being written. Random damage passes a CRC-32 about once in four billion times.
+It relies on the disk keeping what `fdatasync` says it kept, on the kernel dropping its cache when
+asked, and on a power cut harming only the 4 KiB page that's being written. Random damage passes a
+CRC-32 about once in four billion times.
