@@ -59,8 +59,8 @@ calls the C code, and they rely on Stet's library to read and write times and nu
   each lost one. An export names each that may belong to its stretch, going by the whole records on
   either side.
 - **Each long wait has a `GAP` row:** one of more than one and a half intervals between readings, if
-  any of it is in the stretch, or from the last reading to the stretch's end. So has a stretch that
-  reaches back before the first reading. No `GAP` row denies a reading that was recovered.
+  any of it is in the stretch, or from the last reading to `--to` or now. A `--from` before the
+  first reading gets one too. No `GAP` row denies a reading that was recovered.
 - **A reading comes back as it was sent.** What's saved is what the line's five words say, with the
   time kept to the microsecond. The `saved` line has its number and time. An export prints all the
   recovered readings in the stretch and no others, in time order, and each row's cells read back as

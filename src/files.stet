@@ -32,7 +32,10 @@ pub fn create(folder: Folder, name: Str, capacity: Capacity, interval: Seconds) 
   claim before Posix.open_file(_, opened, access) { opened != name or access == :read }
   claim before Posix.unlink(_, removed) { removed != name }
   claim before Posix.rename(_, from, _) { from != name }
-  claim before Posix.pwrite(_, _, _) { Posix.open_file(name: name) never returned _ }
+  claim before Posix.pwrite(_, _, _) {
+    Posix.open_file(name: name) failed SystemError { cause: :missing, .. }
+      and Posix.open_file(name: name) never returned _
+  }
 
   folder.lock()
   if exists(folder, name) { fail Refusal.has_journal }

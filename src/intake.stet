@@ -21,6 +21,7 @@ pub fn save_all(edit recorder: Recorder) -> Int {
   }
 
   // No good line is dropped, and no saved one goes unmentioned.
+  claim if succeeds { last next_line returned none }
   claim after next_line returned some(line) {
     line.trim().is_empty() or readings.parse(line) called
   }
