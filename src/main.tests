@@ -116,6 +116,17 @@ test "a second recorder is refused" {
   }
 }
 
+test "a recorder whose journal was removed and made again calls nothing saved" {
+  _ = hut("init --slots 4")
+  folder = Folder.open(grants.writable("hut"))
+  with Storage = files.open(folder, journal_name, :update) {
+    var writer = Recorder.start().0
+    files.remove(folder, journal_name)
+    expect hut("init --slots 8").code == 0
+    expect writer.save(readings.parse(first_line)) fails recorder.CannotRecord(_)
+  }
+}
+
 test "an export gives back what was recorded, and shows an outage" {
   _ = hut("init --slots 4")
   _ = hut("record", "{first_line}{second_line}2027-01-06T09:00:00Z -9 70 744 2\n")
