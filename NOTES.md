@@ -33,6 +33,8 @@
   whole records on either side of it, or if the clock went back between those.
 - Only one `record` runs at a time. The other commands may run beside it, and it waits while `check`
   or `export` reads the ring, though not while they print.
+- `record` stops if weather.journal is removed, renamed, replaced or resized while it runs, or its
+  header changes. It looks before and after each save. Copying the journal doesn't disturb it.
 - A slot that the disk can't read is a gap. `record` won't start if some slots can't be read and all
   the others are lost too.
 - A journal whose header is damaged, or whose size is wrong, is refused and left as it is. So is a

@@ -51,6 +51,11 @@ pub fn FakeDisk.cut_power(edit self, fate: Fate) {
 }
 
 pub FakeDisk is Storage {
+  fn has_name(edit self) -> Bool fails SystemError {
+    @count_call("fstatat")
+    true
+  }
+
   fn size(edit self) -> Size fails SystemError {
     @count_call("fstat")
     @cache.size

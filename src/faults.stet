@@ -38,5 +38,5 @@ pub FaultyDisk is Storage {
     Storage.sync()
   }
 
-  forward size, read, drop_cache, lock
+  forward has_name, size, read, drop_cache, lock
 }

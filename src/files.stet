@@ -43,7 +43,7 @@ pub fn create(folder: Folder, name: Str, capacity: Capacity, interval: Seconds) 
   draft = "{name}.new"
   remove(folder, draft)
   header = Header { id: Random.below(Int.max_value()), capacity, interval }
-  file = OpenFile { file: folder.open_file(draft, :create) }
+  file = OpenFile { folder, name: draft, file: folder.open_file(draft, :create) }
   with Storage = file { journal.format(header) } catch e {
     remove(folder, draft)  // The disk may be full, so give its space back.
     fail e
@@ -59,7 +59,7 @@ pub fn open(folder: Folder, name: Str, access: Access) -> OpenFile {
     fail Refusal.no_journal
   }
 
-  OpenFile { file }
+  OpenFile { folder, name, file }
 }
 
 pub fn remove(folder: Folder, name: Str) {

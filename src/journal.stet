@@ -142,6 +142,15 @@ spec fn is_lapped(number: Int, header: Header, disk: [u8]) -> Bool {
   }
 }
 
+// Whether the open file is still the journal that was loaded, and the next load would find it.
+pub fn is_in_place(header: Header) -> Bool {
+  claim if succeeds and result {
+    Storage.has_name returned true and read_header returned header
+  }
+
+  Storage.has_name() and (read_header() catch BadJournal(_) { return false }) == header
+}
+
 fn read_header() -> Header {
   claim every disk: List<u8> {
     if succeeds and storage.holds(disk) {

@@ -108,7 +108,8 @@ test "a reading whose sync fails isn't called saved, and recording stops" {
 
 test "a second recorder is refused" {
   _ = hut("init --slots 4")
-  with Storage = files.open(Folder.open(grants.writable("hut")), journal_name, :update) {
+  folder = Folder.open(grants.writable("hut"))
+  with Storage = files.open(folder, journal_name, :update) {
     _ = Recorder.start()
     expect hut("record", first_line)
       == Outcome { code: 2, errors: ["hut: hut: another recorder is running"] }
@@ -123,7 +124,7 @@ test "a recorder whose journal was removed and made again calls nothing saved" {
     var writer = Recorder.start().0
     files.remove(folder, journal_name)
     expect hut("init --slots 8").code == 0
-    expect writer.save(readings.parse(first_line)) fails recorder.CannotRecord(_)
+    expect writer.save(readings.parse(first_line)) fails recorder.CannotRecord.displaced
   }
 }
 

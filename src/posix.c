@@ -85,6 +85,18 @@ static StetOutcome posix_Folder_unlink(Folder *self, Text name, StetOutcome ok(v
   return unlinkat(self->fd, name.data, 0) == 0 ? ok() : failure("unlink", errno);
 }
 
+static StetOutcome posix_Folder_identity_of(Folder *self, Text name, StetOutcome ok(Identity result)) {
+  struct stat status;
+  if (fstatat(self->fd, name.data, &status, AT_SYMLINK_NOFOLLOW) != 0) return failure("fstatat", errno);
+  return ok((Identity){.device = status.st_dev, .inode = status.st_ino});
+}
+
+static StetOutcome posix_File_identity(File *self, StetOutcome ok(Identity result)) {
+  struct stat status;
+  if (fstat(self->fd, &status) != 0) return failure("fstat", errno);
+  return ok((Identity){.device = status.st_dev, .inode = status.st_ino});
+}
+
 static StetOutcome posix_File_size(File *self, StetOutcome ok(int64_t result)) {
   struct stat status;
   return fstat(self->fd, &status) == 0 ? ok(status.st_size) : failure("fstat", errno);

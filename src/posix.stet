@@ -13,6 +13,9 @@ pub SystemError is Shown {
 pub foreign type Folder
 pub foreign type File
 
+// Two files are the same one if these are equal.
+pub data Identity { device: u64, inode: u64 }
+
 pub type Access = read | update | create
 
 // What to do with the lock on one byte of a file. Only `own_now` fails instead of waiting.
@@ -35,6 +38,11 @@ pub port Posix {
   Folder.unlink(self, name: Str) fails SystemError
     require not name.has(0)
 
+  // This doesn't follow a link.
+  Folder.identity_of(self, name: Str) -> Identity fails SystemError
+    require not name.has(0)
+
+  File.identity(self) -> Identity fails SystemError
   File.size(self) -> Size fails SystemError
   File.pread(self, at: Size, size: Size) -> List<u8> fails SystemError
   File.pwrite(self, at: Size, bytes: [u8]) -> Int fails SystemError

@@ -11,6 +11,7 @@ pub unique type Recorder { header: Header, next: Int, has_failed: Bool = false }
 pub table CannotRecord | message: Str {
   in_use               | "another recorder is running"
   nothing_readable     | "no record is whole and some can't be read, so it isn't safe to resume"
+  displaced            | "the journal was removed, replaced or damaged while in use"
   failed_before        | "an earlier write or sync failed"
   out_of_numbers       | "the journal has used all of its numbers"
 }
@@ -92,6 +93,12 @@ pub fn Recorder.save(edit self, reading: Reading) -> Record {
   claim before Storage.write(_, _) { Storage.sync never called }
   claim @header == old @header
 
+  // It only writes to the journal that it loaded, and only succeeds if that's still in place after.
+  claim before Storage.write(_, _) { journal.is_in_place(old @header) returned true }
+  claim if succeeds {
+    after Storage.sync() returned _ { journal.is_in_place(old @header) returned true }
+  }
+
   // No reader sees the block until it's synced, and no other recorder is let in.
   claim before Storage.write(_, _) { contents_lock_is(:own) }
   claim before Storage.sync() { contents_lock_is(:own) }
@@ -108,7 +115,9 @@ pub fn Recorder.save(edit self, reading: Reading) -> Record {
   if @has_failed { fail CannotRecord.failed_before }
   @has_failed = true
   record = Record { number: Number.of(@next) else fail CannotRecord.out_of_numbers, reading }
+  if not journal.is_in_place(@header) { fail CannotRecord.displaced }
   write_and_sync(@header, record.number, @header.encode_record(record))
+  if not journal.is_in_place(@header) { fail CannotRecord.displaced }
   @next += 1
   @has_failed = false
   record

@@ -8,6 +8,12 @@ fn new_journal(capacity: Int) -> Recorder {
   Recorder.start().0
 }
 
+// Lets a save make its checks, and this many more calls, before every call fails.
+fn fail_save_after(calls: Int) {
+  reads_per_page = 4096.ceil_div(Storage.max_transfer)
+  Storage.calls_left = 2 + reads_per_page + calls
+}
+
 test "saved readings survive a power cut, and the ring keeps the newest" {
   var recorder = new_journal(3)
   for minute in 1..=5 { expect recorder.save(reading_at(minute)).number == minute }
@@ -25,6 +31,13 @@ test "after a failed sync, nothing more is saved until a restart" {
   expect recorder.save(reading_at(2)) fails CannotRecord.failed_before
   recorder = Recorder.start().0
   expect recorder.save(reading_at(3)).number == 1
+}
+
+test "a reading isn't called saved if the journal goes just before or during its write" {
+  var recorder = new_journal(3)
+  if each(false, true) { Storage.has_name.answer_next(true) }
+  Storage.has_name.answer_next(false)
+  expect recorder.save(reading_at(1)) fails CannotRecord.displaced
 }
 
 test "a recorder won't guess where to resume in a ring that it can't read" {
@@ -46,7 +59,7 @@ test "saved readings that can't be read for a while aren't overwritten" {
 
 test "a torn write isn't reported again as a new loss, a lap later" {
   var recorder = new_journal(2)
-  Storage.calls_left = 2
+  fail_save_after(2)
   expect recorder.save(reading_at(1)) fails SystemError { call: "fdatasync", .. }
   Storage.cut_power(:cut_at(100))
   recorder = Recorder.start().0
@@ -54,12 +67,12 @@ test "a torn write isn't reported again as a new loss, a lap later" {
   expect Recorder.start().1 == Recovery { first: 1, entries: [:lost(:torn), :kept(reading_at(2))] }
 }
 
-type Calls = Int where 0 <= it <= 6
+type Calls = Int where 0 <= it <= 11
 type Slots = Int where 2 <= it <= 5
 
 type Step =
   | save
-  | power_cut(Calls, Fate)  // The power fails after this many of a save's calls.
+  | power_cut(Calls, Fate)  // The power fails after this many of a save's calls, from its lock on.
   | two_cuts(Calls, Fate)   // It fails again as the recorder starts up.
   | kill(Calls)             // The recorder dies, but the cache lives on.
   | failed_sync
@@ -79,8 +92,8 @@ test "whatever fails, what was called saved is kept for a lap, and nothing else 
     if has_short_writes { Storage.max_transfer = 1500 }
     match step {
       :save => {}
-      :power_cut(calls, _) | :kill(calls) => Storage.calls_left = calls
-      :two_cuts(_, _) => Storage.calls_left = 2
+      :power_cut(calls, _) | :kill(calls) => fail_save_after(calls)
+      :two_cuts(_, _) => fail_save_after(2)
       :failed_sync => Storage.loses_next_sync = true
     }
 

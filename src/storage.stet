@@ -1,8 +1,11 @@
 // The one open file that a journal lives in. It's a port so that the drill and the tests can put
 // a failing disk in its place.
-import ./posix { File, LockAction, Posix, SystemError }
+import ./posix { File, Folder, LockAction, Posix, SystemError }
 
 pub port Storage {
+  // Whether the name that it was opened by still leads to it.
+  has_name() -> Bool fails SystemError
+
   size() -> Size fails SystemError
 
   // Like pread and pwrite, these may do only part of the work.
@@ -23,10 +26,21 @@ pub spec fn contents_lock_is(how: LockAction) -> Bool {
   last Storage.lock(lock, action) returned _ and lock == :contents and action == how
 }
 
-pub data OpenFile { file: File }
+pub data OpenFile { folder: read Folder, name: Text, file: File }
 
 // The other modules' claims are about Storage, so these say that each call is really passed on.
 pub OpenFile is Storage {
+  fn has_name(self) -> Bool {
+    claim if succeeds and result {
+      any Posix.identity_of(_, name) returned named {
+        name == @name and Posix.identity returned named
+      }
+    }
+
+    named = @folder.identity_of(@name) catch SystemError { cause: :missing, .. } { return false }
+    named == @file.identity()
+  }
+
   fn size(self) -> Size {
     claim if succeeds {
       any Posix.size(_) returned size { size == result }

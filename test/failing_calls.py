@@ -21,9 +21,10 @@ INIT = [
     ("print", "created weather.journal: 3 slots, 16384 bytes, a reading every 600s"),
 ]
 READ_SLOTS = ("pread", JOURNAL, PAGE, 3 * PAGE)
+READ_HEADER = ("pread", JOURNAL, 0, PAGE)
 LOAD = [
     ("posix_fadvise", JOURNAL, 0, 0, os.POSIX_FADV_DONTNEED),  # A size of 0 means all of the file.
-    ("pread", JOURNAL, 0, PAGE),
+    READ_HEADER,
     READ_SLOTS,
 ]
 CHECK = LOAD + [
@@ -34,11 +35,15 @@ CHECK = LOAD + [
 RECORD = [("fsync", "hut"), ("fdatasync", JOURNAL)] + LOAD + [
     ("pwrite", JOURNAL, PAGE, PAGE),  # the marker for #1
     ("fdatasync", JOURNAL),
+    READ_HEADER,
     ("pwrite", JOURNAL, 2 * PAGE, PAGE),
     ("fdatasync", JOURNAL),
+    READ_HEADER,
     ("print", "saved #2 2027-01-06T05:30:00Z"),
+    READ_HEADER,
     ("pwrite", JOURNAL, 3 * PAGE, PAGE),
     ("fdatasync", JOURNAL),
+    READ_HEADER,
     ("print", "saved #3 2027-01-06T05:40:00Z"),
 ]
 
