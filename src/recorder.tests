@@ -57,6 +57,20 @@ test "saved readings that can't be read for a while aren't overwritten" {
     == List.filled_by(4, index => recovery.Entry.kept(reading_at(index + 1)))
 }
 
+test "a read outage at startup doesn't cost the readings that it hid" {
+  var recorder = new_journal(10)
+  for minute in 1..=13 { _ = recorder.save(reading_at(minute)) }
+  Storage.bad_pages = List.filled_by(8, index => index + 3)  // all but #11 and #12
+  {
+    recorder = Recorder.start().0
+    _ = recorder.save(reading_at(14))
+  } catch CannotRecord(_) {}
+
+  Storage.bad_pages = []
+  entries = journal.load().recovery.entries
+  for minute in 5..=13 { expect entries.has(:kept(reading_at(minute))) }
+}
+
 test "a torn write isn't reported again as a new loss, a lap later" {
   var recorder = new_journal(2)
   fail_save_after(2)
