@@ -147,3 +147,40 @@ test "whatever fails, what was called saved is kept for a lap, and nothing else 
     expect Storage.durable.size == 4096 * (capacity + 1)
   }
 }
+
+const ring = 12
+
+type Slot = Int where 0 <= it < ring
+type Count = Int where 0 <= it <= ring
+
+// `size` slots in a row can't be read as a recorder starts. It's then offered `saves` readings.
+data Outage { first: Slot, size: Count, saves: Count }
+
+fn record_through(outage: Outage, edit saved: List<Reading>) {
+  Storage.bad_pages = List.filled_by(outage.size, index => 1 + (outage.first + index) % ring)
+  started = some(Recorder.start()) catch CannotRecord(_) { none }
+  Storage.bad_pages = []
+  if outage.size <= 2 { expect started is not none }
+  var recorder = (started else return).0
+  for _ in 0..outage.saves { saved.push(recorder.save(reading_at(saved.size)).reading) }
+}
+
+// This counts a lap in readings, since the recorder chooses the numbers.
+fn expect_newest(count: Int, saved: [Reading]) {
+  entries = journal.load().recovery.entries
+  for reading in saved.last_items(count) { expect entries.has(:kept(reading)) }
+}
+
+test "however much can't be read at a start, it costs no more than the two oldest readings" (
+  has_come_around: Bool,
+  earlier: Count,
+  outage: Outage,
+) {
+  var recorder = new_journal(ring), saved = List<Reading>()
+  for minute in 0..earlier + if has_come_around { ring } else { 0 } {
+    saved.push(recorder.save(reading_at(minute)).reading)
+  }
+
+  record_through(outage, edit saved)
+  expect_newest(ring - 2, saved)
+}
