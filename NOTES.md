@@ -35,8 +35,9 @@
   or `export` reads the ring, though not while they print.
 - `record` stops if weather.journal is removed, renamed, replaced or resized while it runs, or its
   header changes. It looks before and after each save. Copying the journal doesn't disturb it.
-- A slot that the disk can't read is a gap. `record` won't start if some slots can't be read and all
-  the others are lost too.
+- A slot that the disk can't read is a gap. `record` won't start if too many slots after the last
+  whole reading can't be read: more than two and more than a hundredth of the ring, or any at all
+  if every slot is lost. It changes nothing then, and can be tried again.
 - A journal whose header is damaged, or whose size is wrong, is refused and left as it is. So is a
   weather.journal that's a symbolic link.
 - Any command creates FOLDER if it's missing.

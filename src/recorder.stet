@@ -10,7 +10,7 @@ pub unique type Recorder { header: Header, next: Int, has_failed: Bool = false }
 
 pub table CannotRecord | message: Str {
   in_use               | "another recorder is running"
-  nothing_readable     | "no record is whole and some can't be read, so it isn't safe to resume"
+  blind                | "too many slots after the last whole reading can't be read to resume safely"
   displaced            | "the journal was removed, replaced or damaged while in use"
   failed_before        | "an earlier write or sync failed"
   out_of_numbers       | "the journal has used all of its numbers"
@@ -50,7 +50,7 @@ pub fn Recorder.start() -> (Recorder, Recovery) {
   // A recorder that was killed may have left a record in the cache, so settle that first.
   Storage.sync()
   contents = journal.load()
-  if is_blind(contents) { fail CannotRecord.nothing_readable }
+  if is_blind(contents) { fail CannotRecord.blind }
   for number in contents.to_mark {
     write_and_sync(contents.header, number, contents.header.encode_marker(number))
   }
@@ -58,12 +58,16 @@ pub fn Recorder.start() -> (Recorder, Recovery) {
   (Recorder { header: contents.header, next: contents.recovery.next() }, contents.recovery)
 }
 
-// With no whole record to go by, any slot that can't be read just now may hold the newest reading.
+// A slot after the last whole reading that can't be read just now may hold a newer one, so writing
+// has to pass over it. But it may hold the oldest instead, which is then given up for good. That's
+// a fair price for the few pages that power cuts ruin, but not for a disk that's stopped answering.
 fn is_blind(contents: journal.Contents) -> Bool {
   entries = contents.recovery.entries
-  entries.size == contents.header.capacity
-    and entries.all(entry => entry is :lost(_))
-    and entries.has(:lost(:unreadable))
+  capacity = contents.header.capacity
+  lost_from = (entries.find_last_where(entry => entry is :kept(_)) else -1) + 1
+  unreadable = entries[lost_from..].count(entry => entry is :lost(:unreadable))
+  is_all_lost = entries.size - lost_from == capacity
+  unreadable > if is_all_lost { 0 } else { max(2, capacity / 100) }
 }
 
 // Returns only once the reading is on the disk.

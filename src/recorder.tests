@@ -43,7 +43,16 @@ test "a reading isn't called saved if the journal goes just before or during its
 test "a recorder won't guess where to resume in a ring that it can't read" {
   _ = new_journal(2)
   Storage.bad_pages = [1, 2]
-  expect Recorder.start() fails CannotRecord.nothing_readable
+  expect Recorder.start() fails CannotRecord.blind
+}
+
+test "a recorder passes over up to a hundredth of a large ring that it can't read" {
+  var recorder = new_journal(300)
+  _ = recorder.save(reading_at(1))
+  Storage.bad_pages = [2, 3, 4, 5]
+  expect Recorder.start() fails CannotRecord.blind
+  Storage.bad_pages = [2, 3, 4]
+  expect Recorder.start().1.next() == 5
 }
 
 test "saved readings that can't be read for a while aren't overwritten" {
