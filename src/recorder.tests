@@ -80,6 +80,19 @@ test "a read outage at startup doesn't cost the readings that it hid" {
   for minute in 5..=13 { expect entries.has(:kept(reading_at(minute))) }
 }
 
+test "a saved reading that's hidden beyond a slot that was passed over isn't overwritten" {
+  var recorder = new_journal(8)
+  Storage.bad_pages = [1]
+  recorder = Recorder.start().0
+  expect recorder.save(reading_at(1)).number == 2
+  Storage.bad_pages = [2]
+  recorder = Recorder.start().0
+  Storage.bad_pages = []
+  for minute in 2..=3 { _ = recorder.save(reading_at(minute)) }
+  entries = journal.load().recovery.entries
+  for minute in 1..=3 { expect entries.has(:kept(reading_at(minute))) }
+}
+
 test "a torn write isn't reported again as a new loss, a lap later" {
   var recorder = new_journal(2)
   fail_save_after(2)
