@@ -178,31 +178,52 @@ type Count = Int where 0 <= it <= ring
 // `size` slots in a row can't be read as a recorder starts. It's then offered `saves` readings.
 data Outage { first: Slot, size: Count, saves: Count }
 
-fn record_through(outage: Outage, edit saved: List<Reading>) {
+fn record_through(outage: Outage, edit saved: List<Record>) {
   Storage.bad_pages = List.filled_by(outage.size, index => 1 + (outage.first + index) % ring)
   started = some(Recorder.start()) catch CannotRecord(_) { none }
   Storage.bad_pages = []
   if outage.size <= 2 { expect started is not none }
   var recorder = (started else return).0
-  for _ in 0..outage.saves { saved.push(recorder.save(reading_at(saved.size)).reading) }
+  for _ in 0..outage.saves { saved.push(recorder.save(reading_at(saved.size))) }
 }
 
-// This counts a lap in readings, since the recorder chooses the numbers.
-fn expect_newest(count: Int, saved: [Reading]) {
-  entries = journal.load().recovery.entries
-  for reading in saved.last_items(count) { expect entries.has(:kept(reading)) }
+fn new_ring(has_come_around: Bool, count: Count) -> List<Record> {
+  var recorder = new_journal(ring), saved = List<Record>()
+  for minute in 0..count + if has_come_around { ring } else { 0 } {
+    saved.push(recorder.save(reading_at(minute)))
+  }
+
+  saved
 }
 
+// These count a lap in readings, since the recorder chooses the numbers.
 test "however much can't be read at a start, it costs no more than the two oldest readings" (
   has_come_around: Bool,
   earlier: Count,
   outage: Outage,
 ) {
-  var recorder = new_journal(ring), saved = List<Reading>()
-  for minute in 0..earlier + if has_come_around { ring } else { 0 } {
-    saved.push(recorder.save(reading_at(minute)).reading)
-  }
-
+  var saved = new_ring(has_come_around, earlier)
   record_through(outage, edit saved)
-  expect_newest(ring - 2, saved)
+  entries = journal.load().recovery.entries
+  for record in saved.last_items(ring - 2) { expect entries.has(:kept(record.reading)) }
+}
+
+type Few = Int where 0 <= it <= 3
+
+// The first outage is where writing resumes. The second is anywhere, but most often just beyond it.
+test "a second outage costs no more than two more readings, and no number is given twice" (
+  has_come_around: Bool,
+  earlier: Count,
+  size: Few,
+  saves: Count,
+  is_near: Bool,
+  second: Outage,
+) {
+  var saved = new_ring(has_come_around, earlier)
+  record_through(Outage { first: earlier % ring, size, saves }, edit saved)
+  first = if is_near { (earlier + size) % ring } else { second.first }
+  record_through(Outage { ..second, first }, edit saved)
+  expect Set.of(saved.map(record => record.number)).size == saved.size
+  expect journal.load().recovery.entries.count(entry => entry is :kept(_))
+    >= min(saved.size, ring - 4)
 }
