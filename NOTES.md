@@ -38,6 +38,8 @@
 - A slot that the disk can't read is a gap. `record` won't start if too many slots after the last
   whole reading can't be read: more than two and more than a hundredth of the ring, or any at all
   if every slot is lost. It changes nothing then, and can be tried again.
+- Each save first reads its slot. If that holds a reading that couldn't be read at startup and isn't
+  a lap old, the save moves on past it. A slot that still can't be read is written over.
 - A journal whose header is damaged, or whose size is wrong, is refused and left as it is. So is a
   weather.journal that's a symbolic link.
 - Any command creates FOLDER if it's missing.

@@ -142,6 +142,38 @@ spec fn is_lapped(number: Int, header: Header, disk: [u8]) -> Bool {
   }
 }
 
+// The first number, counting up from this one, whose slot may be written. A load can miss the
+// newest records, if they couldn't be read and lie beyond a slot that was once passed over.
+pub fn first_free(header: Header, start: Int) -> Int {
+  require start >= 1
+
+  // It only moves on to follow a record or a marker that's on the disk.
+  claim if succeeds { result >= start }
+  claim every disk: List<u8> {
+    if succeeds and storage.holds(disk) and result > start {
+      any slot in 0..header.capacity {
+        in_slot(header, slot, disk) is some(found) and recovery.number_in(found) == result - 1
+      }
+    }
+  }
+
+  // What the slot holds is from an older lap, unless it can't be read.
+  claim every disk: List<u8> {
+    if succeeds and storage.holds(disk) {
+      storage.is_unreadable(page_of(header, result), 4096)
+        or (on_page(header, result, disk) is some(found) and recovery.number_in(found) < result)
+    }
+  }
+
+  var number = start
+  loop {
+    match read_alone(header, (number - 1) % header.capacity) {
+      :whole(Record { number: held, .. }) | :marker(held) if held >= number => number = held + 1
+      else => return number
+    }
+  }
+}
+
 // Whether the open file is still the journal that was loaded, and the next load would find it.
 pub fn is_in_place(header: Header) -> Bool {
   claim if succeeds and result {

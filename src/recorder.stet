@@ -75,7 +75,7 @@ pub fn Recorder.save(edit self, reading: Reading) -> Record {
   // It succeeds only if all of this reading's block was written, and then synced without a failure.
   claim if succeeds {
     result.reading == reading
-      and result.number == old @next
+      and journal.first_free(old @header, old @next) returned result.number
       and @next == result.number + 1
       and Storage.sync returned _
       and Storage.sync never failed
@@ -88,8 +88,8 @@ pub fn Recorder.save(edit self, reading: Reading) -> Record {
         block == encoded
           and header == old @header
           and record.reading == reading
-          and record.number == old @next
-          and at == page_of(old @header, old @next)
+          and journal.first_free(old @header, old @next) returned record.number
+          and at == page_of(old @header, record.number)
       }
     }
   }
@@ -109,8 +109,12 @@ pub fn Recorder.save(edit self, reading: Reading) -> Record {
   claim Storage.lock(:recorder, _) never called
   claim if succeeds { contents_lock_is(:release) }
 
-  // Whatever happens, it touches only the page of the reading that's a whole lap older.
-  claim before Storage.write(at, bytes) { is_in_page(at, bytes.size, old @header, old @next) }
+  // Whatever happens, it touches only one page, which it found free.
+  claim before Storage.write(at, bytes) {
+    any journal.first_free(header, _) returned number {
+      header == old @header and is_in_page(at, bytes.size, header, number)
+    }
+  }
 
   // After a failure it writes no more, since a later sync could succeed with a write still lost.
   claim if fails { @has_failed }
@@ -118,8 +122,9 @@ pub fn Recorder.save(edit self, reading: Reading) -> Record {
 
   if @has_failed { fail CannotRecord.failed_before }
   @has_failed = true
-  record = Record { number: Number.of(@next) else fail CannotRecord.out_of_numbers, reading }
   if not journal.is_in_place(@header) { fail CannotRecord.displaced }
+  @next = journal.first_free(@header, @next)
+  record = Record { number: Number.of(@next) else fail CannotRecord.out_of_numbers, reading }
   write_and_sync(@header, record.number, @header.encode_record(record))
   if not journal.is_in_place(@header) { fail CannotRecord.displaced }
   @next += 1

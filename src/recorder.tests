@@ -11,7 +11,7 @@ fn new_journal(capacity: Int) -> Recorder {
 // Lets a save make its checks, and this many more calls, before every call fails.
 fn fail_save_after(calls: Int) {
   reads_per_page = 4096.ceil_div(Storage.max_transfer)
-  Storage.calls_left = 2 + reads_per_page + calls
+  Storage.calls_left = 2 + 2 * reads_per_page + calls
 }
 
 test "saved readings survive a power cut, and the ring keeps the newest" {
@@ -91,6 +91,12 @@ test "a saved reading that's hidden beyond a slot that was passed over isn't ove
   for minute in 2..=3 { _ = recorder.save(reading_at(minute)) }
   entries = journal.load().recovery.entries
   for minute in 1..=3 { expect entries.has(:kept(reading_at(minute))) }
+}
+
+test "a slot that still can't be read when the ring comes around is written again" {
+  var recorder = new_journal(3)
+  Storage.bad_pages = [2]
+  for minute in 1..=3 { expect recorder.save(reading_at(minute)).number == minute }
 }
 
 test "a torn write isn't reported again as a new loss, a lap later" {

@@ -36,11 +36,13 @@ RECORD = [("fsync", "hut"), ("fdatasync", JOURNAL)] + LOAD + [
     ("pwrite", JOURNAL, PAGE, PAGE),  # the marker for #1
     ("fdatasync", JOURNAL),
     READ_HEADER,
+    ("pread", JOURNAL, 2 * PAGE, PAGE),
     ("pwrite", JOURNAL, 2 * PAGE, PAGE),
     ("fdatasync", JOURNAL),
     READ_HEADER,
     ("print", "saved #2 2027-01-06T05:30:00Z"),
     READ_HEADER,
+    ("pread", JOURNAL, 3 * PAGE, PAGE),
     ("pwrite", JOURNAL, 3 * PAGE, PAGE),
     ("fdatasync", JOURNAL),
     READ_HEADER,
@@ -70,7 +72,8 @@ def check_each_failure(prepare, arguments, expected):
         call = event[0]
         if call == "print" or event == SYNC_PARENT:
             continue
-        errors = [errno.ENOMEM] if event == READ_SLOTS else [errno.EIO, errno.ENOSPC]
+        reads_slots = call == "pread" and event != READ_HEADER
+        errors = [errno.ENOMEM] if reads_slots else [errno.EIO, errno.ENOSPC]
         if call in ["fsync", "fdatasync"]:
             errors += [errno.EINTR, errno.EINVAL, errno.EROFS, errno.EDQUOT]
         for error in errors:
@@ -89,9 +92,14 @@ empty_folder()
 run = watch("hut", "init", "--slots", "3", failing_at=INIT.index(SYNC_PARENT))
 assert run == (3, [SYNC_PARENT], 'hut: "hut": the system reported an error\n'), run
 
-# A bad sector is the one failure that's got past, by reading each slot alone.
+# A bad sector is the one failure that's got past. A load does so by reading each slot alone.
 for error in [errno.EIO, errno.EBADMSG, errno.EILSEQ]:
     torn_journal()
     run = watch("hut", "check", failing_at=LOAD.index(READ_SLOTS), error=error)
     alone = [("pread", JOURNAL, page * PAGE, PAGE) for page in [1, 2, 3]]
     assert (run.code, run.events) == (0, LOAD + alone + CHECK[len(LOAD) :]), run
+
+# A save writes over a bad sector, since that may mend it.
+torn_journal()
+run = watch("hut", "record", input=LINES, failing_at=RECORD.index(("pread", JOURNAL, 2 * PAGE, PAGE)))
+assert (run.code, run.events) == (0, RECORD), run
