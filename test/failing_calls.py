@@ -87,6 +87,14 @@ check_each_failure(empty_folder, ["init", "--slots", "3"], INIT)
 check_each_failure(torn_journal, ["check"], CHECK)
 check_each_failure(torn_journal, ["record"], RECORD)
 
+# It's the real parent that holds the folder's name, however the folder is spelled.
+os.mkdir("elsewhere")
+os.symlink("../hut", "elsewhere/link")
+for cwd, spelling in [(".", "hut/"), ("hut", "."), ("elsewhere", "link"), ("elsewhere", "link/")]:
+    empty_folder()
+    run = watch(spelling, "init", "--slots", "3", cwd=cwd)
+    assert (run.code, run.events) == (0, INIT), (spelling, run)
+
 # Stet's library makes this call, and has its own words for a failure.
 empty_folder()
 run = watch("hut", "init", "--slots", "3", failing_at=INIT.index(SYNC_PARENT))

@@ -55,16 +55,17 @@ def start_filtered(command, **streams):
     return listener, subprocess.Popen(command, **streams)
 
 
-def watch(folder, *arguments, input="", failing_at=None, error=errno.EIO):
+def watch(folder, *arguments, input="", cwd=".", failing_at=None, error=errno.EIO):
     """The call at index `failing_at` of the events isn't made, and fails with `error`."""
     events = []
+    real_folder = os.path.relpath(os.path.realpath(os.path.join(cwd, folder)))
     with tempfile.TemporaryFile() as stdin, tempfile.TemporaryFile() as stdout, \
             tempfile.TemporaryFile("w+") as stderr:
         os.pwrite(stdin.fileno(), input.encode(), 0)
         with ThreadPoolExecutor(1) as thread:
             command = [os.environ["PROGRAM"], folder, *arguments]
             listener, process = thread.submit(
-                start_filtered, command, stdin=stdin, stdout=stdout, stderr=stderr
+                start_filtered, command, cwd=cwd, stdin=stdin, stdout=stdout, stderr=stderr
             ).result()
 
         printed = 0
@@ -85,7 +86,7 @@ def watch(folder, *arguments, input="", failing_at=None, error=errno.EIO):
             ticket, pid, _, number, _, _, *args = struct.unpack("QIIiIQ6Q", question)
             path = os.path.relpath(os.readlink(f"/proc/{pid}/fd/{args[0]}"))
             answer = (0, CONTINUE)
-            if path.split("/")[0] in [".", folder]:
+            if path.split("/")[0] in [".", real_folder]:
                 note_output()
                 if len(events) == failing_at:
                     answer = (-error, 0)
