@@ -149,7 +149,8 @@ fn run(options: Options) -> u8 {
   folder = Folder.open(grants.writable(options.folder.path()))
   match options.command {
     :init(settings) => {
-      io.sync_parent(options.folder.path())  // The folder itself may only just have been made.
+      // The folder itself may only just have been made, and may be given as "." or by a link.
+      io.sync_parent(system.any_path(io.real_path(options.folder.path())))
       init(folder, settings)
     }
     :record => return record(folder)

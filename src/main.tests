@@ -5,8 +5,15 @@ import time
 import unix { FakeStderr }
 import ./readings { Reading, Value }
 
+// The runtime makes the folder before main starts.
+fn disk_with_folder() -> FakeDisk {
+  var disk = FakeDisk.new()
+  disk.folders["hut"] = true
+  disk
+}
+
 with Env = FakeEnv.new(),
-  Fs, Disk, FileInfo, FileControl = FakeDisk.new(),
+  Fs, Disk, FileInfo, FileControl = disk_with_folder(),
   Log = FakeLog.new(),
   Stdin = FakeStdin.new(""),
   Stderr = FakeStderr {},

@@ -98,7 +98,7 @@ for cwd, spelling in [(".", "hut/"), ("hut", "."), ("elsewhere", "link"), ("else
 # Stet's library makes this call, and has its own words for a failure.
 empty_folder()
 run = watch("hut", "init", "--slots", "3", failing_at=INIT.index(SYNC_PARENT))
-assert run == (3, [SYNC_PARENT], 'hut: "hut": the system reported an error\n'), run
+assert run == (3, [SYNC_PARENT], f'hut: "{os.path.realpath("hut")}": the system reported an error\n'), run
 
 # A bad sector is the one failure that's got past. A load does so by reading each slot alone.
 for error in [errno.EIO, errno.EBADMSG, errno.EILSEQ]:
