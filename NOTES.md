@@ -8,6 +8,24 @@
 - **Does "just as I gave it" cover the last digits of a time?** We say no. A time is kept to the
   microsecond, and a leap second as the second after it. The `saved` line shows what was kept. If
   such lines were refused, a sender that prints nanoseconds would lose nearly all of its readings.
+- **When slots can't be read, which matters more: old readings, or carrying on?** Passing over such
+  a slot gives up an old reading that may still be whole. We do that for up to a hundredth of the
+  ring, and beyond that `record` won't start. So a large, lasting bad patch just after the newest
+  reading stops recording until someone starts a new journal.
+- **May `record` write over a slot that it still can't read?** We say yes, since that may mend the
+  sector. But if an earlier start passed over an unreadable slot, and all the readings since then
+  can't be read either, they're written over. In the first lap, `check` doesn't mention them.
+  Never writing such a slot would keep them, but each bad sector would then be a gap in every lap.
+- **May damage after the newest reading shorten the lap?** We say yes: each torn slot there counts as
+  a lost newer reading, and keeps its place. So if 990 unused slots of 1,000 are wiped, 990 losses
+  are reported, and the next reading replaces #1. Reusing them could hide a real loss.
+- **Should one bad page be able to stop everything?** Two can. If the header is damaged, nothing can
+  be exported, though every record may be whole. If a slot can be read but never written, each
+  `record` stops at it. Getting past those would take a spare header, and a note of skipped slots.
+- **Should a reader be able to hold up the recorder?** It can: a `check` or an `export` that's
+  suspended while it reads the ring keeps `record` waiting. Without the lock, it could show false gaps.
+- **Should one value out of range cost the whole line?** We say yes, so a humidity of 100.3 loses that
+  line's temperature too, with a warning. It could be saved as `-`, but that isn't as it was given.
 
 ## Rules that must always hold
 1. A reading that I was told is saved survives a power cut, until the ring comes around to it.

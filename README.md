@@ -28,7 +28,7 @@ The export prints:
 | Command | What it does |
 |-|-|
 | `init` | Creates weather.journal at its full size. The defaults are 10,000 slots and a reading every 10 minutes. Each slot takes 4 KiB, so that a torn write can't reach another reading. |
-| `record` | Reports what was recovered on standard error, and then saves each line of standard input. It prints `saved #N TIME` once that reading is synced. It skips a bad line, and stops if the disk fails. |
+| `record` | Reports what was recovered on standard error, and then saves each line of standard input. It prints `saved #N TIME` once that reading is synced. It skips a bad line, and stops if the disk fails or the journal is removed or replaced. |
 | `check` | Prints the same report: what's whole, what's lost and why, and where writing resumes. |
 | `export` | Prints CSV in time order, from `--from` until just before `--to`. Both are optional. A `GAP` row shows lost records, or a time with no readings. |
 | `drill` | Plays seven faults on a scratch journal, such as cut writes and a failed sync, and checks each recovery. |
@@ -46,18 +46,20 @@ calls the C code, and they rely on Stet's library to read and write times and nu
 
 - **"Saved" comes after the sync.** `record` only says it of a reading whose block was written to its
   own page, with byte counts that add up, and then synced, and only once the folder has been synced.
-  It never says it once a write or a sync has failed.
+  It never says it once a write or a sync has failed. After the sync, it has checked that the file
+  still has its name, its header and its size.
 - **A record that's still on that page is recovered,** unless the page can't be read, or the ring
   holds something that's at least a lap newer. Writing resumes above every whole record's number. A
-  save writes only to its own page, and a marker only to a torn one. That a synced page stays as it
-  is through a power cut is assumed, and so is that the file doesn't change while it's read.
+  save writes only to its own page, and not if it can read a record of this lap there. A marker only
+  replaces a torn page. That a synced page stays as it is through a power cut is assumed, and so is
+  that the file doesn't change while it's read.
 - **Torn and stale records aren't readings.** A reading is only recovered from a block with the right
   CRC-32, journal id and page, whose number is in the last lap. The kernel is asked to drop its cache
   before any block is read.
 - **Each lost number is named.** Every number of the last lap is recovered or counted as lost,
   including damage just after the newest record. The report that `check` and `record` print names
   each lost one. An export names each that may belong to its stretch, going by the whole records on
-  either side.
+  either side. The lap is worked out from what can be read, and NOTES.md says when that misleads.
 - **Each long wait has a `GAP` row:** one of more than one and a half intervals between readings, if
   any of it is in the stretch, or from the last reading to `--to` or now. A `--from` before the
   first reading gets one too. No `GAP` row denies a reading that was recovered.
@@ -68,7 +70,8 @@ calls the C code, and they rely on Stet's library to read and write times and nu
 - **`init` says "created" only after** it has synced the file, renamed it and synced the folder. It
   never writes if there's a journal already.
 - **Nothing else changes the journal.** `check` and `export` never write, and the drill only opens,
-  renames or removes files whose names begin with `drill.`. `record` writes only inside the file's size.
+  renames or removes files whose names begin with `drill.`. `record` writes only inside the size
+  that the file had when it started.
 - **The locks are asked for** before each save and each load, and before a recorder decides where to
   resume. That they keep other runs out is only tested.
 
@@ -78,6 +81,10 @@ calls the C code, and they rely on Stet's library to read and write times and nu
 - That saved readings outlast power cuts, kills and failed syncs, over many runs. Random runs try
   those on a simulated disk, and scripts kill the real program and have the kernel cut a write short.
   No real power cut has been tried.
+- That the ring doesn't come around early. The proofs count a lap in record numbers, which damaged
+  slots use up too. Random runs check that a read outage at startup costs only a few readings.
+- That `record` stops when its journal is removed, replaced or cut short, and not when it's copied.
+- That `init` syncs the folder's own name.
 - What a new journal holds, that every torn slot at the end gets a marker, and which cause a loss is given.
 - That no row is repeated, where `GAP` rows fall among the readings, and that a stretch which starts
   after the last reading says so.

@@ -99,7 +99,7 @@ pub fn rows(found: Recovery, interval: Duration, stretch: Stretch, now: Moment) 
 
   claim if has_no_readings(found) { result.has(:nothing_at_all) }
 
-  // And no gap is made up.
+  // And no gap denies a reading that was recovered.
   claim every row in result { is_true(row, found, interval) }
 
   kept = kept_readings(found)
