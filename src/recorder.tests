@@ -93,6 +93,20 @@ test "a saved reading that's hidden beyond a slot that was passed over isn't ove
   for minute in 1..=3 { expect entries.has(:kept(reading_at(minute))) }
 }
 
+test "a saved reading whose slot still can't be read is passed over, with its number" {
+  var recorder = new_journal(8)
+  Storage.bad_pages = [1]
+  recorder = Recorder.start().0
+  expect recorder.save(reading_at(1)).number == 2
+  Storage.bad_pages = [2]
+  recorder = Recorder.start().0
+  expect recorder.save(reading_at(2)).number == 1
+  expect recorder.save(reading_at(3)).number == 3
+  Storage.bad_pages = []
+  expect journal.load().recovery.entries
+    == [:kept(reading_at(2)), :kept(reading_at(1)), :kept(reading_at(3))]
+}
+
 test "a slot that still can't be read when the ring comes around is written again" {
   var recorder = new_journal(3)
   Storage.bad_pages = [2]
