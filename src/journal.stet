@@ -157,11 +157,10 @@ pub fn first_free(header: Header, start: Int) -> Int {
     }
   }
 
-  // What the slot holds is from an older lap, unless it can't be read.
+  // Whichever reads fail, any record that the slot holds is from an older lap.
   claim every disk: List<u8> {
     if succeeds and storage.holds(disk) {
-      storage.is_unreadable(page_of(header, result), 4096)
-        or (on_page(header, result, disk) is some(found) and recovery.number_in(found) < result)
+      on_page(header, result, disk) is some(found) and recovery.number_in(found) < result
     }
   }
 

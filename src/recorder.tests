@@ -247,3 +247,53 @@ test "a second outage costs no more than two more readings, and no number is giv
   expect journal.load().recovery.entries.count(entry => entry is :kept(_))
     >= min(saved.size, ring - 4)
 }
+
+type Page = Int where 1 <= it <= 5
+type Pages = List<Page> where it.size <= 3
+
+// The slots that matter most are the next one, and those that the last spell saved to.
+type Unreadable = next | latest | anywhere(Pages)
+
+// While these slots can't be read, a recorder is offered one reading, and `more`.
+data Spell { unreadable: Unreadable, carries_on: Bool, more: Few }
+
+type Spells = List<Spell> where 4 <= it.size <= 12
+
+// This looks at the disk itself, since a recovery only knows what it can read.
+test "whichever reads fail, a saved reading is only written over by one that's a lap newer" (
+  capacity: Slots,
+  spells: Spells,
+) {
+  var running = some(new_journal(capacity)), saved = List<Record>()
+  var latest = List<Int>()
+  header = journal.load().header
+  for spell in spells {
+    Storage.bad_pages = match spell.unreadable {
+      :next => [1 + (saved.last()?.number else 0) % capacity]
+      :latest => latest
+      :anywhere(pages) => pages.map(page => Int(page))
+    }
+
+    latest = []
+    if not spell.carries_on or running is none {
+      running = some(Recorder.start().0) catch CannotRecord(_) { none }
+    }
+
+    for _ in 0..=spell.more {
+      edit recorder = running else break
+      record = recorder.save(reading_at(saved.size)) catch CannotRecord(_) {
+        running = none
+        break
+      }
+
+      saved.push(record)
+      latest.push(1 + header.slot_of(record.number))
+    }
+
+    for record in saved {
+      slot = header.slot_of(record.number)
+      found = header.decode_slot(slot, Storage.durable[4096 * (slot + 1)..4096 * (slot + 2)])
+      expect found is :whole(held) and (held == record or held.number >= record.number + capacity)
+    }
+  }
+}
