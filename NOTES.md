@@ -1,10 +1,12 @@
 # Notes
 
 ## Open questions
-- **May `record` write over a slot that it still can't read?** We say yes, since that may mend the
-  sector. But if an earlier start passed over an unreadable slot, and all the readings since then
-  can't be read either, they're written over. In the first lap, `check` doesn't mention them.
-  Never writing such a slot would keep them, but each bad sector would then be a gap in every lap.
+- **Should `record` start when unreadable slots elsewhere could hide a whole lap?** We say yes, since
+  the limit at startup stays as it was. If every reading of the newest lap is hidden, and the next
+  slot can be read only because that lap passed it over, the new reading gets a number that's already
+  a lap old. It isn't written over early, but once the others can be read, it's shown as a stale gap.
+  One bad slot can do that in a ring of 2 or 3, but it takes about a hundred in a ring of 10,000.
+  Ruling it out would take a limit on unreadable slots anywhere in the ring.
 
 ## Rules that must always hold
 1. A reading that I was told is saved survives a power cut, until the ring comes around to it.
@@ -49,7 +51,10 @@
   whole reading can't be read: more than two and more than a hundredth of the ring, or any at all
   if every slot is lost. It changes nothing then, and can be tried again.
 - Each save first reads its slot. If that holds a reading that couldn't be read at startup and isn't
-  a lap old, the save moves on past it. A slot that still can't be read is written over.
+  a lap old, the save moves on past it.
+- `record` passes over any slot that it can't read, and its number, even if that's a gap in every lap.
+  It stops with exit 3 if it would pass more since the last whole reading than it allows at startup,
+  or the whole ring. Those that it passed at startup count too.
 - A slot that can't be written stops `record`.
 - If the header is damaged or can't be read, `check` and `export` do without it. The file's size gives
   the number of slots, and the journal is the one that more than half of them belong to. A slot

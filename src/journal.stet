@@ -142,34 +142,57 @@ spec fn is_lapped(number: Int, header: Header, disk: [u8]) -> Bool {
   }
 }
 
+// Passing over a slot that can't be read may give up the oldest reading for good. That's a fair
+// price for the few pages that power cuts ruin, but not for a disk that's stopped answering.
+pub fn max_passed(header: Header) -> Int {
+  claim result < header.capacity and (result <= 2 or 100 * result <= header.capacity)
+
+  min(max(2, header.capacity / 100), header.capacity - 1)
+}
+
 // The first number, counting up from this one, whose slot may be written. A load can miss the
-// newest records, if they couldn't be read and lie beyond a slot that was once passed over.
-pub fn first_free(header: Header, start: Int) -> Int {
+// newest records, if they couldn't be read and lie beyond a slot that was once passed over, so any
+// slot that can't be read may hold one. Returns none if there are too many of those in a row,
+// counting the ones that were `passed` on the way to `start`.
+pub fn first_free(header: Header, start: Int, passed: Size) -> Int? {
   require start >= 1
 
-  // It only moves on to follow a record or a marker that's on the disk.
-  claim if succeeds { result >= start }
+  // It only moves on to follow a record or a marker that's on the disk, or past a failed read.
+  claim if succeeds and result is some(free) { free >= start }
   claim every disk: List<u8> {
-    if succeeds and storage.holds(disk) and result > start {
-      any slot in 0..header.capacity {
-        in_slot(header, slot, disk) is some(found) and recovery.number_in(found) == result - 1
-      }
+    if succeeds and storage.holds(disk) and result is some(free) and free > start {
+      storage.is_unreadable(page_of(header, free - 1), 4096) or has_number(free - 1, header, disk)
     }
   }
 
   // Whichever reads fail, any record that the slot holds is from an older lap.
   claim every disk: List<u8> {
-    if succeeds and storage.holds(disk) {
-      on_page(header, result, disk) is some(found) and recovery.number_in(found) < result
+    if succeeds and storage.holds(disk) and result is some(free) {
+      on_page(header, free, disk) is some(found) and recovery.number_in(found) < free
     }
   }
 
-  var number = start
+  var number = start, unreadable = Int(passed)
   loop {
     match read_alone(header, (number - 1) % header.capacity) {
-      :whole(Record { number: held, .. }) | :marker(held) if held >= number => number = held + 1
+      :whole(record) if record.number >= number => {
+        number = record.number + 1
+        unreadable = 0
+      }
+      :marker(marked) if marked >= number => number = marked + 1
+      :damaged(:unreadable) => {
+        number += 1
+        unreadable += 1
+        if unreadable > max_passed(header) { return none }
+      }
       else => return number
     }
+  }
+}
+
+spec fn has_number(number: Int, header: Header, disk: [u8]) -> Bool {
+  any slot in 0..header.capacity {
+    in_slot(header, slot, disk) is some(found) and recovery.number_in(found) == number
   }
 }
 

@@ -6,7 +6,12 @@ import ./readings { Reading }
 import ./recovery { Recovery }
 import ./storage { Storage, contents_lock_is }
 
-pub unique type Recorder { header: Header, next: Int, has_failed: Bool = false }
+pub unique type Recorder {
+  header: Header,
+  next: Int,
+  passed: Size,  // The slots between the last whole reading and `next` that couldn't be read.
+  has_failed: Bool = false,
+}
 
 pub table CannotRecord | message: Str {
   in_use               | "another recorder is running"
@@ -50,24 +55,24 @@ pub fn Recorder.start() -> (Recorder, Recovery) {
   // A recorder that was killed may have left a record in the cache, so settle that first.
   Storage.sync()
   contents = journal.load()
-  if is_blind(contents) { fail CannotRecord.blind }
+  passed = passed_at_start(contents)
   for number in contents.to_mark {
     write_and_sync(contents.header, number, contents.header.encode_marker(number))
   }
 
-  (Recorder { header: contents.header, next: contents.recovery.next() }, contents.recovery)
+  (Recorder { header: contents.header, next: contents.recovery.next(), passed }, contents.recovery)
 }
 
 // A slot after the last whole reading that can't be read just now may hold a newer one, so writing
-// has to pass over it. But it may hold the oldest instead, which is then given up for good. That's
-// a fair price for the few pages that power cuts ruin, but not for a disk that's stopped answering.
-fn is_blind(contents: journal.Contents) -> Bool {
+// has to pass over it. Returns how many there are, and fails if that's too many.
+fn passed_at_start(contents: journal.Contents) -> Size {
   entries = contents.recovery.entries
-  capacity = contents.header.capacity
   lost_from = (entries.find_last_where(entry => entry is :kept(_)) else -1) + 1
   unreadable = entries[lost_from..].count(entry => entry is :lost(:unreadable))
-  is_all_lost = entries.size - lost_from == capacity
-  unreadable > if is_all_lost { 0 } else { max(2, capacity / 100) }
+  is_all_lost = entries.size - lost_from == contents.header.capacity
+  limit = if is_all_lost { 0 } else { journal.max_passed(contents.header) }
+  if unreadable > limit { fail CannotRecord.blind }
+  unreadable
 }
 
 // Returns only once the reading is on the disk.
@@ -75,7 +80,7 @@ pub fn Recorder.save(edit self, reading: Reading) -> Record {
   // It succeeds only if all of this reading's block was written, and then synced without a failure.
   claim if succeeds {
     result.reading == reading
-      and journal.first_free(old @header, old @next) returned result.number
+      and journal.first_free(old @header, old @next, _) returned some(result.number)
       and @next == result.number + 1
       and Storage.sync returned _
       and Storage.sync never failed
@@ -88,7 +93,7 @@ pub fn Recorder.save(edit self, reading: Reading) -> Record {
         block == encoded
           and header == old @header
           and record.reading == reading
-          and journal.first_free(old @header, old @next) returned record.number
+          and journal.first_free(old @header, old @next, _) returned some(record.number)
           and at == page_of(old @header, record.number)
       }
     }
@@ -111,7 +116,7 @@ pub fn Recorder.save(edit self, reading: Reading) -> Record {
 
   // Whatever happens, it touches only one page, which it found free.
   claim before Storage.write(at, bytes) {
-    any journal.first_free(header, _) returned number {
+    any journal.first_free(header, _, _) returned some(number) {
       header == old @header and is_in_page(at, bytes.size, header, number)
     }
   }
@@ -123,11 +128,12 @@ pub fn Recorder.save(edit self, reading: Reading) -> Record {
   if @has_failed { fail CannotRecord.failed_before }
   @has_failed = true
   if not journal.is_in_place(@header) { fail CannotRecord.displaced }
-  @next = journal.first_free(@header, @next)
+  @next = journal.first_free(@header, @next, @passed) else fail CannotRecord.blind
   record = Record { number: Number.of(@next) else fail CannotRecord.out_of_numbers, reading }
   write_and_sync(@header, record.number, @header.encode_record(record))
   if not journal.is_in_place(@header) { fail CannotRecord.displaced }
   @next += 1
+  @passed = 0
   @has_failed = false
   record
 }

@@ -107,10 +107,47 @@ test "a saved reading whose slot still can't be read is passed over, with its nu
     == [:kept(reading_at(2)), :kept(reading_at(1)), :kept(reading_at(3))]
 }
 
-test "a slot that still can't be read when the ring comes around is written again" {
+test "a slot that can never be read is a gap in every lap, and is never written" {
   var recorder = new_journal(3)
+  before = copy Storage.durable[2 * 4096..3 * 4096]
   Storage.bad_pages = [2]
-  for minute in 1..=3 { expect recorder.save(reading_at(minute)).number == minute }
+  restarts = each(false, true)
+  for number in [1, 3, 4, 6, 7, 9] {
+    if restarts { recorder = Recorder.start().0 }
+    expect recorder.save(reading_at(number)).number == number
+  }
+
+  expect journal.load().recovery.entries
+    == [:kept(reading_at(7)), :lost(:unreadable), :kept(reading_at(9))]
+  expect Storage.durable[2 * 4096..3 * 4096] == before
+}
+
+test "a save passes as many slots in a row as a start would, counting those that the start did" {
+  (capacity, limit) = each((2, 1), (3, 2), (8, 2), (300, 3))
+  _ = new_journal(capacity)
+  Storage.bad_pages = List.filled_by(each(0..=limit), index => index + 1)
+  var recorder = Recorder.start().0
+  in_a_row = each(limit, limit + 1)
+  Storage.bad_pages = List.filled_by(in_a_row, index => index + 1)
+  if in_a_row == limit {
+    expect recorder.save(reading_at(1)).number == limit + 1
+  } else {
+    before = copy Storage.cache
+    expect recorder.save(reading_at(1)) fails CannotRecord.blind
+    expect Storage.cache == before
+  }
+}
+
+test "a whole reading ends a row of slots that can't be read, even one that was hidden" {
+  var recorder = new_journal(8)
+  Storage.bad_pages = [1, 2, 4, 5]
+  recorder = Recorder.start().0
+  expect recorder.save(reading_at(1)).number == 3
+  expect recorder.save(reading_at(2)).number == 6
+  Storage.bad_pages = [3, 6]
+  recorder = Recorder.start().0
+  Storage.bad_pages = [1, 2, 4, 5]
+  expect recorder.save(reading_at(3)).number == 7
 }
 
 test "a torn write isn't reported again as a new loss, a lap later" {

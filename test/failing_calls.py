@@ -107,7 +107,9 @@ for error in [errno.EIO, errno.EBADMSG, errno.EILSEQ]:
     alone = [("pread", JOURNAL, page * PAGE, PAGE) for page in [1, 2, 3]]
     assert (run.code, run.events) == (0, LOAD + alone + CHECK[len(LOAD) :]), run
 
-# A save writes over a bad sector, since that may mend it.
+# A save passes over a bad sector, since that may hold a saved reading.
 torn_journal()
-run = watch("hut", "record", input=LINES, failing_at=RECORD.index(("pread", JOURNAL, 2 * PAGE, PAGE)))
-assert (run.code, run.events) == (0, RECORD), run
+bad_read = RECORD.index(("pread", JOURNAL, 2 * PAGE, PAGE))
+run = watch("hut", "record", input=LINES.splitlines(True)[0], failing_at=bad_read)
+in_third_slot = RECORD[-5:-1] + [("print", "saved #3 2027-01-06T05:30:00Z")]
+assert (run.code, run.events) == (0, RECORD[: bad_read + 1] + in_third_slot), run
