@@ -50,6 +50,8 @@
 - A slot that the disk can't read is a gap. `record` won't start if too many slots after the last
   whole reading can't be read: more than two and more than a hundredth of the ring, or any at all
   if every slot is lost. It changes nothing then, and can be tried again.
+- If there are unreadable slots that no `lost` line covers, the report says `other slots that can't be
+  read: N`, just before its last line. An export has no row for them.
 - Each save first reads its slot. If that holds a reading that couldn't be read at startup and isn't
   a lap old, the save moves on past it.
 - `record` passes over any slot that it can't read, and its number, even if that's a gap in every lap.

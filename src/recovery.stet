@@ -13,7 +13,11 @@ pub table Loss | explanation: Str {
 pub type Entry = kept(Reading) | lost(Loss)
 
 // What became of each number that's still in the ring. Those below `first` have been replaced.
-pub data Recovery { first: Int, entries: List<Entry> }
+pub data Recovery {
+  first: Int,
+  entries: List<Entry>,
+  other_unreadable: Size = 0,  // Slots that can't be read, and that no entry has reached yet.
+}
 
 // The number that the next reading gets.
 pub fn Recovery.next(self) -> Int { @first + @entries.size }
@@ -50,6 +54,16 @@ pub fn recover(header: Header, slots: [Slot]) -> Recovery {
     }
   }
 
+  // A slot that can't be read is a lost number's, or else it's counted.
+  claim every index, slot in slots {
+    if slot == :damaged(:unreadable) and index < result.entries.size {
+      result.entries[(index + 1 - result.first).floor_mod(header.capacity)] == :lost(:unreadable)
+    }
+  }
+
+  claim result.other_unreadable
+    == slots[result.entries.size..].count(slot => slot == :damaged(:unreadable))
+
   next = resume_at(header, slots)
   first = max(1, next - header.capacity)
   entries = List.filled_by(
@@ -57,7 +71,8 @@ pub fn recover(header: Header, slots: [Slot]) -> Recovery {
     index => entry_for(first + index, slots[(first + index - 1) % header.capacity]),
   )
 
-  Recovery { first, entries }
+  other_unreadable = slots[entries.size..].count(slot => slot == :damaged(:unreadable))
+  Recovery { first, entries, other_unreadable }
 }
 
 pub spec fn number_in(slot: Slot) -> Int {
@@ -203,6 +218,11 @@ pub fn Recovery.report(self) -> List<Text> {
     }
   }
 
+  claim if @other_unreadable > 0 {
+    result.size >= 2
+      and result[result.size - 2] == "other slots that can't be read: {@other_unreadable}"
+  }
+
   whole = @entries.count(entry => entry is :kept(_))
   var summary = "recovered {whole.with_noun("whole reading", "whole readings")}"
   if not @entries.is_empty() { summary.add(" out of {numbers_text(@first, @next() - 1)}") }
@@ -217,6 +237,10 @@ pub fn Recovery.report(self) -> List<Text> {
     :kept(reading) = entry else continue
     lines.push("the last whole reading is #{@first + index}, of {readings.time_text(reading.time)}")
     break
+  }
+
+  if @other_unreadable > 0 {
+    lines.push("other slots that can't be read: {@other_unreadable}")
   }
 
   lines.push("writing resumes at #{@next()}")

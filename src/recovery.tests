@@ -64,3 +64,26 @@ test "only the torn slots after the newest record get markers" {
 test "a ring with nothing whole loses one lap" {
   expect recovered([torn, torn]) == Recovery { first: 1, entries: [:lost(:torn), :lost(:torn)] }
 }
+
+const unreadable: Slot = :damaged(:unreadable)
+
+test "slots that can't be read are counted, if no lost line covers them" {
+  expect recovered([:unused, unreadable, :unused]).report()
+    == ["recovered 0 whole readings", "other slots that can't be read: 1", "writing resumes at #1"]
+
+  expect recovered([whole(1), unreadable, :unused, unreadable, torn, unreadable]).report() == [
+    "recovered 1 whole reading out of #1 to #2",
+    "lost #2: the disk can't read it",
+    "the last whole reading is #1, of 2027-01-06T00:10:00Z",
+    "other slots that can't be read: 2",
+    "writing resumes at #3",
+  ]
+
+  expect recovered([whole(4), whole(2), unreadable]).report() == [
+    "recovered 2 whole readings out of #2 to #4",
+    "the ring has replaced #1",
+    "lost #3: the disk can't read it",
+    "the last whole reading is #4, of 2027-01-06T00:40:00Z",
+    "writing resumes at #5",
+  ]
+}
