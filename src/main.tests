@@ -98,6 +98,24 @@ test "a garbled or unfinished line is refused, and the rest are saved" {
   ]
 }
 
+test "a line of more than 1,000 bytes is refused, and no part of it is a reading" {
+  _ = hut("init --slots 8")
+  lines = [
+    "2027-01-06T06:20:00Z -5 96 744 6".pad_end(1000),
+    "2027-01-06T06:25:00Z -5 96 744 7".pad_end(1001),
+    " ".repeat(1001) + "2027-01-06T06:27:00Z -5 96 744 8",
+    "2027-01-06T06:30:00Z -6 95 745 9",
+  ]
+
+  outcome = hut("record", "{lines.join("\n")}\n")
+  expect outcome.out == "saved #1 2027-01-06T06:20:00Z\nsaved #2 2027-01-06T06:30:00Z\n"
+  expect outcome.code == 1
+    and outcome.errors[2..] == [
+      "hut: line 2 was NOT saved: it's too long, at more than 1,000 bytes",
+      "hut: line 3 was NOT saved: it's too long, at more than 1,000 bytes",
+    ]
+}
+
 test "a reading whose sync fails isn't called saved, and recording stops" {
   _ = hut("init --slots 4")
   posix.Posix.fdatasync.answer_next(())  // This is the sync at startup.
