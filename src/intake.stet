@@ -29,6 +29,10 @@ pub fn save_all(edit recorder: Recorder) -> Int {
   claim after readings.parse returned reading { Recorder.save(reading: reading) called }
   claim after Recorder.save returned record { say_saved(record) called }
 
+  // However long a line is, no more of it is asked for than the limit and a newline.
+  claim before io.Reader.read_until(_, _, max_bytes) { max_bytes <= 1001 }
+  claim before readings.parse(line) { line.size <= 1000 or line[1000..] == "\n".bytes }
+
   var input = io.stdin(), line_number = 0, refused_count = 0
   while next_line(edit input) is some(line) {
     line_number += 1

@@ -116,6 +116,52 @@ test "a line of more than 1,000 bytes is refused, and no part of it is a reading
     ]
 }
 
+// Some are at the limit, and some at the sizes of the pieces that input is read in.
+table Length | bytes: Int {
+  short      | 40
+  under      | 999
+  limit      | 1000
+  over       | 1001
+  double     | 2002
+  page       | 4096
+  huge       | 70_000
+}
+
+type Filling = blank | reading_first | reading_last
+type Lines = List<(Length, Filling)> where it.size <= 6
+
+test "just the long lines are refused, each once, and the lines after them are unharmed" (
+  lines: Lines,
+  is_unfinished: Bool,
+) {
+  files.remove(Folder.open(grants.writable("hut")), journal_name)
+  _ = hut("init --slots 8")
+  var input = "", saved = List<Text>(), warnings = List<Text>()
+  for index, (length, filling) in lines {
+    when = "2027-01-06T05:0{index}:00Z"
+    input.add(match filling {
+      :blank => " ".repeat(length.bytes)
+      :reading_first => "{when} 1 2 700 4".pad_end(length.bytes)
+      :reading_last => "{when} 1 2 700 4".pad_start(length.bytes)
+    })
+
+    has_ending = index < lines.size - 1 or not is_unfinished
+    if has_ending { input.add("\n") }
+    refusal = "hut: line {index + 1} was NOT saved"
+    if length.bytes > 1000 {
+      warnings.push("{refusal}: it's too long, at more than 1,000 bytes")
+    } else if filling is not :blank and has_ending {
+      saved.push("saved #{saved.size + 1} {when}\n")
+    } else if filling is not :blank {
+      warnings.push("{refusal}: it has no line ending, so it may have been cut short")
+    }
+  }
+
+  outcome = hut("record", input)
+  expect outcome.out == saved.join("") and outcome.errors[2..] == warnings
+  expect outcome.code == if warnings.is_empty() { 0 } else { 1 }
+}
+
 test "a reading whose sync fails isn't called saved, and recording stops" {
   _ = hut("init --slots 4")
   posix.Posix.fdatasync.answer_next(())  // This is the sync at startup.
