@@ -32,6 +32,9 @@
 - A reading that wasn't called saved may still be recovered, if all of it reached the disk. If it's
   sent again, it's kept twice: readings with the same time are never merged.
 - A last line with no line ending is refused, since it may have been cut short. Blank lines are skipped.
+- A line of more than 1,000 bytes is refused as too long, even if it's blank. Its newline doesn't count,
+  but a carriage return does. The warning doesn't wait for the newline, and recording goes on after
+  that. No part of the line is a reading, and memory doesn't grow with its length.
 - If just one number is out of range, however far, and the line is otherwise good, it's saved with
   that value missing. The `saved` line ends `without humidity` or the like, a warning names the line
   and the range, and the exit code is 1. With two or more out of range, the line is refused.

@@ -5,6 +5,12 @@ import ./readings
 import ./recorder { Recorder }
 import ./storage { Storage }
 
+const max_line_bytes = 1000  // This doesn't count the newline.
+
+type Line =
+  | short(List<u8>)  // It includes its line ending, if it has one.
+  | too_long         // What's left of it still has to be skipped.
+
 pub data NotSaved { line_number: Int, why: Text }
 
 // Returns how many lines were refused. It stops at the first reading that it can't save.
@@ -17,30 +23,40 @@ pub fn save_all(edit recorder: Recorder) -> Int {
 
   // What's saved is what the latest line says.
   claim before Recorder.save(_, reading) {
-    last next_line returned some(line) and readings.says(line, reading)
+    last next_line returned some(:short(line)) and readings.says(line, reading)
   }
 
   // No good line is dropped, and no saved one goes unmentioned.
   claim if succeeds { last next_line returned none }
-  claim after next_line returned some(line) {
+  claim after next_line returned some(:short(line)) {
     line.trim().is_empty() or readings.parse(line) called
   }
 
   claim after readings.parse returned reading { Recorder.save(reading: reading) called }
   claim after Recorder.save returned record { say_saved(record) called }
 
-  // However long a line is, no more of it is asked for than the limit and a newline.
+  // However long a line is, no more is asked for than the limit, a newline and a look past that.
   claim before io.Reader.read_until(_, _, max_bytes) { max_bytes <= 1001 }
+  claim before io.Reader.fill(_, wanted) { wanted <= 1002 }
   claim before readings.parse(line) { line.size <= 1000 or line[1000..] == "\n".bytes }
 
   var input = io.stdin(), line_number = 0, refused_count = 0
-  while next_line(edit input) is some(line) {
+  while next_line(edit input) is some(next) {
     line_number += 1
+
+    // The warning comes first, since a sender that's stuck may never end its line.
+    :short(line) = next else {
+      say_refused(line_number, "it's too long, at more than {max_line_bytes.with_commas()} bytes")
+      refused_count += 1
+      skip_line(edit input)
+      continue
+    }
+
     if line.trim().is_empty() { continue }
 
     // One garbled line mustn't stop an unattended recorder.
     reading = readings.parse(line) catch problem {
-      io.print_error("hut: line {line_number} was NOT saved: {problem.message}")
+      say_refused(line_number, problem.message)
       refused_count += 1
       continue
     }
@@ -52,12 +68,28 @@ pub fn save_all(edit recorder: Recorder) -> Int {
   refused_count
 }
 
-// Returns the next line with its line ending, if it has one.
-fn next_line(edit input: io.Reader) -> List<u8>? {
+fn next_line(edit input: io.Reader) -> Line? {
   start = input.position()
-  var line = try input.read_until('\n')
+  read = input.read_until('\n', max_line_bytes + 1) catch io.Error { reason: :too_large, .. } {
+    return Line.too_long
+  }
+
+  var line = try read
+  if line.size > max_line_bytes { return Line.too_long }  // It's the last, and has no newline.
   if input.position() - start > line.size { line.push('\n') }
-  line
+  Line.short(line)
+}
+
+// Drops the input up to and including the next newline, a piece at a time.
+fn skip_line(edit input: io.Reader) {
+  while input.fill(1) > 0 {
+    if input.buffered().find('\n') is some(end) { return input.skip(end + 1) }
+    input.skip(input.buffered().size)
+  }
+}
+
+fn say_refused(line_number: Int, why: Str) {
+  io.print_error("hut: line {line_number} was NOT saved: {why}")
 }
 
 fn say_saved(record: Record) {

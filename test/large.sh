@@ -21,3 +21,8 @@ readings 10501 10503 | expect_exit 3 python3 -c "$limited" "$PROGRAM" hut record
 expect_text err 'line 2 was NOT saved, and recording has stopped: pwrite: File too large'
 expect_exit 0 "$PROGRAM" hut check
 expect_text out 'lost #10502: torn'
+
+# A stuck sender's line is skipped, however long it is.
+{ head -c 300000000 /dev/zero; readings 10504 10505; } | expect_exit 1 "$PROGRAM" hut record
+[ "$(cat out)" = 'saved #10503 2027-01-08T07:05:00Z' ]
+expect_text err "line 1 was NOT saved: it's too long"
