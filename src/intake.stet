@@ -1,7 +1,7 @@
 // Saves the readings on standard input, and tells the operator about each one.
 import io
 import ./layout { Record }
-import ./readings
+import ./readings { Sensor }
 import ./recorder { Recorder }
 import ./storage { Storage }
 
@@ -13,17 +13,27 @@ type Line =
 
 pub data NotSaved { line_number: Int, why: Text }
 
-// Returns how many lines were refused. It stops at the first reading that it can't save.
+// Returns how many lines were refused or lost a value. It stops at the first reading that it can't
+// save.
 pub fn save_all(edit recorder: Recorder) -> Int {
   // "Saved" is only said of the record that was just saved, and never once a write or a sync
   // failed.
-  claim before say_saved(record) { last Recorder.save returned saved and saved == record }
-  claim before say_saved(_) { Storage.sync never failed and Storage.write never failed }
+  claim before say_saved(record, _) { last Recorder.save returned saved and saved == record }
+  claim before say_saved(_, _) { Storage.sync never failed and Storage.write never failed }
   claim never uses Stdout except [say_saved]
 
-  // What's saved is what the latest line says.
+  // What's saved is what the latest line says, and "saved" names any value that was left out.
   claim before Recorder.save(_, reading) {
-    last next_line returned some(:short(line)) and readings.says(line, reading)
+    last next_line returned some(:short(line))
+      and last readings.parse returned parsed
+      and parsed.reading == reading
+      and readings.says(line, parsed)
+  }
+
+  claim before say_saved(record, left_out) {
+    last readings.parse returned parsed
+      and parsed.reading == record.reading
+      and parsed.left_out == left_out
   }
 
   // No good line is dropped, and no saved one goes unmentioned.
@@ -32,22 +42,22 @@ pub fn save_all(edit recorder: Recorder) -> Int {
     line.trim().is_empty() or readings.parse(line) called
   }
 
-  claim after readings.parse returned reading { Recorder.save(reading: reading) called }
-  claim after Recorder.save returned record { say_saved(record) called }
+  claim after readings.parse returned parsed { Recorder.save(reading: parsed.reading) called }
+  claim after Recorder.save returned record { say_saved(record, _) called }
 
   // However long a line is, no more is asked for than the limit, a newline and a look past that.
   claim before io.Reader.read_until(_, _, max_bytes) { max_bytes <= 1001 }
   claim before io.Reader.fill(_, wanted) { wanted <= 1002 }
   claim before readings.parse(line) { line.size <= 1000 or line[1000..] == "\n".bytes }
 
-  var input = io.stdin(), line_number = 0, refused_count = 0
+  var input = io.stdin(), line_number = 0, bad_count = 0
   while next_line(edit input) is some(next) {
     line_number += 1
 
     // The warning comes first, since a sender that's stuck may never end its line.
     :short(line) = next else {
       say_refused(line_number, "it's too long, at more than {max_line_bytes.with_commas()} bytes")
-      refused_count += 1
+      bad_count += 1
       skip_line(edit input)
       continue
     }
@@ -55,17 +65,21 @@ pub fn save_all(edit recorder: Recorder) -> Int {
     if line.trim().is_empty() { continue }
 
     // One garbled line mustn't stop an unattended recorder.
-    reading = readings.parse(line) catch problem {
-      say_refused(line_number, problem.message)
-      refused_count += 1
+    parsed = readings.parse(line) catch problem {
+      say_refused(line_number, "{problem}")
+      bad_count += 1
       continue
     }
 
-    record = recorder.save(reading) catch e { fail NotSaved { line_number, why: "{e}" } }
-    say_saved(record)
+    record = recorder.save(parsed.reading) catch e { fail NotSaved { line_number, why: "{e}" } }
+    say_saved(record, parsed.left_out)
+    if parsed.left_out is some(sensor) {
+      io.print_error("hut: line {line_number} was saved without {sensor.name}: {sensor.complaint}")
+      bad_count += 1
+    }
   }
 
-  refused_count
+  bad_count
 }
 
 fn next_line(edit input: io.Reader) -> Line? {
@@ -92,15 +106,18 @@ fn say_refused(line_number: Int, why: Str) {
   io.print_error("hut: line {line_number} was NOT saved: {why}")
 }
 
-fn say_saved(record: Record) {
+fn say_saved(record: Record, left_out: Sensor?) {
   claim before io.write_stdout(line) {
     any readings.time_text(_) returned when {
-      line == "saved #{record.number} {when}\n".bytes
-        and readings.is_time(when, record.reading.time)
+      readings.is_time(when, record.reading.time) and match left_out {
+        none => line == "saved #{record.number} {when}\n".bytes
+        some(sensor) => line == "saved #{record.number} {when} without {sensor.name}\n".bytes
+      }
     }
   }
 
   claim if succeeds { io.write_stdout returned _ }
 
-  io.write_stdout("saved #{record.number} {readings.time_text(record.reading.time)}\n")
+  without = if left_out is some(sensor) { " without {sensor.name}" } else { "" }
+  io.write_stdout("saved #{record.number} {readings.time_text(record.reading.time)}{without}\n")
 }

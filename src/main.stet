@@ -67,9 +67,9 @@ fn init(folder: Folder, options: Init) {
 
 fn record(folder: Folder) -> u8 {
   // "Saved" is only said once the journal's name, and all that was written to it, have been synced.
-  claim before intake.say_saved(_) { posix.Posix.fsync returned _ }
-  claim before intake.say_saved(_) { posix.Posix.fdatasync never failed }
-  claim before intake.say_saved(_) { storage.is_all_synced() }
+  claim before intake.say_saved(_, _) { posix.Posix.fsync returned _ }
+  claim before intake.say_saved(_, _) { posix.Posix.fdatasync never failed }
+  claim before intake.say_saved(_, _) { storage.is_all_synced() }
 
   claim never uses Stdout except [intake.save_all]
 

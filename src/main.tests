@@ -98,6 +98,65 @@ test "a garbled or unfinished line is refused, and the rest are saved" {
   ]
 }
 
+test "a line with one number out of range is saved without it, and one with two is refused" {
+  _ = hut("init --slots 8")
+  outcome = hut(
+    "record",
+    """
+      2027-01-06T05:30:00Z -3 100 742 9
+      2027-01-06T05:40:00Z -3 100.4 742 9
+      2027-01-06T05:50:00Z -9999 99 742.5 -
+      2027-01-06T06:00:00Z -4 98 249.99 0
+      2027-01-06T06:10:00Z -4 97 743 -0.01
+
+      """,
+  )
+  expect outcome.code == 1 and outcome.out == """
+    saved #1 2027-01-06T05:30:00Z
+    saved #2 2027-01-06T05:40:00Z without humidity
+    saved #3 2027-01-06T05:50:00Z without temperature
+    saved #4 2027-01-06T06:00:00Z without pressure
+    saved #5 2027-01-06T06:10:00Z without wind
+
+    """
+  expect outcome.errors[2..] == [
+    "hut: line 2 was saved without humidity: the humidity isn't from 0 to 100",
+    "hut: line 3 was saved without temperature: the temperature isn't from -100 to 70",
+    "hut: line 4 was saved without pressure: the pressure isn't from 250 to 1100",
+    "hut: line 5 was saved without wind: the wind speed isn't from 0 to 150",
+  ]
+
+  refused = hut(
+    "record",
+    """
+      2027-01-06T06:20:00Z -4 743 97 5
+      2027-01-06T06:20:00Z -4 100.4 743 5.123
+      2027-01-06T06:20:00Z -4 100.4 743
+      2027-01-06T06:20:00Z -4 100.4 743 5
+      """,
+  )
+  expect refused.code == 1
+    and refused.out == ""
+    and refused.errors[3..] == [
+      "hut: line 1 was NOT saved: the humidity isn't from 0 to 100 and the pressure isn't from 250 to 1100, so the columns may have shifted",
+      "hut: line 2 was NOT saved: a measurement isn't - or a number with up to two decimal places",
+      "hut: line 3 was NOT saved: expected TIME TEMPERATURE HUMIDITY PRESSURE WIND",
+      "hut: line 4 was NOT saved: it has no line ending, so it may have been cut short",
+    ]
+
+  expect hut("export --to 2027-01-06T06:20:00Z") == Outcome {
+    out: """
+      kind,number,time,temperature_c,humidity_percent,pressure_hpa,wind_m_s,note
+      reading,1,2027-01-06T05:30:00Z,-3.00,100.00,742.00,9.00,
+      reading,2,2027-01-06T05:40:00Z,-3.00,,742.00,9.00,
+      reading,3,2027-01-06T05:50:00Z,,99.00,742.50,,
+      reading,4,2027-01-06T06:00:00Z,-4.00,98.00,,0.00,
+      reading,5,2027-01-06T06:10:00Z,-4.00,97.00,743.00,,
+
+      """,
+  }
+}
+
 test "a line of more than 1,000 bytes is refused, and no part of it is a reading" {
   _ = hut("init --slots 8")
   lines = [
@@ -195,7 +254,7 @@ test "a recorder whose journal was removed and made again calls nothing saved" {
     var writer = Recorder.start().0
     files.remove(folder, journal_name)
     expect hut("init --slots 8").code == 0
-    expect writer.save(readings.parse(first_line)) fails recorder.CannotRecord.displaced
+    expect writer.save(readings.parse(first_line).reading) fails recorder.CannotRecord.displaced
   }
 }
 

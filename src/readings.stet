@@ -21,20 +21,34 @@ pub data Reading {
   wind: Wind?,
 }
 
-pub table BadLine | message: Str {
-  unfinished      | "it has no line ending, so it may have been cut short"
-  wrong_fields    | "expected TIME TEMPERATURE HUMIDITY PRESSURE WIND"
-  bad_time        | "the time isn't like 2027-01-06T05:30:00Z"
-  bad_number      | "a measurement isn't - or a number with up to two decimal places"
-  bad_temperature | "the temperature isn't from -100 to 70"
-  bad_humidity    | "the humidity isn't from 0 to 100"
-  bad_pressure    | "the pressure isn't from 250 to 1100"
-  bad_wind        | "the wind speed isn't from 0 to 150"
+pub table Sensor | complaint: Str {
+  temperature    | "the temperature isn't from -100 to 70"
+  humidity       | "the humidity isn't from 0 to 100"
+  pressure       | "the pressure isn't from 250 to 1100"
+  wind           | "the wind speed isn't from 0 to 150"
+}
+
+// If one sensor's number was out of range, the reading lacks it.
+pub data Parsed { reading: Reading, left_out: Sensor? = none }
+
+pub type BadLine = unfinished | wrong_fields | bad_time | bad_number | out_of_range(Sensor, Sensor)
+
+pub BadLine is Shown {
+  fn text(self) -> Text {
+    match self {
+      :unfinished => "it has no line ending, so it may have been cut short"
+      :wrong_fields => "expected TIME TEMPERATURE HUMIDITY PRESSURE WIND"
+      :bad_time => "the time isn't like 2027-01-06T05:30:00Z"
+      :bad_number => "a measurement isn't - or a number with up to two decimal places"
+      :out_of_range(one, other) =>
+        "{one.complaint} and {other.complaint}, so the columns may have shifted"
+    }
+  }
 }
 
 // Reads a line such as "2027-01-06T05:30:00Z -12.5 81 742.3 14.2\n". The line ending is required,
 // because a sender that dies partway through "14.2" leaves "1", which looks like a calm day.
-pub fn parse(line: [u8]) -> Reading {
+pub fn parse(line: [u8]) -> Parsed {
   claim if not line.ends_with("\n") { fails }
 
   // The reading is what the line's five words say, each in its own field.
@@ -43,23 +57,35 @@ pub fn parse(line: [u8]) -> Reading {
   if not line.ends_with("\n") { fail BadLine.unfinished }
   text = line.utf8() else fail BadLine.wrong_fields
   [when, temperature, humidity, pressure, wind] = text.words().list() else fail BadLine.wrong_fields
-  Reading {
+  var faulty = List<Sensor>()
+  reading = Reading {
     time: time.parse(when) else fail BadLine.bad_time,
-    temperature: measurement(temperature, value => Temperature.of(value), :bad_temperature),
-    humidity: measurement(humidity, value => Humidity.of(value), :bad_humidity),
-    pressure: measurement(pressure, value => Pressure.of(value), :bad_pressure),
-    wind: measurement(wind, value => Wind.of(value), :bad_wind),
+    temperature: measurement(
+      temperature,
+      value => Temperature.of(value),
+      :temperature,
+      edit faulty,
+    ),
+    humidity: measurement(humidity, value => Humidity.of(value), :humidity, edit faulty),
+    pressure: measurement(pressure, value => Pressure.of(value), :pressure, edit faulty),
+    wind: measurement(wind, value => Wind.of(value), :wind, edit faulty),
   }
+
+  if faulty.size > 1 { fail BadLine.out_of_range(faulty[0], faulty[1]) }
+  Parsed { reading, left_out: faulty.first() }
 }
 
-pub spec fn says(line: [u8], reading: Reading) -> Bool {
+// Each value is the one that was given, except that the one that's named as left out is missing.
+// That one was given, and isn't a number in its range.
+pub spec fn says(line: [u8], parsed: Parsed) -> Bool {
   words = line.word_list()
+  Parsed { reading, left_out } = parsed
   words.size == 5
     and is_time(words[0], reading.time)
-    and is_measurement(words[1], reading.temperature)
-    and is_measurement(words[2], reading.humidity)
-    and is_measurement(words[3], reading.pressure)
-    and is_measurement(words[4], reading.wind)
+    and is_measurement(words[1], reading.temperature, left_out == :temperature, -100, 70)
+    and is_measurement(words[2], reading.humidity, left_out == :humidity, 0, 100)
+    and is_measurement(words[3], reading.pressure, left_out == :pressure, 250, 1100)
+    and is_measurement(words[4], reading.wind, left_out == :wind, 0, 150)
 }
 
 // By RFC 3339, the word means this time, to the microsecond.
@@ -72,14 +98,52 @@ pub spec fn is_number(word: [u8], value: Value) -> Bool {
   word.utf8() is some(text) and Value.read(text) == value
 }
 
-spec fn is_measurement(word: [u8], value: Value?) -> Bool {
+spec fn is_measurement(
+  word: [u8],
+  value: Value?,
+  is_left_out: Bool,
+  low: Value,
+  high: Value,
+) -> Bool {
+  if is_left_out {
+    is_in_range =
+      word.utf8() is some(text) and Value.read(text) is some(given) and low <= given <= high
+    return value is none and word != "-".bytes and not is_in_range
+  }
+
   if value is some(measured) { is_number(word, measured) } else { word == "-".bytes }
 }
 
-fn measurement<T: Plain>(word: Str, in_range: fn(Value) -> T?, out_of_range: BadLine) -> T? {
+// A number that's out of range gives none, and its sensor is added to `faulty`.
+fn measurement<T: Plain>(
+  word: Str,
+  in_range: fn(Value) -> T?,
+  sensor: Sensor,
+  edit faulty: List<Sensor>,
+) -> T? {
   if word == "-" { return none }
-  value = Value.read(word) else fail BadLine.bad_number
-  some(in_range(value) else fail out_of_range)
+  if Value.read(word) is some(value) {
+    if in_range(value) is some(measured) { return measured }
+  } else if not is_number_of_any_size(word) {
+    fail BadLine.bad_number
+  }
+
+  faulty.push(sensor)
+  none
+}
+
+// Whether Value.read would accept this if a Value had no limit. A broken sensor may well give
+// 9.9e37.
+fn is_number_of_any_size(word: Str) -> Bool {
+  zeroed = word.bytes.map(byte => if byte.is_digit() { u8('0') } else { byte })
+  if Value.read(zeroed.utf8_lossy()) is none { return false }
+
+  lower = word.lower_ascii()
+  (digits, exponent) = lower.cut('e')
+  (whole, fraction) = digits.cut('.')
+  last_nonzero = concat([whole, fraction else ""]).find_last_where(byte => byte != '0') else 0
+  places = last_nonzero + 1 - whole.size - (exponent?.to_int() else 0)
+  places <= 2
 }
 
 // Formats a time in UTC, with a fraction of a second only if it has one.
