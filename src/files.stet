@@ -1,6 +1,6 @@
 // Creates and opens journals by name, in the folder that the operator gave.
 import ./journal
-import ./layout { Capacity, Header, Seconds }
+import ./layout { Capacity, Header, Ring, Seconds }
 import ./posix { Access, Folder, Posix, SystemError }
 import ./storage { OpenFile, Storage, is_all_synced }
 
@@ -42,7 +42,7 @@ pub fn create(folder: Folder, name: Str, capacity: Capacity, interval: Seconds) 
 
   draft = "{name}.new"
   remove(folder, draft)
-  header = Header { id: Random.below(Int.max_value()), capacity, interval }
+  header = Header { ring: Ring { id: Random.below(Int.max_value()), capacity }, interval }
   file = OpenFile { folder, name: draft, file: folder.open_file(draft, :create) }
   with Storage = file { journal.format(header) } catch e {
     remove(folder, draft)  // The disk may be full, so give its space back.

@@ -1,5 +1,5 @@
 // Lays out a new journal in Storage, and reads one back.
-import ./layout { Header, Number, Record, Slot, block_size, page_of }
+import ./layout { Header, Number, Record, Ring, Seconds, Slot, block_size, page_of }
 import ./posix { SystemError }
 import ./recovery { Recovery }
 import ./storage { Storage, contents_lock_is }
@@ -17,15 +17,16 @@ pub BadJournal is Shown {
   }
 }
 
-pub data Contents { header: Header, recovery: Recovery, to_mark: List<Number> }
+pub data Contents { ring: Ring, interval: Seconds, recovery: Recovery, to_mark: List<Number> }
 
 // Writes every block, so that the file has all of its space from the start.
 pub fn format(header: Header) {
   storage.write_all(0, header.encode())
-  unused = header.encode_unused().repeat(blocks_per_call)
-  for slot in 0..header.capacity by blocks_per_call {
-    count = min(blocks_per_call, header.capacity - slot)
-    storage.write_all(header.offset_of(slot), unused[..count * block_size])
+  ring = header.ring
+  unused = ring.encode_unused().repeat(blocks_per_call)
+  for slot in 0..ring.capacity by blocks_per_call {
+    count = min(blocks_per_call, ring.capacity - slot)
+    storage.write_all(ring.offset_of(slot), unused[..count * block_size])
   }
 
   Storage.sync()
@@ -40,12 +41,13 @@ pub fn load() -> Contents {
 
   // The header is the disk's, and each slot's page is inside the file.
   claim if succeeds {
-    last Storage.size returned size and size == 4096 * (result.header.capacity + 1)
+    last Storage.size returned size and size == 4096 * (result.ring.capacity + 1)
   }
 
   claim every disk: List<u8> {
     if succeeds and storage.holds(disk) {
-      disk.size >= 4096 and Header.decode(disk[..4096]) == result.header
+      disk.size >= 4096
+        and Header.decode(disk[..4096]) == Header { ring: result.ring, interval: result.interval }
     }
   }
 
@@ -54,15 +56,11 @@ pub fn load() -> Contents {
   claim every disk: List<u8>, record: Record {
     if succeeds
         and storage.holds(disk)
-        and appears_at(
-          disk,
-          result.header.encode_record(record),
-          page_of(result.header, record.number),
-        )
-        and not storage.is_unreadable(page_of(result.header, record.number), 4096) {
+        and appears_at(disk, result.ring.encode_record(record), page_of(result.ring, record.number))
+        and not storage.is_unreadable(page_of(result.ring, record.number), 4096) {
       result.recovery.entries.get(record.number - result.recovery.first)
           == some(:kept(record.reading))
-        or is_lapped(record.number, result.header, disk)
+        or is_lapped(record.number, result.ring, disk)
     }
   }
 
@@ -71,7 +69,7 @@ pub fn load() -> Contents {
     if succeeds and storage.holds(disk) {
       every index, entry in result.recovery.entries {
         if entry is :kept(reading) {
-          on_page(result.header, result.recovery.first + index, disk) is some(:whole(record))
+          on_page(result.ring, result.recovery.first + index, disk) is some(:whole(record))
             and record.number == result.recovery.first + index
             and record.reading == reading
         }
@@ -82,9 +80,7 @@ pub fn load() -> Contents {
   // A marker only ever replaces a torn page.
   claim every disk: List<u8> {
     if succeeds and storage.holds(disk) {
-      every number in result.to_mark {
-        on_page(result.header, number, disk) == some(:damaged(:torn))
-      }
+      every number in result.to_mark { on_page(result.ring, number, disk) == some(:damaged(:torn)) }
     }
   }
 
@@ -93,88 +89,87 @@ pub fn load() -> Contents {
 
   // After a failed sync, the cache may show a record that the disk never got.
   Storage.drop_cache()
-  header = read_header()
-  slots = read_slots(header)
+  Header { ring, interval } = read_header()
+  slots = read_slots(ring)
   Storage.lock(:contents, :release)
-  found = recovery.recover(header, slots)
+  found = recovery.recover(ring, slots)
   prove every disk: List<u8>, record: Record {
     if storage.holds(disk)
-        and appears_at(disk, header.encode_record(record), page_of(header, record.number))
-        and not storage.is_unreadable(page_of(header, record.number), 4096) {
+        and appears_at(disk, ring.encode_record(record), page_of(ring, record.number))
+        and not storage.is_unreadable(page_of(ring, record.number), 4096) {
       found.entries.get(record.number - found.first) == some(:kept(record.reading))
-        or is_lapped(record.number, header, disk)
+        or is_lapped(record.number, ring, disk)
     }
   } by {
-    saved_record_is_on_its_page(header, record, disk)
+    saved_record_is_on_its_page(ring, record, disk)
   }
 
-  Contents { header, recovery: found, to_mark: recovery.numbers_to_mark(header, slots) }
+  Contents { ring, interval, recovery: found, to_mark: recovery.numbers_to_mark(ring, slots) }
 }
 
-proof fn saved_record_is_on_its_page(header: Header, record: Record, disk: List<u8>) {
-  require appears_at(disk, header.encode_record(record), page_of(header, record.number))
+proof fn saved_record_is_on_its_page(ring: Ring, record: Record, disk: List<u8>) {
+  require appears_at(disk, ring.encode_record(record), page_of(ring, record.number))
 
-  claim on_page(header, record.number, disk) == some(:whole(record))
+  claim on_page(ring, record.number, disk) == some(:whole(record))
 
-  layout.record_reads_back(header, record)
+  layout.record_reads_back(ring, record)
 }
 
 // The slot is what its own page of the disk decodes to, unless a read of that page alone failed.
-spec fn is_from_disk(found: Slot, header: Header, slot: Size, disk: [u8]) -> Bool {
+spec fn is_from_disk(found: Slot, ring: Ring, slot: Size, disk: [u8]) -> Bool {
   (found == :damaged(:unreadable) and storage.is_unreadable(4096 * (slot + 1), 4096))
-    or in_slot(header, slot, disk) == found
+    or in_slot(ring, slot, disk) == found
 }
 
-spec fn in_slot(header: Header, slot: Int, disk: [u8]) -> Slot? {
-  if slot < 0 or slot >= header.capacity or disk.size < 4096 * (slot + 2) { return none }
-  header.decode_slot(slot, disk[4096 * (slot + 1)..4096 * (slot + 2)])
+spec fn in_slot(ring: Ring, slot: Int, disk: [u8]) -> Slot? {
+  if slot < 0 or slot >= ring.capacity or disk.size < 4096 * (slot + 2) { return none }
+  ring.decode_slot(slot, disk[4096 * (slot + 1)..4096 * (slot + 2)])
 }
 
-spec fn on_page(header: Header, number: Int, disk: [u8]) -> Slot? {
-  in_slot(header, (number - 1) % header.capacity, disk)
+spec fn on_page(ring: Ring, number: Int, disk: [u8]) -> Slot? {
+  in_slot(ring, (number - 1) % ring.capacity, disk)
 }
 
 // The disk has a record or a marker that's at least a lap newer.
-spec fn is_lapped(number: Int, header: Header, disk: [u8]) -> Bool {
-  any slot in 0..header.capacity {
-    in_slot(header, slot, disk) is some(found)
-      and recovery.number_in(found) >= number + header.capacity
+spec fn is_lapped(number: Int, ring: Ring, disk: [u8]) -> Bool {
+  any slot in 0..ring.capacity {
+    in_slot(ring, slot, disk) is some(found) and recovery.number_in(found) >= number + ring.capacity
   }
 }
 
 // Passing over a slot that can't be read may give up the oldest reading for good. That's a fair
 // price for the few pages that power cuts ruin, but not for a disk that's stopped answering.
-pub fn max_passed(header: Header) -> Int {
-  claim result < header.capacity and (result <= 2 or 100 * result <= header.capacity)
+pub fn max_passed(ring: Ring) -> Int {
+  claim result < ring.capacity and (result <= 2 or 100 * result <= ring.capacity)
 
-  min(max(2, header.capacity / 100), header.capacity - 1)
+  min(max(2, ring.capacity / 100), ring.capacity - 1)
 }
 
 // The first number, counting up from this one, whose slot may be written. A load can miss the
 // newest records, if they couldn't be read and lie beyond a slot that was once passed over, so any
 // slot that can't be read may hold one. Returns none if there are too many of those in a row,
 // counting the ones that were `passed` on the way to `start`.
-pub fn first_free(header: Header, start: Int, passed: Size) -> Int? {
+pub fn first_free(ring: Ring, start: Int, passed: Size) -> Int? {
   require start >= 1
 
   // It only moves on to follow a record or a marker that's on the disk, or past a failed read.
   claim if succeeds and result is some(free) { free >= start }
   claim every disk: List<u8> {
     if succeeds and storage.holds(disk) and result is some(free) and free > start {
-      storage.is_unreadable(page_of(header, free - 1), 4096) or has_number(free - 1, header, disk)
+      storage.is_unreadable(page_of(ring, free - 1), 4096) or has_number(free - 1, ring, disk)
     }
   }
 
   // Whichever reads fail, any record that the slot holds is from an older lap.
   claim every disk: List<u8> {
     if succeeds and storage.holds(disk) and result is some(free) {
-      on_page(header, free, disk) is some(found) and recovery.number_in(found) < free
+      on_page(ring, free, disk) is some(found) and recovery.number_in(found) < free
     }
   }
 
   var number = start, unreadable = Int(passed)
   loop {
-    match read_alone(header, (number - 1) % header.capacity) {
+    match read_alone(ring, (number - 1) % ring.capacity) {
       :whole(record) if record.number >= number => {
         number = record.number + 1
         unreadable = 0
@@ -183,16 +178,16 @@ pub fn first_free(header: Header, start: Int, passed: Size) -> Int? {
       :damaged(:unreadable) => {
         number += 1
         unreadable += 1
-        if unreadable > max_passed(header) { return none }
+        if unreadable > max_passed(ring) { return none }
       }
       else => return number
     }
   }
 }
 
-spec fn has_number(number: Int, header: Header, disk: [u8]) -> Bool {
-  any slot in 0..header.capacity {
-    in_slot(header, slot, disk) is some(found) and recovery.number_in(found) == number
+spec fn has_number(number: Int, ring: Ring, disk: [u8]) -> Bool {
+  any slot in 0..ring.capacity {
+    in_slot(ring, slot, disk) is some(found) and recovery.number_in(found) == number
   }
 }
 
@@ -213,68 +208,68 @@ fn read_header() -> Header {
   }
 
   claim if succeeds {
-    last Storage.size returned size and size == 4096 * (result.capacity + 1)
+    last Storage.size returned size and size == 4096 * (result.ring.capacity + 1)
   }
 
   size = Storage.size()
   if size < block_size { fail BadJournal.no_header }
   header = Header.decode(storage.read_exact(0, block_size)) else fail BadJournal.no_header
-  if size != header.file_size() { fail BadJournal.wrong_size(size, header.file_size()) }
+  if size != header.ring.file_size() { fail BadJournal.wrong_size(size, header.ring.file_size()) }
   header
 }
 
-fn read_slots(header: Header) -> List<Slot> {
-  claim if succeeds { result.size == header.capacity }
+fn read_slots(ring: Ring) -> List<Slot> {
+  claim if succeeds { result.size == ring.capacity }
   claim every disk: List<u8> {
     if succeeds and storage.holds(disk) {
-      every slot, found in result { is_from_disk(found, header, slot, disk) }
+      every slot, found in result { is_from_disk(found, ring, slot, disk) }
     }
   }
 
   var slots = List<Slot>()
-  for first in 0..header.capacity by blocks_per_call {
-    invariant slots.size == min(first, header.capacity)
+  for first in 0..ring.capacity by blocks_per_call {
+    invariant slots.size == min(first, ring.capacity)
 
-    count = min(blocks_per_call, header.capacity - first)
+    count = min(blocks_per_call, ring.capacity - first)
 
     // A power cut can leave a sector unreadable, and that mustn't hide the records around it.
     slots.append(
-      read_run(header, first, count)
-        else List.filled_by(count, index => read_alone(header, first + index))
+      read_run(ring, first, count)
+        else List.filled_by(count, index => read_alone(ring, first + index))
     )
   }
 
   slots
 }
 
-fn read_alone(header: Header, slot: Size) -> Slot {
+fn read_alone(ring: Ring, slot: Size) -> Slot {
   claim every disk: List<u8> {
-    if succeeds and storage.holds(disk) { is_from_disk(result, header, slot, disk) }
+    if succeeds and storage.holds(disk) { is_from_disk(result, ring, slot, disk) }
   }
 
-  if read_run(header, slot, 1) is some(run) { run[0] } else { :damaged(:unreadable) }
+  if read_run(ring, slot, 1) is some(run) { run[0] } else { :damaged(:unreadable) }
 }
 
 // Returns none if there's a bad sector among these slots.
-fn read_run(header: Header, first: Size, count: Size) -> List<Slot>? {
-  require first + count <= header.capacity
+fn read_run(ring: Ring, first: Size, count: Size) -> List<Slot>? {
+  require first + count <= ring.capacity
 
   claim if succeeds and result is none { storage.is_unreadable(4096 * (first + 1), 4096 * count) }
   claim if succeeds and result is some(run) { run.size == count }
   claim every disk: List<u8> {
     if succeeds and result is some(run) and storage.holds(disk) {
-      every index, found in run { in_slot(header, first + index, disk) == found }
+      every index, found in run { in_slot(ring, first + index, disk) == found }
     }
   }
 
   bytes = storage.read_exact(
-    header.offset_of(first),
+    ring.offset_of(first),
     count * block_size,
   ) catch SystemError { cause: :bad_sector, .. } {
     return none
   }
 
   List.filled_by(count, index => {
-    header.decode_slot(first + index, bytes[index * block_size..(index + 1) * block_size])
+    ring.decode_slot(first + index, bytes[index * block_size..(index + 1) * block_size])
   })
 }

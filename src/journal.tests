@@ -5,22 +5,23 @@ import ./samples { reading_at }
 with Storage = FakeDisk {}
 
 fn with_records(capacity: Int, count: Int) {
-  header = Header { id: 1, capacity, interval: 600 }
-  format(header)
+  ring = Ring { id: 1, capacity }
+  format(Header { ring, interval: 600 })
   for number in 1..=count {
-    block = header.encode_record(Record { number, reading: reading_at(number) })
-    storage.write_all(header.offset_of(header.slot_of(number)), block)
+    block = ring.encode_record(Record { number, reading: reading_at(number) })
+    storage.write_all(ring.offset_of(ring.slot_of(number)), block)
   }
 
   Storage.sync()
 }
 
 test "a new journal is empty, has its full size and survives a power cut" {
-  header = Header { id: 1, capacity: each(2, 64, 65), interval: 600 }
-  format(header)
+  ring = Ring { id: 1, capacity: each(2, 64, 65) }
+  format(Header { ring, interval: 600 })
   Storage.cut_power(:dropped)
-  expect Storage.durable.size == 4096 * (header.capacity + 1)
-  expect load() == Contents { header, recovery: Recovery { first: 1, entries: [] }, to_mark: [] }
+  expect Storage.durable.size == 4096 * (ring.capacity + 1)
+  expect load()
+    == Contents { ring, interval: 600, recovery: Recovery { first: 1, entries: [] }, to_mark: [] }
 }
 
 // The claims on load are conditional on `storage.holds`, so they'd be empty if no real load met it.
@@ -63,7 +64,7 @@ test "any other failure stops the load, and isn't taken for damage" {
 
 test "a record that's only in the cache after a failed sync isn't recovered" {
   with_records(3, 0)
-  block = load().header.encode_record(Record { number: 1, reading: reading_at(1) })
+  block = load().ring.encode_record(Record { number: 1, reading: reading_at(1) })
   storage.write_all(4096, block)
   Storage.loses_next_sync = true
   expect Storage.sync() fails SystemError { .. }

@@ -30,9 +30,11 @@ pub type Capacity = Int where 2 <= it <= 0xffff_ffff, "has to be from 2 to 42949
 pub type Seconds = Int where it >= 1
 pub type Number = Int where 1 <= it <= 1 << 62  // Records are numbered from 1, and never wrap.
 
-// The id is random, so that blocks left on the disk by another journal can be told from ours. The
-// interval is how often a reading is expected.
-pub data Header { id: Int, capacity: Capacity, interval: Seconds }
+// The id is random, so that blocks left on the disk by another journal can be told from ours.
+pub data Ring { id: Int, capacity: Capacity }
+
+// The interval is how often a reading is expected.
+pub data Header { ring: Ring, interval: Seconds }
 
 pub data Record { number: Number, reading: Reading }
 
@@ -47,31 +49,31 @@ pub type Damage =
   | stray       // Its checksum is right, but it doesn't belong in this slot of this journal.
   | unreadable  // The disk reported an error.
 
-pub fn Header.slot_of(self, number: Number) -> Size { (number - 1) % @capacity }
+pub fn Ring.slot_of(self, number: Number) -> Size { (number - 1) % @capacity }
 
-pub fn Header.file_size(self) -> Size { (@capacity + 1) * block_size }
+pub fn Ring.file_size(self) -> Size { (@capacity + 1) * block_size }
 
-pub fn Header.offset_of(self, slot: Size) -> Size {
+pub fn Ring.offset_of(self, slot: Size) -> Size {
   require slot < @capacity
 
   (slot + 1) * block_size
 }
 
 // Where the record with this number belongs. The claims on saving and on loading both go by this.
-pub spec fn page_of(header: Header, number: Int) -> Int {
-  4096 * (1 + (number - 1) % header.capacity)
+pub spec fn page_of(ring: Ring, number: Int) -> Int { 4096 * (1 + (number - 1) % ring.capacity) }
+
+pub fn Header.encode(self) -> List<u8> {
+  seal([header_tag, @ring.id, @ring.capacity, @interval, 0, 0, 0, 0])
 }
 
-pub fn Header.encode(self) -> List<u8> { seal([header_tag, @id, @capacity, @interval, 0, 0, 0, 0]) }
-
 // An unused slot has a mark of its own, so that a record that's wiped to zeros counts as damage.
-pub fn Header.encode_unused(self) -> List<u8> { seal([unused_tag, @id, 0, 0, 0, 0, 0, 0]) }
+pub fn Ring.encode_unused(self) -> List<u8> { seal([unused_tag, @id, 0, 0, 0, 0, 0, 0]) }
 
-pub fn Header.encode_marker(self, number: Number) -> List<u8> {
+pub fn Ring.encode_marker(self, number: Number) -> List<u8> {
   seal([marker_tag, @id, number, 0, 0, 0, 0, 0])
 }
 
-pub fn Header.encode_record(self, record: Record) -> List<u8> {
+pub fn Ring.encode_record(self, record: Record) -> List<u8> {
   reading = record.reading
   seal([
     record_tag,
@@ -89,13 +91,12 @@ pub fn Header.decode(block: [u8]) -> Header? {
   fields = try unseal(block)
   if fields[0] != header_tag { return none }
   Header {
-    id: fields[1],
-    capacity: try Capacity.of(fields[2]),
+    ring: Ring { id: fields[1], capacity: try Capacity.of(fields[2]) },
     interval: try Seconds.of(fields[3]),
   }
 }
 
-pub fn Header.decode_slot(self, slot: Size, block: [u8]) -> Slot {
+pub fn Ring.decode_slot(self, slot: Size, block: [u8]) -> Slot {
   // A block only counts as a record if its checksum is right, it has this journal's id, and its
   // number belongs in this slot.
   claim if result is :whole(record) {
@@ -122,9 +123,8 @@ pub fn Header.decode_slot(self, slot: Size, block: [u8]) -> Slot {
   :damaged(:stray)
 }
 
-pub proof fn record_reads_back(header: Header, record: Record) {
-  claim header.decode_slot(header.slot_of(record.number), header.encode_record(record))
-    == :whole(record)
+pub proof fn record_reads_back(ring: Ring, record: Record) {
+  claim ring.decode_slot(ring.slot_of(record.number), ring.encode_record(record)) == :whole(record)
 }
 
 pub proof fn header_reads_back(header: Header) { claim Header.decode(header.encode()) == header }

@@ -1,7 +1,8 @@
 import codec
 import time
 
-const header = Header { id: 7, capacity: 5, interval: 600 }
+const ring = Ring { id: 7, capacity: 5 }
+const header = Header { ring, interval: 600 }
 
 fn sample(number: Number) -> Record {
   reading = Reading {
@@ -17,32 +18,32 @@ fn sample(number: Number) -> Record {
 
 test "what's written reads back the same" (any_header: Header, record: Record) {
   expect Header.decode(any_header.encode()) == any_header
-  slot = any_header.slot_of(record.number)
-  expect any_header.decode_slot(slot, any_header.encode_record(record)) == :whole(record)
-  expect any_header.decode_slot(slot, any_header.encode_marker(record.number))
-    == :marker(record.number)
-  expect any_header.decode_slot(slot, any_header.encode_unused()) == :unused
+  any_ring = any_header.ring
+  slot = any_ring.slot_of(record.number)
+  expect any_ring.decode_slot(slot, any_ring.encode_record(record)) == :whole(record)
+  expect any_ring.decode_slot(slot, any_ring.encode_marker(record.number)) == :marker(record.number)
+  expect any_ring.decode_slot(slot, any_ring.encode_unused()) == :unused
 }
 
 // These bytes were worked out with Python's struct and zlib. Journals in the field depend on them.
 test "the layout doesn't change" {
-  block = header.encode_record(sample(2))
+  block = ring.encode_record(sample(2))
   expect codec.hex(block[..64])
     == "485554524541443107000000000000000200000000000000808ab30360640600"
       + "1efbffffffffffff0000000000000080fb210100000000000000000000000000"
   expect block[64..4092].all(byte => byte == 0) and codec.hex(block[4092..]) == "d23bebc8"
-  expect header.encode_marker(2).starts_with("HUTTORN1") and header.encode_marker(2).le64(16) == 2
+  expect ring.encode_marker(2).starts_with("HUTTORN1") and ring.encode_marker(2).le64(16) == 2
   expect header.encode().starts_with("HUTHEAD1") and header.encode().le32(4092) == 0xb6b4a307
-  expect header.encode_unused().starts_with("HUTFREE1")
-    and header.encode_unused().le32(4092) == 0x5efe3935
+  expect ring.encode_unused().starts_with("HUTFREE1")
+    and ring.encode_unused().le32(4092) == 0x5efe3935
 }
 
 test "a write that's cut at any byte leaves the old record or a torn slot" {
-  before = header.encode_record(sample(2))
-  after = header.encode_record(sample(7))
+  before = ring.encode_record(sample(2))
+  after = ring.encode_record(sample(7))
   for cut in 0..block_size {
     for mixed in [after[..cut] + before[cut..], before[..cut + 1] + after[cut + 1..]] {
-      expect header.decode_slot(1, mixed)
+      expect ring.decode_slot(1, mixed)
         == if mixed == before {
           :whole(sample(2))
         } else if mixed == after {
@@ -55,34 +56,33 @@ test "a write that's cut at any byte leaves the old record or a torn slot" {
 }
 
 test "a wiped or short block is torn" {
-  expect header.decode_slot(0, List.filled(block_size, each(u8(0), u8(0xff)))) == :damaged(:torn)
-  expect header.decode_slot(0, header.encode_record(sample(1))[..4095]) == :damaged(:torn)
+  expect ring.decode_slot(0, List.filled(block_size, each(u8(0), u8(0xff)))) == :damaged(:torn)
+  expect ring.decode_slot(0, ring.encode_record(sample(1))[..4095]) == :damaged(:torn)
 }
 
 test "a block from another journal or another slot is stray" {
-  other = Header { ..header, id: 8 }
-  expect header.decode_slot(0, other.encode_record(sample(1))) == :damaged(:stray)
-  expect header.decode_slot(0, other.encode_unused()) == :damaged(:stray)
-  expect header.decode_slot(0, header.encode_record(sample(2))) == :damaged(:stray)
-  expect header.decode_slot(0, header.encode_marker(2)) == :damaged(:stray)
-  expect header.decode_slot(0, header.encode()) == :damaged(:stray)
+  other = Ring { ..ring, id: 8 }
+  expect ring.decode_slot(0, other.encode_record(sample(1))) == :damaged(:stray)
+  expect ring.decode_slot(0, other.encode_unused()) == :damaged(:stray)
+  expect ring.decode_slot(0, ring.encode_record(sample(2))) == :damaged(:stray)
+  expect ring.decode_slot(0, ring.encode_marker(2)) == :damaged(:stray)
+  expect ring.decode_slot(0, header.encode()) == :damaged(:stray)
 }
 
 test "a right checksum doesn't excuse an impossible field" {
   var fields = [record_tag, 7, 1, 0, 0, 0, 70_000, 0]
-  expect header.decode_slot(0, seal(fields)) is :whole(_)
+  expect ring.decode_slot(0, seal(fields)) is :whole(_)
   fields[each(2..8)] = Int.max_value()
-  expect header.decode_slot(0, seal(fields)) == :damaged(:stray)
+  expect ring.decode_slot(0, seal(fields)) == :damaged(:stray)
 }
 
 test "a record whose time can't be shown is stray" {
   micros = each(time.min_millis * 1000 - 1, (time.max_millis + 1) * 1000)
-  expect header.decode_slot(0, seal([record_tag, 7, 1, micros, 0, 0, 70_000, 0]))
-    == :damaged(:stray)
+  expect ring.decode_slot(0, seal([record_tag, 7, 1, micros, 0, 0, 70_000, 0])) == :damaged(:stray)
 }
 
 test "only a sound header is accepted" {
-  expect Header.decode(header.encode_record(sample(2))) is none
+  expect Header.decode(ring.encode_record(sample(2))) is none
   expect Header.decode(seal([header_tag, 7, 0, 600, 0, 0, 0, 0])) is none
   expect Header.decode(seal([header_tag, 7, 5, 0, 0, 0, 0, 0])) is none
 }

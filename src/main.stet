@@ -59,9 +59,9 @@ const failed: u8 = 3
 fn init(folder: Folder, options: Init) {
   claim before io.write_stdout(_) { files.create(name: journal_name) returned _ }
 
-  header = files.create(folder, journal_name, options.slots, options.every.seconds())
+  ring = files.create(folder, journal_name, options.slots, options.every.seconds()).ring
   io.write_stdout(
-    "created {journal_name}: {header.capacity} slots, {header.file_size()} bytes, a reading every {options.every}\n"
+    "created {journal_name}: {ring.capacity} slots, {ring.file_size()} bytes, a reading every {options.every}\n"
   )
 }
 
@@ -119,7 +119,7 @@ fn print_stretch(folder: Folder, stretch: Stretch) {
   // It prints the heading and then every row, for this stretch of what's in the journal.
   claim before export.rows(found, interval, asked, now) {
     asked == stretch and Clock.now returned now and any load(_) returned contents {
-      found == contents.recovery and interval == Duration.from_seconds(contents.header.interval)
+      found == contents.recovery and interval == Duration.from_seconds(contents.interval)
     }
   }
 
@@ -128,7 +128,7 @@ fn print_stretch(folder: Folder, stretch: Stretch) {
   }
 
   contents = load(folder)
-  interval = Duration.from_seconds(contents.header.interval)
+  interval = Duration.from_seconds(contents.interval)
   print_rows(export.rows(contents.recovery, interval, stretch, Clock.now()))
 }
 

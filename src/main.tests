@@ -49,7 +49,7 @@ test "init clears away what an interrupted init left" {
 
 test "each journal has an id of its own, so that an older one's blocks can't pass as its readings" {
   folder = Folder.open(grants.writable("hut"))
-  expect files.create(folder, "one", 2, 600).id != files.create(folder, "two", 2, 600).id
+  expect files.create(folder, "one", 2, 600).ring.id != files.create(folder, "two", 2, 600).ring.id
 }
 
 test "an init that can't sync leaves no journal" {

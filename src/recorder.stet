@@ -1,6 +1,6 @@
 // Saves readings, one at a time, each in the next slot of the ring.
 import ./journal
-import ./layout { Header, Number, Record, page_of }
+import ./layout { Header, Number, Record, Ring, page_of }
 import ./posix { SystemError }
 import ./readings { Reading }
 import ./recovery { Recovery }
@@ -29,14 +29,15 @@ pub fn Recorder.start() -> (Recorder, Recovery) {
   // It writes only to the pages of slots that it found torn.
   claim before Storage.write(at, bytes) {
     any journal.load() returned found {
-      any number in found.to_mark { is_in_page(at, bytes.size, found.header, number) }
+      any number in found.to_mark { is_in_page(at, bytes.size, found.ring, number) }
     }
   }
 
   claim if succeeds { result.0.next == result.1.next() }
   claim if succeeds {
     any journal.load() returned found {
-      result.0.header == found.header and result.1 == found.recovery
+      result.0.header == Header { ring: found.ring, interval: found.interval }
+        and result.1 == found.recovery
     }
   }
 
@@ -57,10 +58,11 @@ pub fn Recorder.start() -> (Recorder, Recovery) {
   contents = journal.load()
   passed = passed_at_start(contents)
   for number in contents.to_mark {
-    write_and_sync(contents.header, number, contents.header.encode_marker(number))
+    write_and_sync(contents.ring, number, contents.ring.encode_marker(number))
   }
 
-  (Recorder { header: contents.header, next: contents.recovery.next(), passed }, contents.recovery)
+  header = Header { ring: contents.ring, interval: contents.interval }
+  (Recorder { header, next: contents.recovery.next(), passed }, contents.recovery)
 }
 
 // A slot after the last whole reading that can't be read just now may hold a newer one, so writing
@@ -69,8 +71,8 @@ fn passed_at_start(contents: journal.Contents) -> Size {
   entries = contents.recovery.entries
   lost_from = (entries.find_last_where(entry => entry is :kept(_)) else -1) + 1
   unreadable = entries[lost_from..].count(entry => entry is :lost(:unreadable))
-  is_all_lost = entries.size - lost_from == contents.header.capacity
-  limit = if is_all_lost { 0 } else { journal.max_passed(contents.header) }
+  is_all_lost = entries.size - lost_from == contents.ring.capacity
+  limit = if is_all_lost { 0 } else { journal.max_passed(contents.ring) }
   if unreadable > limit { fail CannotRecord.blind }
   unreadable
 }
@@ -80,7 +82,7 @@ pub fn Recorder.save(edit self, reading: Reading) -> Record {
   // It succeeds only if all of this reading's block was written, and then synced without a failure.
   claim if succeeds {
     result.reading == reading
-      and journal.first_free(old @header, old @next, _) returned some(result.number)
+      and journal.first_free(old @header.ring, old @next, _) returned some(result.number)
       and @next == result.number + 1
       and Storage.sync returned _
       and Storage.sync never failed
@@ -89,12 +91,12 @@ pub fn Recorder.save(edit self, reading: Reading) -> Record {
 
   claim before Storage.sync() {
     any storage.write_all(at, block) returned _ {
-      any Header.encode_record(header, record) returned encoded {
+      any Ring.encode_record(ring, record) returned encoded {
         block == encoded
-          and header == old @header
+          and ring == old @header.ring
           and record.reading == reading
-          and journal.first_free(old @header, old @next, _) returned some(record.number)
-          and at == page_of(old @header, record.number)
+          and journal.first_free(old @header.ring, old @next, _) returned some(record.number)
+          and at == page_of(old @header.ring, record.number)
       }
     }
   }
@@ -116,8 +118,8 @@ pub fn Recorder.save(edit self, reading: Reading) -> Record {
 
   // Whatever happens, it touches only one page, which it found free.
   claim before Storage.write(at, bytes) {
-    any journal.first_free(header, _, _) returned some(number) {
-      header == old @header and is_in_page(at, bytes.size, header, number)
+    any journal.first_free(ring, _, _) returned some(number) {
+      ring == old @header.ring and is_in_page(at, bytes.size, ring, number)
     }
   }
 
@@ -128,9 +130,9 @@ pub fn Recorder.save(edit self, reading: Reading) -> Record {
   if @has_failed { fail CannotRecord.failed_before }
   @has_failed = true
   if not journal.is_in_place(@header) { fail CannotRecord.displaced }
-  @next = journal.first_free(@header, @next, @passed) else fail CannotRecord.blind
+  @next = journal.first_free(@header.ring, @next, @passed) else fail CannotRecord.blind
   record = Record { number: Number.of(@next) else fail CannotRecord.out_of_numbers, reading }
-  write_and_sync(@header, record.number, @header.encode_record(record))
+  write_and_sync(@header.ring, record.number, @header.ring.encode_record(record))
   if not journal.is_in_place(@header) { fail CannotRecord.displaced }
   @next += 1
   @passed = 0
@@ -138,13 +140,13 @@ pub fn Recorder.save(edit self, reading: Reading) -> Record {
   record
 }
 
-fn write_and_sync(header: Header, number: Number, block: [u8]) {
+fn write_and_sync(ring: Ring, number: Number, block: [u8]) {
   Storage.lock(:contents, :own)
-  storage.write_all(header.offset_of(header.slot_of(number)), block)
+  storage.write_all(ring.offset_of(ring.slot_of(number)), block)
   Storage.sync()
   Storage.lock(:contents, :release)
 }
 
-spec fn is_in_page(at: Int, size: Int, header: Header, number: Int) -> Bool {
-  page_of(header, number) <= at and at + size <= page_of(header, number) + 4096
+spec fn is_in_page(at: Int, size: Int, ring: Ring, number: Int) -> Bool {
+  page_of(ring, number) <= at and at + size <= page_of(ring, number) + 4096
 }

@@ -4,7 +4,7 @@ import ./samples { reading_at }
 with Storage = FakeDisk {}
 
 fn new_journal(capacity: Int) -> Recorder {
-  journal.format(Header { id: 1, capacity, interval: 600 })
+  journal.format(Header { ring: Ring { id: 1, capacity }, interval: 600 })
   Recorder.start().0
 }
 
@@ -227,16 +227,16 @@ test "whatever fails, what was called saved is kept for a lap, and nothing else 
   }
 }
 
-const ring = 12
+const ring_size = 12
 
-type Slot = Int where 0 <= it < ring
-type Count = Int where 0 <= it <= ring
+type Slot = Int where 0 <= it < ring_size
+type Count = Int where 0 <= it <= ring_size
 
 // `size` slots in a row can't be read as a recorder starts. It's then offered `saves` readings.
 data Outage { first: Slot, size: Count, saves: Count }
 
 fn record_through(outage: Outage, edit saved: List<Record>) {
-  Storage.bad_pages = List.filled_by(outage.size, index => 1 + (outage.first + index) % ring)
+  Storage.bad_pages = List.filled_by(outage.size, index => 1 + (outage.first + index) % ring_size)
   started = some(Recorder.start()) catch CannotRecord(_) { none }
   Storage.bad_pages = []
   if outage.size <= 2 { expect started is not none }
@@ -245,8 +245,8 @@ fn record_through(outage: Outage, edit saved: List<Record>) {
 }
 
 fn new_ring(has_come_around: Bool, count: Count) -> List<Record> {
-  var recorder = new_journal(ring), saved = List<Record>()
-  for minute in 0..count + if has_come_around { ring } else { 0 } {
+  var recorder = new_journal(ring_size), saved = List<Record>()
+  for minute in 0..count + if has_come_around { ring_size } else { 0 } {
     saved.push(recorder.save(reading_at(minute)))
   }
 
@@ -262,7 +262,7 @@ test "however much can't be read at a start, it costs no more than the two oldes
   var saved = new_ring(has_come_around, earlier)
   record_through(outage, edit saved)
   entries = journal.load().recovery.entries
-  for record in saved.last_items(ring - 2) { expect entries.has(:kept(record.reading)) }
+  for record in saved.last_items(ring_size - 2) { expect entries.has(:kept(record.reading)) }
 }
 
 type Few = Int where 0 <= it <= 3
@@ -277,12 +277,12 @@ test "a second outage costs no more than two more readings, and no number is giv
   second: Outage,
 ) {
   var saved = new_ring(has_come_around, earlier)
-  record_through(Outage { first: earlier % ring, size, saves }, edit saved)
-  first = if is_near { (earlier + size) % ring } else { second.first }
+  record_through(Outage { first: earlier % ring_size, size, saves }, edit saved)
+  first = if is_near { (earlier + size) % ring_size } else { second.first }
   record_through(Outage { ..second, first }, edit saved)
   expect Set.of(saved.map(record => record.number)).size == saved.size
   expect journal.load().recovery.entries.count(entry => entry is :kept(_))
-    >= min(saved.size, ring - 4)
+    >= min(saved.size, ring_size - 4)
 }
 
 type Page = Int where 1 <= it <= 5
@@ -303,7 +303,7 @@ test "whichever reads fail, a saved reading is only written over by one that's a
 ) {
   var running = some(new_journal(capacity)), saved = List<Record>()
   var latest = List<Int>()
-  header = journal.load().header
+  ring = journal.load().ring
   for spell in spells {
     Storage.bad_pages = match spell.unreadable {
       :next => [1 + (saved.last()?.number else 0) % capacity]
@@ -324,12 +324,12 @@ test "whichever reads fail, a saved reading is only written over by one that's a
       }
 
       saved.push(record)
-      latest.push(1 + header.slot_of(record.number))
+      latest.push(1 + ring.slot_of(record.number))
     }
 
     for record in saved {
-      slot = header.slot_of(record.number)
-      found = header.decode_slot(slot, Storage.durable[4096 * (slot + 1)..4096 * (slot + 2)])
+      slot = ring.slot_of(record.number)
+      found = ring.decode_slot(slot, Storage.durable[4096 * (slot + 1)..4096 * (slot + 2)])
       expect found is :whole(held) and (held == record or held.number >= record.number + capacity)
     }
   }

@@ -1,5 +1,5 @@
 // Decides, from what the slots hold, which readings are whole and where writing resumes.
-import ./layout { Header, Number, Slot }
+import ./layout { Number, Ring, Slot }
 import ./readings { Reading }
 
 pub table Loss | explanation: Str {
@@ -22,23 +22,23 @@ pub data Recovery {
 // The number that the next reading gets.
 pub fn Recovery.next(self) -> Int { @first + @entries.size }
 
-pub fn recover(header: Header, slots: [Slot]) -> Recovery {
-  require slots.size == header.capacity
+pub fn recover(ring: Ring, slots: [Slot]) -> Recovery {
+  require slots.size == ring.capacity
 
   // Every number in the ring's last lap is accounted for, and a whole record's is never reused.
-  claim result.first == max(1, result.next() - header.capacity)
+  claim result.first == max(1, result.next() - ring.capacity)
   claim every slot in slots {
     if slot is :whole(record) { record.number < result.next() }
   }
 
   // Damage at the end of the journal is counted as lost, and isn't quietly written over.
-  claim slots[(result.next() - 1) % header.capacity] is not :damaged(_)
-    or (result.entries.size == header.capacity
+  claim slots[(result.next() - 1) % ring.capacity] is not :damaged(_)
+    or (result.entries.size == ring.capacity
       and every entry in result.entries { entry is :lost(_) })
 
   // A number has a reading just if its slot holds a whole record with that very number.
   claim every index, entry in result.entries {
-    match slots[(result.first + index - 1) % header.capacity] {
+    match slots[(result.first + index - 1) % ring.capacity] {
       :whole(record) if record.number == result.first + index => entry == :kept(record.reading)
       else => entry is :lost(_)
     }
@@ -48,27 +48,27 @@ pub fn recover(header: Header, slots: [Slot]) -> Recovery {
   // something that's at least a lap newer.
   claim every index, slot in slots {
     if slot is :whole(record)
-        and (record.number - 1) % header.capacity == index
+        and (record.number - 1) % ring.capacity == index
         and record.number < result.first {
-      any other in slots { number_in(other) >= record.number + header.capacity }
+      any other in slots { number_in(other) >= record.number + ring.capacity }
     }
   }
 
   // A slot that can't be read is a lost number's, or else it's counted.
   claim every index, slot in slots {
     if slot == :damaged(:unreadable) and index < result.entries.size {
-      result.entries[(index + 1 - result.first).floor_mod(header.capacity)] == :lost(:unreadable)
+      result.entries[(index + 1 - result.first).floor_mod(ring.capacity)] == :lost(:unreadable)
     }
   }
 
   claim result.other_unreadable
     == slots[result.entries.size..].count(slot => slot == :damaged(:unreadable))
 
-  next = resume_at(header, slots)
-  first = max(1, next - header.capacity)
+  next = resume_at(ring, slots)
+  first = max(1, next - ring.capacity)
   entries = List.filled_by(
     next - first,
-    index => entry_for(first + index, slots[(first + index - 1) % header.capacity]),
+    index => entry_for(first + index, slots[(first + index - 1) % ring.capacity]),
   )
 
   other_unreadable = slots[entries.size..].count(slot => slot == :damaged(:unreadable))
@@ -86,20 +86,20 @@ pub spec fn number_in(slot: Slot) -> Int {
 // Writing resumes after the newest record or marker, and after any damaged slots that follow it.
 // One of those may have held a reading that was called saved. Passing over it keeps the gap in
 // view, and never gives its number to another reading.
-fn resume_at(header: Header, slots: [Slot]) -> Int {
-  require slots.size == header.capacity
+fn resume_at(ring: Ring, slots: [Slot]) -> Int {
+  require slots.size == ring.capacity
 
-  claim newest_number(slots) < result <= newest_number(slots) + header.capacity + 1
+  claim newest_number(slots) < result <= newest_number(slots) + ring.capacity + 1
   claim every passed in newest_number(slots) + 1..result {
-    slots[(passed - 1) % header.capacity] is :damaged(_)
+    slots[(passed - 1) % ring.capacity] is :damaged(_)
   }
 
-  claim slots[(result - 1) % header.capacity] is not :damaged(_)
-    or result == newest_number(slots) + header.capacity + 1
+  claim slots[(result - 1) % ring.capacity] is not :damaged(_)
+    or result == newest_number(slots) + ring.capacity + 1
 
   newest = newest_number(slots)
   var next = newest + 1
-  while next <= newest + header.capacity and slots[(next - 1) % header.capacity] is :damaged(_) {
+  while next <= newest + ring.capacity and slots[(next - 1) % ring.capacity] is :damaged(_) {
     next += 1
   }
 
@@ -109,14 +109,14 @@ fn resume_at(header: Header, slots: [Slot]) -> Int {
 // The numbers of the torn slots that writing will pass over. Unless they get markers, they'd look
 // like new torn writes a lap later. Unreadable slots are left, in case the disk can read them
 // again.
-pub fn numbers_to_mark(header: Header, slots: [Slot]) -> List<Number> {
-  require slots.size == header.capacity
+pub fn numbers_to_mark(ring: Ring, slots: [Slot]) -> List<Number> {
+  require slots.size == ring.capacity
 
-  claim every number in result { slots[(number - 1) % header.capacity] == :damaged(:torn) }
+  claim every number in result { slots[(number - 1) % ring.capacity] == :damaged(:torn) }
 
   var numbers = List<Number>()
-  for passed in newest_number(slots) + 1..resume_at(header, slots) {
-    if Number.of(passed) is some(number) and slots[header.slot_of(number)] == :damaged(:torn) {
+  for passed in newest_number(slots) + 1..resume_at(ring, slots) {
+    if Number.of(passed) is some(number) and slots[ring.slot_of(number)] == :damaged(:torn) {
       numbers.push(number)
     }
   }

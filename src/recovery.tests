@@ -2,9 +2,7 @@ import ./samples { reading_at, whole }
 
 const torn: Slot = :damaged(:torn)
 
-fn recovered(slots: [Slot]) -> Recovery {
-  recover(Header { id: 1, capacity: slots.size, interval: 600 }, slots)
-}
+fn recovered(slots: [Slot]) -> Recovery { recover(Ring { id: 1, capacity: slots.size }, slots) }
 
 test "a new journal starts at 1" {
   expect recovered([:unused, :unused]).report()
@@ -58,7 +56,7 @@ test "a marker keeps a gap in view, and isn't a new loss when the ring comes aro
 
 test "only the torn slots after the newest record get markers" {
   slots: List<Slot> = [torn, whole(2), torn, :damaged(:unreadable), torn, :unused]
-  expect numbers_to_mark(Header { id: 1, capacity: 6, interval: 600 }, slots) == [3, 5]
+  expect numbers_to_mark(Ring { id: 1, capacity: 6 }, slots) == [3, 5]
 }
 
 test "a ring with nothing whole loses one lap" {
