@@ -1,5 +1,5 @@
 // Lays out a new journal in Storage, and reads one back.
-import ./layout { Header, Number, Record, Ring, Seconds, Slot, block_size, page_of }
+import ./layout { Capacity, Header, Number, Record, Ring, Seconds, Slot, block_size, page_of }
 import ./posix { SystemError }
 import ./recovery { Recovery }
 import ./storage { Storage, contents_lock_is }
@@ -17,7 +17,8 @@ pub BadJournal is Shown {
   }
 }
 
-pub data Contents { ring: Ring, interval: Seconds, recovery: Recovery, to_mark: List<Number> }
+// The interval is none if the header is damaged or can't be read.
+pub data Contents { ring: Ring, interval: Seconds?, recovery: Recovery, to_mark: List<Number> }
 
 // Writes every block, so that the file has all of its space from the start.
 pub fn format(header: Header) {
@@ -32,22 +33,28 @@ pub fn format(header: Header) {
   Storage.sync()
 }
 
-pub fn load() -> Contents {
+pub fn load(needs_header: Bool = true) -> Contents {
   claim Storage.write never called
 
   // It reads only from the disk itself, and only while no record can be saved.
   claim before Storage.read(_, _) { Storage.drop_cache returned _ and contents_lock_is(:share) }
   claim before Storage.drop_cache() { contents_lock_is(:share) }
 
-  // The header is the disk's, and each slot's page is inside the file.
+  // Each slot's page is inside the file.
   claim if succeeds {
     last Storage.size returned size and size == 4096 * (result.ring.capacity + 1)
   }
 
+  // The ring and the interval are the header's. It only does without one that's damaged or can't be
+  // read, and then the ring is the one that most of the slots belong to.
+  claim if succeeds and needs_header { result.interval is not none }
   claim every disk: List<u8> {
     if succeeds and storage.holds(disk) {
-      disk.size >= 4096
-        and Header.decode(disk[..4096]) == Header { ring: result.ring, interval: result.interval }
+      disk.size >= 4096 and match result.interval {
+        some(interval) => Header.decode(disk[..4096]) == Header { ring: result.ring, interval }
+        none => has_majority(result.ring, disk)
+          and (Header.decode(disk[..4096]) is none or storage.is_unreadable(0, 4096))
+      }
     }
   }
 
@@ -89,7 +96,7 @@ pub fn load() -> Contents {
 
   // After a failed sync, the cache may show a record that the disk never got.
   Storage.drop_cache()
-  Header { ring, interval } = read_header()
+  (ring, interval) = identify(needs_header)
   slots = read_slots(ring)
   Storage.lock(:contents, :release)
   found = recovery.recover(ring, slots)
@@ -194,24 +201,83 @@ spec fn has_number(number: Int, ring: Ring, disk: [u8]) -> Bool {
 // Whether the open file is still the journal that was loaded, and the next load would find it.
 pub fn is_in_place(header: Header) -> Bool {
   claim if succeeds and result {
-    Storage.has_name returned true and read_header returned header
+    Storage.has_name returned true
+      and any Storage.size() returned size { read_header(size) returned header }
   }
 
-  Storage.has_name() and (read_header() catch BadJournal(_) { return false }) == header
+  Storage.has_name()
+    and (read_header(Storage.size()) catch BadJournal(_) { return false }) == header
 }
 
-fn read_header() -> Header {
+// Works out which ring the file holds, and its interval if the header gives that.
+fn identify(needs_header: Bool) -> (Ring, Seconds?) {
+  size = Storage.size()
+  header = read_header(size) catch problem {
+    is_damaged =
+      problem is BadJournal(:no_header) | SystemError(SystemError { cause: :bad_sector, .. })
+    if is_damaged and not needs_header and elect_ring(size) is some(ring) { return (ring, none) }
+    fail problem
+  }
+
+  (header.ring, header.interval)
+}
+
+// The ring that more than half of the slots belong to, in a file of this size.
+fn elect_ring(size: Size) -> Ring? {
+  claim if succeeds and result is some(ring) { size == 4096 * (ring.capacity + 1) }
+  claim every disk: List<u8> {
+    if succeeds and result is some(ring) and storage.holds(disk) { has_majority(ring, disk) }
+  }
+
+  if size % block_size != 0 { return none }
+  capacity = try Capacity.of(size / block_size - 1)
+  var votes = Map<Int, Int>()
+  for slot in 0..capacity {
+    invariant every disk: List<u8>, id: Int {
+      if storage.holds(disk) {
+        (votes.get(id) else 0) <= members_among(slot, Ring { id, capacity }, disk)
+      }
+    }
+
+    block = storage.read_exact(
+      (slot + 1) * block_size,
+      block_size,
+    ) catch SystemError { cause: :bad_sector, .. } {
+      continue
+    }
+
+    ring = Ring { id: layout.claimed_id(block) else continue, capacity }
+    if ring.decode_slot(slot, block) is :damaged(_) { continue }
+    votes.increment(ring.id)
+    if votes[ring.id] > capacity / 2 { return ring }
+  }
+
+  none
+}
+
+spec fn has_majority(ring: Ring, disk: [u8]) -> Bool {
+  2 * members_among(ring.capacity, ring, disk) > ring.capacity
+}
+
+// How many of the first `count` slots hold a sound block of this ring, in its right place.
+spec fn members_among(count: Int, ring: Ring, disk: [u8]) -> Int {
+  claim result >= 0
+  claim every fewer in 0..count { members_among(fewer, ring, disk) <= result }
+
+  if count <= 0 { return 0 }
+  is_member = in_slot(ring, count - 1, disk) is some(:unused | :whole(_) | :marker(_))
+  members_among(count - 1, ring, disk) + if is_member { 1 } else { 0 }
+}
+
+fn read_header(size: Size) -> Header {
   claim every disk: List<u8> {
     if succeeds and storage.holds(disk) {
       disk.size >= 4096 and Header.decode(disk[..4096]) == result
     }
   }
 
-  claim if succeeds {
-    last Storage.size returned size and size == 4096 * (result.ring.capacity + 1)
-  }
+  claim if succeeds { size == 4096 * (result.ring.capacity + 1) }
 
-  size = Storage.size()
   if size < block_size { fail BadJournal.no_header }
   header = Header.decode(storage.read_exact(0, block_size)) else fail BadJournal.no_header
   if size != header.ring.file_size() { fail BadJournal.wrong_size(size, header.ring.file_size()) }

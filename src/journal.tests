@@ -79,3 +79,85 @@ test "a file with no sound header, or of the wrong size, is refused" {
   storage.write_all(20, "x")
   expect load() fails BadJournal.no_header
 }
+
+fn put(page: Int, block: [u8]) {
+  storage.write_all(page * 4096, block)
+  Storage.sync()
+}
+
+test "a damaged or unreadable header costs only the interval, unless it's needed" {
+  with_records(each(2, 8, 65), each(0, 1, 5, 70))
+  whole = load()
+  expect load(needs_header: false) == whole
+  if each(false, true) {
+    Storage.bad_pages = [0]
+    expect load() fails SystemError { cause: :bad_sector, .. }
+  } else {
+    storage.write_all(each(0, 8, 16, 24, 100, 4095), "x")
+    expect load() fails BadJournal.no_header
+  }
+
+  expect load(needs_header: false) == Contents { ..whole, interval: none }
+}
+
+test "without a header, a size that's no journal's is refused" {
+  with_records(3, 1)
+  put(0, "x")
+  size = each(0, 4095, 4096, 2 * 4096, 4 * 4096 - 1, 4 * 4096 + 1)
+  Storage.size.answer_next(size)
+  expect load(needs_header: false) fails BadJournal.no_header
+}
+
+test "a whole header is believed, even if the size is wrong and the slots agree" {
+  with_records(3, 1)
+  put(4, Ring { id: 1, capacity: 4 }.encode_unused())
+  expect load(needs_header: false) fails BadJournal.wrong_size(20480, 16384)
+}
+
+test "only a bad sector is taken for damage, when there's no header" {
+  with_records(3, 2)
+  put(0, "x")
+  if each(false, true) {
+    Storage.size.answer_next(fake_disk.disk_error("fstat"))
+  } else {
+    Storage.calls_left = each(0..8)
+  }
+
+  expect load(needs_header: false) fails SystemError { .. }
+}
+
+type Lap = Int where 0 <= it <= 2
+type Page = unused | record(Lap) | marker(Lap) | torn | unreadable | misplaced
+
+// Each page is written by one of two journals.
+type Pages = List<(Page, Bool)> where 2 <= it.size <= 7
+
+test "without its header, a file is read as the journal that most slots belong to, or refused" (
+  pages: Pages,
+) {
+  capacity = pages.size
+  var members = List<Int>()
+  for slot, (page, is_other) in pages {
+    ring = Ring { id: if is_other { 2 } else { 1 }, capacity }
+    record_of = Record { number: slot + 2, reading: reading_at(slot) }
+    put(slot + 1, match page {
+      :unused | :unreadable => ring.encode_unused()
+      :record(lap) => ring.encode_record(Record { ..record_of, number: slot + 1 + lap * capacity })
+      :marker(lap) => ring.encode_marker(slot + 1 + lap * capacity)
+      :torn => ring.encode_unused()[..100] + List.filled(3996, u8(1))
+      :misplaced => ring.encode_record(record_of)
+    })
+
+    if page is :unreadable { Storage.bad_pages.push(slot + 1) }
+    if page is :unused | :record(_) | :marker(_) { members.push(ring.id) }
+  }
+
+  id = members.first_where(id => 2 * members.count(each => each == id) > capacity) else {
+    expect load(needs_header: false) fails BadJournal.no_header
+    return
+  }
+
+  salvaged = load(needs_header: false)
+  put(0, Header { ring: Ring { id, capacity }, interval: 600 }.encode())
+  expect salvaged == Contents { ..load(), interval: none }
+}

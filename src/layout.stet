@@ -96,6 +96,9 @@ pub fn Header.decode(block: [u8]) -> Header? {
   }
 }
 
+// The id of the ring that a block says it's from, whether or not that's so.
+pub fn claimed_id(block: [u8]) -> Int? { block.le_i64(8) }
+
 pub fn Ring.decode_slot(self, slot: Size, block: [u8]) -> Slot {
   // A block only counts as a record if its checksum is right, it has this journal's id, and its
   // number belongs in this slot.

@@ -119,7 +119,9 @@ fn print_stretch(folder: Folder, stretch: Stretch) {
   // It prints the heading and then every row, for this stretch of what's in the journal.
   claim before export.rows(found, interval, asked, now) {
     asked == stretch and Clock.now returned now and any load(_) returned contents {
-      found == contents.recovery and interval == Duration.from_seconds(contents.interval)
+      found == contents.recovery
+        and contents.interval is some(seconds)
+        and interval == Duration.from_seconds(seconds)
     }
   }
 
@@ -128,7 +130,7 @@ fn print_stretch(folder: Folder, stretch: Stretch) {
   }
 
   contents = load(folder)
-  interval = Duration.from_seconds(contents.interval)
+  interval = Duration.from_seconds(contents.interval else fail journal.BadJournal.no_header)
   print_rows(export.rows(contents.recovery, interval, stretch, Clock.now()))
 }
 

@@ -33,10 +33,16 @@ pub fn Recorder.start() -> (Recorder, Recovery) {
     }
   }
 
+  // It never writes to a journal without its header.
+  claim before Storage.write(_, _) {
+    any journal.load() returned found { found.interval is not none }
+  }
+
   claim if succeeds { result.0.next == result.1.next() }
   claim if succeeds {
     any journal.load() returned found {
-      result.0.header == Header { ring: found.ring, interval: found.interval }
+      result.0.header.ring == found.ring
+        and result.0.header.interval == found.interval
         and result.1 == found.recovery
     }
   }
@@ -56,12 +62,13 @@ pub fn Recorder.start() -> (Recorder, Recovery) {
   // A recorder that was killed may have left a record in the cache, so settle that first.
   Storage.sync()
   contents = journal.load()
+  interval = contents.interval else fail journal.BadJournal.no_header
+  header = Header { ring: contents.ring, interval }
   passed = passed_at_start(contents)
   for number in contents.to_mark {
     write_and_sync(contents.ring, number, contents.ring.encode_marker(number))
   }
 
-  header = Header { ring: contents.ring, interval: contents.interval }
   (Recorder { header, next: contents.recovery.next(), passed }, contents.recovery)
 }
 
