@@ -32,8 +32,9 @@ data Init {
 }
 
 data Export {
-  from: Moment?,  // start at this time, such as 2027-01-06T00:00:00Z
-  to: Moment?,    // stop just before this time
+  from: Moment?,        // start at this time, such as 2027-01-06T00:00:00Z
+  to: Moment?,          // stop just before this time
+  interval: Interval?,  // how often a reading was expected, only if the header is damaged
 }
   where from is none or to is none or (from is some(start) and to is some(end) and start < end),
     "--from has to be before --to"
@@ -43,7 +44,10 @@ type Interval = Duration
 
 Options is cli.Cli { folder as "FOLDER", command as "COMMAND" }
 Init is cli.Cli { slots as "--slots N", every as "--every TIME" }
-Export is cli.Cli { from as "--from TIME", to as "--to TIME" }
+
+Export is cli.Cli {
+  from as "--from TIME", to as "--to TIME", interval as "--every TIME"
+}
 
 // The C code only writes, renames or removes for these functions, whose own claims say what and
 // when.
@@ -55,6 +59,11 @@ const bad_lines: u8 = 1
 const drill_went_wrong: u8 = 1
 const refused: u8 = 2
 const failed: u8 = 3
+
+table IntervalProblem | exit_code: u8 | message: Str {
+  needless            | refused       | "the header is whole and gives the interval, so leave out --every"
+  unknown             | failed        | "the interval was in the header, so give it with --every TIME, as for init"
+}
 
 fn init(folder: Folder, options: Init) {
   claim before io.write_stdout(_) { files.create(name: journal_name) returned _ }
@@ -93,16 +102,29 @@ fn warn_of(lines: [Text]) {
   for line in lines { io.print_error("hut: {line}") }
 }
 
+// Loads the journal for a command that only reads it, and so can do without its header.
 fn load(folder: Folder) -> journal.Contents {
-  claim before files.open(_, name, _) { name == journal_name }
+  claim before files.open(_, name, access) { name == journal_name and access == :read }
   claim if succeeds {
-    any journal.load() returned found { result == found }
+    any journal.load(needs_header) returned found { result == found and not needs_header }
   }
 
-  with Storage = files.open(folder, journal_name, :read) { journal.load() }
+  claim if succeeds and result.interval is none { io.print_error called }
+
+  contents = with Storage = files.open(folder, journal_name, :read) {
+    journal.load(needs_header: false)
+  }
+
+  if contents.interval is none {
+    io.print_error(
+      "hut: the header of {journal_name} is damaged or can't be read, so this goes by its slots alone"
+    )
+  }
+
+  contents
 }
 
-fn check(folder: Folder) {
+fn check(folder: Folder) -> u8 {
   claim posix.Posix.pwrite never called
   claim if succeeds {
     any load(_) returned found {
@@ -110,18 +132,22 @@ fn check(folder: Folder) {
     }
   }
 
-  io.write_stdout("{load(folder).recovery.report().join("\n")}\n")
+  contents = load(folder)
+  io.write_stdout("{contents.recovery.report().join("\n")}\n")
+  if contents.interval is none { failed } else { 0 }
 }
 
-fn print_stretch(folder: Folder, stretch: Stretch) {
+fn print_stretch(folder: Folder, stretch: Stretch, given: Interval?) -> u8 {
   claim posix.Posix.pwrite never called
 
-  // It prints the heading and then every row, for this stretch of what's in the journal.
+  // It prints the heading and then every row, for this stretch of what's in the journal. The
+  // interval is the header's, or the operator's if there's no header.
   claim before export.rows(found, interval, asked, now) {
     asked == stretch and Clock.now returned now and any load(_) returned contents {
-      found == contents.recovery
-        and contents.interval is some(seconds)
-        and interval == Duration.from_seconds(seconds)
+      found == contents.recovery and match contents.interval {
+        some(seconds) => given is none and interval == Duration.from_seconds(seconds)
+        none => given is some(stated) and interval == stated
+      }
     }
   }
 
@@ -130,8 +156,15 @@ fn print_stretch(folder: Folder, stretch: Stretch) {
   }
 
   contents = load(folder)
-  interval = Duration.from_seconds(contents.interval else fail journal.BadJournal.no_header)
+  interval: Duration = match (contents.interval, given) {
+    (some(seconds), none) => Duration.from_seconds(seconds)
+    (none, some(stated)) => stated
+    (some(_), some(_)) => fail IntervalProblem.needless
+    (none, none) => fail IntervalProblem.unknown
+  }
+
   print_rows(export.rows(contents.recovery, interval, stretch, Clock.now()))
+  if contents.interval is none { failed } else { 0 }
 }
 
 spec fn csv_of(rows: [export.Row]) -> [u8] {
@@ -157,8 +190,9 @@ fn run(options: Options) -> u8 {
     }
     :record => return record(folder)
     :drill => if not drill.run(folder) { return drill_went_wrong }
-    :check => check(folder)
-    :export(Export { from, to }) => print_stretch(folder, Stretch { from, to })
+    :check => return check(folder)
+    :export(Export { from, to, interval }) =>
+      return print_stretch(folder, Stretch { from, to }, interval)
   }
 
   0
@@ -178,6 +212,7 @@ fn main() -> u8 {
       recorder.CannotRecord(problem) => stop(failed, "{place}: {problem}")
       intake.NotSaved(line) =>
         stop(failed, "line {line.line_number} was NOT saved, and recording has stopped: {line.why}")
+      IntervalProblem(problem) => stop(problem.exit_code, "{place}: {problem.message}")
       journal.BadJournal(problem) => stop(failed, "{place}/{journal_name}: {problem}")
       posix.SystemError(problem) => stop(failed, "{place}: {problem}")
       io.Error(problem) => stop(failed, "{problem}")

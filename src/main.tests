@@ -329,3 +329,88 @@ test "the drill passes, clears up, and leaves the real journal alone" {
   expect folder.open_file(journal_name, :read).pread(0, 1 << 20) == before
   expect folder.open_file("drill.journal", :read) fails posix.SystemError { cause: :missing, .. }
 }
+
+fn write_in_journal(at: Size, bytes: [u8]) {
+  file = Folder.open(grants.writable("hut")).open_file(journal_name, :update)
+  expect file.pwrite(at, bytes) == bytes.size
+}
+
+fn journal_bytes() -> List<u8> {
+  Folder.open(grants.writable("hut")).open_file(journal_name, :read).pread(0, 1 << 20)
+}
+
+const header_warning =
+  "hut: the header of weather.journal is damaged or can't be read, so this goes by its slots alone"
+
+type HeaderByte = Int where 0 <= it < 4096
+
+test "with only the header damaged, check and export print what they did before" (
+  sent: Sent,
+  at: HeaderByte,
+  has_torn_slot: Bool,
+) {
+  files.remove(Folder.open(grants.writable("hut")), journal_name)
+  _ = hut("init --slots 5 --every 90s")
+  _ = hut(
+    "record",
+    sent
+      .map(reading => "{time.format(reading.time)} {measurements(reading, "-").join(" ")}\n")
+      .join(""),
+  )
+  if has_torn_slot { write_in_journal(2 * 4096 + 100, "x") }
+  checked = hut("check")
+  exported = hut("export")
+
+  write_in_journal(at, [~journal_bytes()[at]])
+  expect hut("check") == Outcome { code: 3, out: checked.out, errors: [header_warning] }
+  expect hut("export --every 90s")
+    == Outcome { code: 3, out: exported.out, errors: [header_warning] }
+}
+
+test "export takes --every just when the header is damaged, and judges gaps by it" {
+  _ = hut("init --slots 8")
+  _ = hut("record", first_line + second_line)
+  expect hut("export --every 10m") == Outcome {
+    code: 2,
+    errors: ["hut: hut: the header is whole and gives the interval, so leave out --every"],
+  }
+
+  write_in_journal(100, "x")
+  expect hut("export") == Outcome {
+    code: 3,
+    errors: [
+      header_warning,
+      "hut: hut: the interval was in the header, so give it with --every TIME, as for init",
+    ],
+  }
+
+  expect not hut("export --every 10m --to 2027-01-06T05:41:00Z").out.contains("GAP")
+  expect hut("export --every 5m --to 2027-01-06T05:41:00Z").out.contains("no readings between")
+  for bad in ["0s", "1.5s"] {
+    expect hut("export --every {bad}") is Outcome { code: 2, out: "", .. }
+  }
+}
+
+test "record and init refuse a damaged header, and nothing writes to the file" {
+  _ = hut("init --slots 8")
+  _ = hut("record", first_line)
+  write_in_journal(100, "x")
+  write_in_journal(2 * 4096, "x")  // A recorder would put a marker here.
+  before = journal_bytes()
+  expect hut("record", second_line) == Outcome {
+    code: 3,
+    errors: ["hut: hut/weather.journal: it isn't a journal, or its header is damaged"],
+  }
+
+  expect hut("init").code == 2 and hut("check").code == 3 and hut("export --every 10m").code == 3
+  expect journal_bytes() == before
+}
+
+test "a file of a journal's size that no journal owns is refused" {
+  _ = hut("init --slots 2")
+  write_in_journal(0, "x".repeat(3 * 4096))
+  expect hut(each("check", "export", "export --every 10m")) == Outcome {
+    code: 3,
+    errors: ["hut: hut/weather.journal: it isn't a journal, or its header is damaged"],
+  }
+}

@@ -72,8 +72,8 @@ def check_each_failure(prepare, arguments, expected):
         call = event[0]
         if call == "print" or event == SYNC_PARENT:
             continue
-        reads_slots = call == "pread" and event != READ_HEADER
-        errors = [errno.ENOMEM] if reads_slots else [errno.EIO, errno.ENOSPC]
+        gets_past_bad_sector = call == "pread" and (event != READ_HEADER or arguments == ["check"])
+        errors = [errno.ENOMEM, errno.ENOSPC] if gets_past_bad_sector else [errno.EIO, errno.ENOSPC]
         if call in ["fsync", "fdatasync"]:
             errors += [errno.EINTR, errno.EINVAL, errno.EROFS, errno.EDQUOT]
         for error in errors:
@@ -106,6 +106,13 @@ for error in [errno.EIO, errno.EBADMSG, errno.EILSEQ]:
     run = watch("hut", "check", failing_at=LOAD.index(READ_SLOTS), error=error)
     alone = [("pread", JOURNAL, page * PAGE, PAGE) for page in [1, 2, 3]]
     assert (run.code, run.events) == (0, LOAD + alone + CHECK[len(LOAD) :]), run
+
+# Without the header, check reads slots until more than half agree, and then goes on as usual.
+for error in [errno.EIO, errno.EBADMSG, errno.EILSEQ]:
+    torn_journal()
+    run = watch("hut", "check", failing_at=LOAD.index(READ_HEADER), error=error)
+    assert (run.code, run.events) == (3, CHECK[:2] + alone + CHECK[2:]), run
+    assert "header of weather.journal is damaged or can't be read" in run.errors, run
 
 # A save passes over a bad sector, since that may hold a saved reading.
 torn_journal()

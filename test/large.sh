@@ -26,3 +26,10 @@ expect_text out 'lost #10502: torn'
 { head -c 300000000 /dev/zero; readings 10504 10505; } | expect_exit 1 "$PROGRAM" hut record
 [ "$(cat out)" = 'saved #10503 2027-01-08T07:05:00Z' ]
 expect_text err "line 1 was NOT saved: it's too long"
+
+# A damaged header hides nothing.
+expect_exit 0 "$PROGRAM" hut export --to 2027-01-08T08:00:00Z
+mv out expected
+printf x | dd of=hut/weather.journal bs=1 seek=100 conv=notrunc 2> /dev/null
+expect_exit 3 "$PROGRAM" hut export --to 2027-01-08T08:00:00Z --every 1m
+cmp out expected
