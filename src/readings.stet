@@ -142,8 +142,8 @@ fn is_number_of_any_size(word: Str) -> Bool {
   (digits, exponent) = lower.cut('e')
   (whole, fraction) = digits.cut('.')
   last_nonzero = concat([whole, fraction else ""]).find_last_where(byte => byte != '0') else 0
-  places = last_nonzero + 1 - whole.size - (exponent?.to_int() else 0)
-  places <= 2
+  places = last_nonzero + 1 - whole.size
+  places - 2 <= (exponent?.to_int() else 0)  // The exponent makes up for any places beyond two.
 }
 
 // Formats a time in UTC, with a fraction of a second only if it has one.
