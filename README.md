@@ -40,6 +40,35 @@ and `-` means that a sensor gave nothing. src/layout.stet describes the file.
 It exits with 1 if a line was refused or a drill went wrong, with 2 if the command can't be used as
 given, and with 3 if the disk, the journal or the output failed. Gaps don't change the exit code.
 
+## When `record` refuses
+A refusal harms no saved reading. If the table says to **start afresh**, stop any recorder, set the
+journal aside and make a new one, with the `init` options that you used before:
+
+    mkdir old && mv data/weather.journal old/
+    $hut data init --slots 1000 --every 10m
+
+`$hut old export` then exports the old journal. Keep old/ on the same disk, and don't delete it, so
+that its bad sectors aren't used again. The new journal's numbers start from #1. Send again any line
+that wasn't called saved.
+
+| It says | To keep the readings | To record again |
+|-|-|-|
+| `it isn't a journal, or its header is damaged`, or `pread: Input/output error` | Export with the interval that you gave `init`, as in `$hut old export --every 10m`. It exits with 3, but every row is there. If it's refused too, see below. | Start afresh. |
+| `it has N bytes, but should have M` | Give a copy the right size, with `cp -r old copy && truncate -s M copy/weather.journal`, and export that. What was cut off is a gap. | Start afresh. |
+| `too many slots after the last whole reading can't be read` | Export now, and again if the disk recovers. Unreadable slots are left as they are. | Try again, since the fault may pass. If it lasts, start afresh. |
+| `pwrite:` or `fdatasync:`, and an error | Export as usual. | Mend the cause, such as a full disk, and try again. If it stops at the same slot each time, start afresh, on another disk if you can. |
+| `the journal was removed, replaced or damaged while in use` | If it was moved, put it back, or export it from a folder of its own. If it was deleted or overwritten, only a backup has them. | Run `record` again, and look up what it says then. |
+| `open: Too many levels of symbolic links` | Put the file itself in the link's place, with `mv "$(realpath data/weather.journal)" data/weather.journal`. | Run `record` again. |
+| `open:` and another error | Make weather.journal an ordinary file that you can read and write, on a disk that isn't read-only. | Run `record` again. |
+| `the journal has used all of its numbers` | Export as usual. | Start afresh. |
+| `another recorder is running` | They're safe. | Use that recorder, or stop it first. |
+| `there's no journal here yet` | Check FOLDER, and that its disk is mounted. | If there really is none, run `init`. |
+
+If `export --every` is refused too, more than the header is damaged. If the file's size isn't the one
+that `init` printed, 4,096 × (slots + 1) bytes, give a copy that size as above. Otherwise at least half
+of its slots are damaged or can't be read. Keep the file, and try again when the disk answers, or on a
+copy made by a tool such as ddrescue. If they're really damaged, this program can't export the rest.
+
 ## What's proved
 The proofs cover the Stet code, for calls that don't crash or run out of memory. They stop where it
 calls the C code, and they rely on Stet's library to read and write times and numbers.

@@ -1,0 +1,57 @@
+#!/bin/sh
+# Follows README.md's steps for a journal that record refuses, and checks that no reading is lost.
+set -eu
+. "$(dirname "$0")/helpers"
+
+start_with_readings() {
+  rm -rf data old copy
+  expect_exit 0 "$PROGRAM" data init --slots 8 --every 1m
+  readings 1 11 | expect_exit 0 "$PROGRAM" data record
+  expect_exit 0 "$PROGRAM" data export
+  grep ^reading, out > expected
+}
+
+record_is_refused() {
+  readings 12 12 | expect_exit 3 "$PROGRAM" data record
+  expect_text err "$1"
+}
+
+start_afresh() {
+  mkdir old && mv data/weather.journal old/
+  expect_exit 0 "$PROGRAM" data init --slots 8 --every 1m
+  readings 12 12 | expect_exit 0 "$PROGRAM" data record
+}
+
+expect_readings() {
+  grep ^reading, out | cmp - expected
+}
+
+start_with_readings
+printf x | dd of=data/weather.journal bs=1 seek=100 conv=notrunc 2> /dev/null
+record_is_refused 'its header is damaged'
+start_afresh
+expect_exit 3 "$PROGRAM" old export --every 1m
+expect_readings
+
+# Cutting the file short costs only #8, which was in the last slot.
+for change in +100 -100; do
+  start_with_readings
+  truncate -s "$change" data/weather.journal
+  record_is_refused 'but should have 36864'
+  start_afresh
+  cp -r old copy && truncate -s 36864 copy/weather.journal
+  expect_exit 0 "$PROGRAM" copy export
+  if [ "$change" = -100 ]; then
+    expect_text out 'lost #8: torn'
+    sed -i /^reading,8,/d expected
+  fi
+  expect_readings
+done
+
+start_with_readings
+mv data/weather.journal data/moved && ln -s moved data/weather.journal
+record_is_refused 'open: Too many levels of symbolic links'
+mv "$(realpath data/weather.journal)" data/weather.journal
+expect_exit 0 "$PROGRAM" data export
+expect_readings
+readings 12 12 | expect_exit 0 "$PROGRAM" data record
