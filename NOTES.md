@@ -7,6 +7,9 @@
   a lap old. It isn't written over early, but once the others can be read, it's shown as a stale gap.
   One bad slot can do that in a ring of 2 or 3, but it takes about a hundred in a ring of 10,000.
   Ruling it out would take a limit on unreadable slots anywhere in the ring.
+- **Is a header whole if its checksum is right, but most slots belong to another journal?** We say yes,
+  since nothing tells whether the header or the slots are the strangers, and a wrong guess would show
+  another journal's records as weather. So those slots are reported as lost, and `record` reuses them.
 
 ## Rules that must always hold
 1. A reading that I was told is saved survives a power cut, until the ring comes around to it.
@@ -65,6 +68,7 @@
   the number of slots, and the journal is the one that more than half of them belong to. A slot
   belongs if it can be read, has the right checksum and that journal's id, and is unused or has a
   number that goes there. They print what they would with a whole header, warn, and exit with 3.
+- Without the header, a file that lost or gained whole slots at its end may pass as a ring of that size.
 - The interval is never guessed. Without the header, `export` needs `--every`, or it prints nothing,
   asks for it and exits with 3. With a whole header, `export --every` prints nothing and exits with 2.
 - `record` and `init` refuse a journal whose header is damaged, and nothing writes to it.

@@ -28,17 +28,21 @@ The export prints:
 | Command | What it does |
 |-|-|
 | `init` | Creates weather.journal at its full size. The defaults are 10,000 slots and a reading every 10 minutes. Each slot takes 4 KiB, so that a torn write can't reach another reading. |
-| `record` | Reports what was recovered on standard error, and then saves each line of standard input. It prints `saved #N TIME` once that reading is synced. It skips a bad line, and stops if the disk fails or the journal is removed or replaced. |
+| `record` | Reports what was recovered on standard error, and then saves each line of standard input. It prints `saved #N TIME` once that reading is synced. It skips a bad line, passes over a slot that it can't read, and stops if the disk fails or the journal is removed or replaced. |
 | `check` | Prints the same report: what's whole, what's lost and why, and where writing resumes. |
-| `export` | Prints CSV in time order, from `--from` until just before `--to`. Both are optional. A `GAP` row shows lost records, or a time with no readings. |
+| `export` | Prints CSV in time order, from `--from` until just before `--to`. Both are optional. A `GAP` row shows lost records, or a time with no readings. If the header is damaged, it needs the interval, as `--every TIME`. |
 | `drill` | Plays seven faults on a scratch journal, such as cut writes and a failed sync, and checks each recovery. |
 
 A line has the time (RFC 3339), the temperature (-100 to 70 °C), the humidity (0 to 100%), the
 pressure (250 to 1100 hPa) and the wind speed (0 to 150 m/s). Numbers have up to two decimal places,
-and `-` means that a sensor gave nothing. src/layout.stet describes the file.
+and `-` means that a sensor gave nothing. If just one number is out of range, the rest are saved, as
+in `saved #2 2027-01-06T05:40:00Z without humidity`. A line with two or more is refused, and so is one
+of more than 1,000 bytes. src/layout.stet describes the file.
 
-It exits with 1 if a line was refused or a drill went wrong, with 2 if the command can't be used as
-given, and with 3 if the disk, the journal or the output failed. Gaps don't change the exit code.
+It exits with 1 if a line was refused, a value was left out or a drill went wrong, with 2 if the
+command can't be used as given, and with 3 if the disk, the journal or the output failed. Gaps don't
+change the exit code. If the header is damaged, `check` and `export` do without it, warn, and exit
+with 3.
 
 ## When `record` refuses
 A refusal harms no saved reading. If the table says to **start afresh**, stop any recorder, set the
@@ -79,23 +83,33 @@ calls the C code, and they rely on Stet's library to read and write times and nu
   still has its name, its header and its size.
 - **A record that's still on that page is recovered,** unless the page can't be read, or the ring
   holds something that's at least a lap newer. Writing resumes above every whole record's number. A
-  save writes only to its own page, and not if it can read a record of this lap there. A marker only
-  replaces a torn page. That a synced page stays as it is through a power cut is assumed, and so is
-  that the file doesn't change while it's read.
+  marker only replaces a torn page. That a synced page stays as it is through a power cut is assumed,
+  and so is that the file doesn't change while it's read.
+- **Whichever reads fail, a save only replaces a record whose number is at least a lap older.** It
+  writes only to its own page, and only after finding that page free.
+- **Without the header, the journal is the one that more than half of the slots belong to,** and all
+  that's said here of recovering and exporting still holds. That's only done if the header is damaged
+  or can't be read. The interval is the header's or else `--every`, and `record` never starts or
+  writes a marker without the header. That such a journal isn't refused is only tested.
 - **Torn and stale records aren't readings.** A reading is only recovered from a block with the right
   CRC-32, journal id and page, whose number is in the last lap. The kernel is asked to drop its cache
   before any block is read.
 - **Each lost number is named.** Every number of the last lap is recovered or counted as lost,
   including damage just after the newest record. The report that `check` and `record` print names
-  each lost one. An export names each that may belong to its stretch, going by the whole records on
+  each lost one, and counts the other slots that can't be read. An export names each that may belong to its stretch, going by the whole records on
   either side. The lap is worked out from what can be read, and NOTES.md says when that misleads.
 - **Each long wait has a `GAP` row:** one of more than one and a half intervals between readings, if
   any of it is in the stretch, or from the last reading to `--to` or now. A `--from` before the
   first reading gets one too. No `GAP` row denies a reading that was recovered.
 - **A reading comes back as it was sent.** What's saved is what the line's five words say, with the
-  time kept to the microsecond. The `saved` line has its number and time. An export prints all the
-  recovered readings in the stretch and no others, in time order, and each row's cells read back as
-  that reading. That a good line isn't refused is only tested.
+  time kept to the microsecond. At most one value is left out, and only if its word isn't a number in
+  range. The `saved` line has the reading's number and time, and names any value that was left out.
+  An export prints all the recovered readings in the stretch and no others, in time order, and each
+  row's cells read back as that reading. That a good line isn't refused is only tested, and so is that
+  a garbled number costs the whole line.
+- **No more than 1,000 bytes and a newline are parsed as a line,** and the reader is never asked to
+  gather more than 1,002. That all the rest of a long line is skipped is only tested, and the memory
+  was measured by hand.
 - **`init` says "created" only after** it has synced the file, renamed it and synced the folder. It
   never writes if there's a journal already.
 - **Nothing else changes the journal.** `check` and `export` never write, and the drill only opens,
@@ -112,13 +126,15 @@ calls the C code, and they rely on Stet's library to read and write times and nu
   No real power cut has been tried.
 - That the ring doesn't come around early. The proofs count a lap in record numbers, which damaged
   slots use up too. Random runs check that a read outage at startup costs only a few readings.
+- How many unreadable slots in a row stop `record`, at startup and at a save.
+- The steps above for a damaged header, a wrong size and a link.
 - That `record` stops when its journal is removed, replaced or cut short, and not when it's copied.
 - That `init` syncs the folder's own name.
 - What a new journal holds, that every torn slot at the end gets a marker, and which cause a loss is given.
 - That no row is repeated, where `GAP` rows fall among the readings, and that a stretch which starts
   after the last reading says so.
-- Splitting the input into lines, the options, the exit codes, the CSV heading, the report's other
-  lines, and the drill's verdicts.
+- Splitting the input into lines, the options, the exit codes, the warnings, the CSV heading, the
+  report's other lines, and the drill's verdicts.
 
 It relies on the disk keeping what `fdatasync` says it kept, on the kernel dropping its cache when
 asked, and on a power cut harming only the 4 KiB page that's being written. Random damage passes a

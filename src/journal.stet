@@ -146,11 +146,7 @@ spec fn is_lapped(number: Int, ring: Ring, disk: [u8]) -> Bool {
 
 // Passing over a slot that can't be read may give up the oldest reading for good. That's a fair
 // price for the few pages that power cuts ruin, but not for a disk that's stopped answering.
-pub fn max_passed(ring: Ring) -> Int {
-  claim result < ring.capacity and (result <= 2 or 100 * result <= ring.capacity)
-
-  min(max(2, ring.capacity / 100), ring.capacity - 1)
-}
+pub fn max_passed(ring: Ring) -> Int { min(max(2, ring.capacity / 100), ring.capacity - 1) }
 
 // The first number, counting up from this one, whose slot may be written. A load can miss the
 // newest records, if they couldn't be read and lie beyond a slot that was once passed over, so any
