@@ -1,15 +1,7 @@
 # Notes
 
 ## Open questions
-- **Should `record` start when unreadable slots elsewhere could hide a whole lap?** We say yes, since
-  the limit at startup stays as it was. If every reading of the newest lap is hidden, and the next
-  slot can be read only because that lap passed it over, the new reading gets a number that's already
-  a lap old. It isn't written over early, but once the others can be read, it's shown as a stale gap.
-  One bad slot can do that in a ring of 2 or 3, but it takes about a hundred in a ring of 10,000.
-  Ruling it out would take a limit on unreadable slots anywhere in the ring.
-- **Is a header whole if its checksum is right, but most slots belong to another journal?** We say yes,
-  since nothing tells whether the header or the slots are the strangers, and a wrong guess would show
-  another journal's records as weather. So those slots are reported as lost, and `record` reuses them.
+None.
 
 ## Rules that must always hold
 1. A reading that I was told is saved survives a power cut, until the ring comes around to it.
@@ -17,11 +9,14 @@
 3. A torn or stale record never turns up as good weather.
 4. Every gap is shown plainly.
 5. An export has every reading that the journal holds for that stretch, just as I gave it.
-6. The journal never changes size, and neither a drill nor a second `init` touches it.
+6. Only `rebuild` gives the journal another size, and neither a drill nor a second `init` touches it.
 7. A reading that I was told is saved is never written over before the ring comes around, whichever
    reads fail.
 8. With only the header damaged, I can export every reading and gap, and rule 3 still holds.
 9. Each value in an export is the one I gave, and the `saved` line tells me of any that was left out.
+10. Wherever a rebuild is cut short, the journal is the old one or the whole new one, with no repair
+    by hand.
+11. Without `--accept-loss`, a rebuild loses no reading, changes no number and hides no gap.
 
 ## Other rules
 - A damaged slot just after the newest whole record may have held the oldest reading or a newer one.
@@ -49,13 +44,17 @@
   `--to`, and any part of the stretch before the first.
 - A lost record's time isn't known. An export shows it if the stretch overlaps the time between the
   whole records on either side of it, or if the clock went back between those.
-- Only one `record` runs at a time. The other commands may run beside it, and it waits while `check`
-  or `export` reads the ring, though not while they print. One that's suspended holds it up.
+- Only one `record` or `rebuild` runs at a time, and a second is refused with exit 2. The other
+  commands may run beside it. `record` waits while `check` or `export` reads the ring, though not while
+  they print. One that's suspended holds it up. Beside a rebuild, they see the old journal or the new.
 - `record` stops if weather.journal is removed, renamed, replaced or resized while it runs, or its
   header changes. It looks before and after each save. Copying the journal doesn't disturb it.
 - A slot that the disk can't read is a gap. `record` won't start if too many slots after the last
   whole reading can't be read: more than two and more than a hundredth of the ring, or any at all
-  if every slot is lost. It changes nothing then, and can be tried again.
+  if every slot is lost. It changes nothing then, and can be tried again. A loss that a rebuild carried
+  over counts toward neither limit.
+- Unreadable slots elsewhere don't stop `record`, even if they could hide a whole lap. If they do, a new
+  reading can get a number that's already a lap old, and is a stale gap once the others can be read.
 - If there are unreadable slots that no `lost` line covers, the report says `other slots that can't be
   read: N`, just before its last line. An export has no row for them.
 - Each save first reads its slot. If that holds a reading that couldn't be read at startup and isn't
@@ -68,10 +67,29 @@
   the number of slots, and the journal is the one that more than half of them belong to. A slot
   belongs if it can be read, has the right checksum and that journal's id, and is unused or has a
   number that goes there. They print what they would with a whole header, warn, and exit with 3.
+- A header with the right checksum and size is whole, even if most slots belong to another journal.
+  Those slots are reported as lost, and `record` reuses them.
 - Without the header, a file that lost or gained whole slots at its end may pass as a ring of that size.
-- The interval is never guessed. Without the header, `export` needs `--every`, or it prints nothing,
-  asks for it and exits with 3. With a whole header, `export --every` prints nothing and exits with 2.
-- `record` and `init` refuse a journal whose header is damaged, and nothing writes to it.
+- The interval is never guessed. Without the header, `export` and `rebuild` need `--every`, or they
+  print nothing, ask for it and exit with 3. With a whole header, `--every` is refused with exit 2.
+- `record` and `init` refuse a journal whose header is damaged, and nothing writes to it. `rebuild`
+  puts a file with a whole header in its place.
 - A file is refused if its size is wrong, or it has neither a header nor such a majority. So is
   a weather.journal that's a symbolic link. Each is left as it is.
 - Any command creates FOLDER if it's missing.
+- After a rebuild, `check` and `export` print what they did before, but for the `other slots` line.
+  That's still so after another rebuild, or if the new header is damaged.
+- Numbers that were replaced stay replaced in a bigger ring, and no more are until it's full.
+- `rebuild` refuses with exit 3 if any slot can't be read, and then with exit 2 if the report's first
+  line spans more numbers than the new ring has slots. With `--accept-loss`, a number that can't be
+  read stays lost, and those older than the newest N count as replaced. Neither the header nor a loss
+  that was carried over counts as a slot that can't be read.
+- Before those, `rebuild` refuses a second writer, then a journal that `check` refuses, and then a
+  missing or needless `--every`. A refusal prints nothing on standard output and changes no file.
+- The old file itself is kept as weather.journal.1, or the lowest such number that's free. No earlier
+  one is changed or removed.
+- A rebuild that fails exits with 3, removes its unfinished file and leaves the old journal in place,
+  as far as the disk lets it.
+- A rebuild that's cut short may leave weather.journal.new, which the next one removes. It may also
+  leave weather.journal.N as a second name for the journal that's still in use. The next one keeps
+  the old file under that name.
