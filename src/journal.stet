@@ -59,9 +59,12 @@ pub fn load(needs_header: Bool = true) -> Contents {
   }
 
   // A record that's still on the page that `save` wrote it to is recovered, if that can be read,
-  // unless the ring has come around to it.
+  // unless the ring has come around to it. No number that was replaced before the file was made is
+  // ever given to a record in it.
+  claim if succeeds { result.recovery.first > result.ring.replaced }
   claim every disk: List<u8>, record: Record {
     if succeeds
+        and record.number > result.ring.replaced
         and storage.holds(disk)
         and appears_at(disk, result.ring.encode_record(record), page_of(result.ring, record.number))
         and not storage.is_unreadable(page_of(result.ring, record.number), 4096) {
@@ -101,7 +104,8 @@ pub fn load(needs_header: Bool = true) -> Contents {
   Storage.lock(:contents, :release)
   found = recovery.recover(ring, slots)
   prove every disk: List<u8>, record: Record {
-    if storage.holds(disk)
+    if record.number > ring.replaced
+        and storage.holds(disk)
         and appears_at(disk, ring.encode_record(record), page_of(ring, record.number))
         and not storage.is_unreadable(page_of(ring, record.number), 4096) {
       found.entries.get(record.number - found.first) == some(:kept(record.reading))
@@ -227,12 +231,10 @@ fn elect_ring(size: Size) -> Ring? {
 
   if size % block_size != 0 { return none }
   capacity = try Capacity.of(size / block_size - 1)
-  var votes = Map<Int, Int>()
+  var votes = Map<Ring, Int>()
   for slot in 0..capacity {
-    invariant every disk: List<u8>, id: Int {
-      if storage.holds(disk) {
-        (votes.get(id) else 0) <= members_among(slot, Ring { id, capacity }, disk)
-      }
+    invariant every disk: List<u8>, ring: Ring {
+      if storage.holds(disk) { (votes.get(ring) else 0) <= members_among(slot, ring, disk) }
     }
 
     block = storage.read_exact(
@@ -242,10 +244,10 @@ fn elect_ring(size: Size) -> Ring? {
       continue
     }
 
-    ring = Ring { id: layout.claimed_id(block) else continue, capacity }
+    ring = layout.claimed_ring(block, capacity) else continue
     if ring.decode_slot(slot, block) is :damaged(_) { continue }
-    votes.increment(ring.id)
-    if votes[ring.id] > capacity / 2 { return ring }
+    votes.increment(ring)
+    if votes[ring] > capacity / 2 { return ring }
   }
 
   none

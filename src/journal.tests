@@ -161,3 +161,13 @@ test "without its header, a file is read as the journal that most slots belong t
   put(0, Header { ring: Ring { id, capacity }, interval: 600 }.encode())
   expect salvaged == Contents { ..load(), interval: none }
 }
+
+test "what was replaced before the file was made is known without its header" {
+  ring = Ring { id: 1, capacity: 5, replaced: 12 }
+  format(Header { ring, interval: 600 })
+  put(3, ring.encode_record(Record { number: 13, reading: reading_at(13) }))
+  whole = load()
+  expect whole.recovery == Recovery { first: 13, entries: [:kept(reading_at(13))] }
+  put(0, "x")
+  expect load(needs_header: false) == Contents { ..whole, interval: none }
+}

@@ -2,14 +2,15 @@
 //
 // A block is a row of 64-bit little-endian fields, then zeros, and last a CRC-32 of all the rest.
 //
-//   field   0        1           2         3         4 to 7
-//   header  HUTHEAD1 journal id  capacity  interval
-//   unused  HUTFREE1 journal id
-//   marker  HUTTORN1 journal id  number
-//   record  HUTREAD1 journal id  number    time      temperature, humidity, pressure, wind
+//   field   0        1           2         3         4 to 7                                 8
+//   header  HUTHEAD1 journal id  capacity  interval                                         replaced
+//   unused  HUTFREE1 journal id                                                             replaced
+//   marker  HUTTORN1 journal id  number                                                     replaced
+//   record  HUTREAD1 journal id  number    time      temperature, humidity, pressure, wind  replaced
 //
 // The interval is in seconds, the time is in microseconds since 1970, and the measurements are in
-// hundredths.
+// hundredths. Every block has field 8, so that it's still known if the header is damaged. Unless
+// it's 0, the header's tag is HUTHEAD2, so that a program from before that field refuses to record.
 must not panic
 
 import crc
@@ -20,18 +21,24 @@ import ./readings { Reading, Time, Value, Temperature, Humidity, Pressure, Wind 
 pub const block_size = 4096
 const checksum_at = block_size - 4
 
-const header_tag = 0x3144_4145_4854_5548  // HUTHEAD1
-const unused_tag = 0x3145_4552_4654_5548  // HUTFREE1
-const marker_tag = 0x314e_524f_5454_5548  // HUTTORN1
-const record_tag = 0x3144_4145_5254_5548  // HUTREAD1
+const header_tag = 0x3144_4145_4854_5548        // HUTHEAD1
+const later_header_tag = 0x3244_4145_4854_5548  // HUTHEAD2
+const unused_tag = 0x3145_4552_4654_5548        // HUTFREE1
+const marker_tag = 0x314e_524f_5454_5548        // HUTTORN1
+const record_tag = 0x3144_4145_5254_5548        // HUTREAD1
 const not_measured = Int.min_value()
 
 pub type Capacity = Int where 2 <= it <= 0xffff_ffff, "has to be from 2 to 4294967295"
 pub type Seconds = Int where it >= 1
 pub type Number = Int where 1 <= it <= 1 << 62  // Records are numbered from 1, and never wrap.
+pub type Count = Int where 0 <= it < 1 << 62
 
-// The id is random, so that blocks left on the disk by another journal can be told from ours.
-pub data Ring { id: Int, capacity: Capacity }
+pub data Ring {
+  // It's random, so that blocks left on the disk by another journal can be told from ours.
+  id: Int,
+  capacity: Capacity,
+  replaced: Count = 0,  // The numbers up to this had been replaced before the file was made.
+}
 
 // The interval is how often a reading is expected.
 pub data Header { ring: Ring, interval: Seconds }
@@ -63,14 +70,18 @@ pub fn Ring.offset_of(self, slot: Size) -> Size {
 pub spec fn page_of(ring: Ring, number: Int) -> Int { 4096 * (1 + (number - 1) % ring.capacity) }
 
 pub fn Header.encode(self) -> List<u8> {
-  seal([header_tag, @ring.id, @ring.capacity, @interval, 0, 0, 0, 0])
+  seal([@ring.tag(), @ring.id, @ring.capacity, @interval, 0, 0, 0, 0, @ring.replaced])
+}
+
+fn Ring.tag(self) -> Int {
+  if @replaced == 0 { header_tag } else { later_header_tag }
 }
 
 // An unused slot has a mark of its own, so that a record that's wiped to zeros counts as damage.
-pub fn Ring.encode_unused(self) -> List<u8> { seal([unused_tag, @id, 0, 0, 0, 0, 0, 0]) }
+pub fn Ring.encode_unused(self) -> List<u8> { seal([unused_tag, @id, 0, 0, 0, 0, 0, 0, @replaced]) }
 
 pub fn Ring.encode_marker(self, number: Number) -> List<u8> {
-  seal([marker_tag, @id, number, 0, 0, 0, 0, 0])
+  seal([marker_tag, @id, number, 0, 0, 0, 0, 0, @replaced])
 }
 
 pub fn Ring.encode_record(self, record: Record) -> List<u8> {
@@ -84,20 +95,26 @@ pub fn Ring.encode_record(self, record: Record) -> List<u8> {
     reading.humidity?.units else not_measured,
     reading.pressure?.units else not_measured,
     reading.wind?.units else not_measured,
+    @replaced,
   ])
 }
 
 pub fn Header.decode(block: [u8]) -> Header? {
   fields = try unseal(block)
-  if fields[0] != header_tag { return none }
-  Header {
-    ring: Ring { id: fields[1], capacity: try Capacity.of(fields[2]) },
-    interval: try Seconds.of(fields[3]),
+  ring = Ring {
+    id: fields[1],
+    capacity: try Capacity.of(fields[2]),
+    replaced: try Count.of(fields[8]),
   }
+
+  if fields[0] != ring.tag() { return none }
+  Header { ring, interval: try Seconds.of(fields[3]) }
 }
 
-// The id of the ring that a block says it's from, whether or not that's so.
-pub fn claimed_id(block: [u8]) -> Int? { block.le_i64(8) }
+// The ring of this size that a block says it's from, whether or not that's so.
+pub fn claimed_ring(block: [u8], capacity: Capacity) -> Ring? {
+  Ring { id: try block.le_i64(8), capacity, replaced: try Count.of(try block.le_i64(64)) }
+}
 
 pub fn Ring.decode_slot(self, slot: Size, block: [u8]) -> Slot {
   // A block only counts as a record if its checksum is right, it has this journal's id, and its
@@ -111,7 +128,7 @@ pub fn Ring.decode_slot(self, slot: Size, block: [u8]) -> Slot {
   }
 
   fields = unseal(block) else return :damaged(:torn)
-  if fields[1] != @id { return :damaged(:stray) }
+  if fields[1] != @id or fields[8] != @replaced { return :damaged(:stray) }
   if fields[0] == unused_tag { return :unused }
   if fields[0] == marker_tag and Number.of(fields[2]) is some(number) and @slot_of(number) == slot {
     return :marker(number)
@@ -132,7 +149,7 @@ pub proof fn record_reads_back(ring: Ring, record: Record) {
 
 pub proof fn header_reads_back(header: Header) { claim Header.decode(header.encode()) == header }
 
-type Fields = [Int; 8]
+type Fields = [Int; 9]
 
 fn record_in(fields: Fields) -> Record? {
   reading = Reading {
@@ -155,7 +172,7 @@ fn measurement_in<T: Plain>(field: Int, in_range: fn(Value) -> T?) -> T?? {
 fn seal(fields: Fields) -> List<u8> {
   claim result.size == block_size
   claim result.load_le32(checksum_at) == crc.crc32(0, result[..checksum_at])
-  claim every index in 0..8 { result.load_le64(8 * index) == u64.wrap(fields[index]) }
+  claim every index in 0..9 { result.load_le64(8 * index) == u64.wrap(fields[index]) }
 
   var block = List.filled(block_size, u8(0))
   for index, field in fields { block.store_le64(8 * index, u64.wrap(field)) }
@@ -166,7 +183,7 @@ fn seal(fields: Fields) -> List<u8> {
 fn unseal(block: [u8]) -> Fields? {
   if block.size != block_size { return none }
   if block.load_le32(checksum_at) != crc.crc32(0, block[..checksum_at]) { return none }
-  var fields = [0; 8]
-  for index in 0..8 { fields[index] = Int.wrap(block.load_le64(8 * index)) }
+  var fields = [0; 9]
+  for index in 0..9 { fields[index] = Int.wrap(block.load_le64(8 * index)) }
   fields
 }

@@ -61,7 +61,7 @@ test "a wiped or short block is torn" {
 }
 
 test "a block from another journal or another slot is stray" {
-  other = Ring { ..ring, id: 8 }
+  other = each(Ring { ..ring, id: 8 }, Ring { ..ring, replaced: 3 })
   expect ring.decode_slot(0, other.encode_record(sample(1))) == :damaged(:stray)
   expect ring.decode_slot(0, other.encode_unused()) == :damaged(:stray)
   expect ring.decode_slot(0, ring.encode_record(sample(2))) == :damaged(:stray)
@@ -70,19 +70,31 @@ test "a block from another journal or another slot is stray" {
 }
 
 test "a right checksum doesn't excuse an impossible field" {
-  var fields = [record_tag, 7, 1, 0, 0, 0, 70_000, 0]
+  var fields = [record_tag, 7, 1, 0, 0, 0, 70_000, 0, 0]
   expect ring.decode_slot(0, seal(fields)) is :whole(_)
-  fields[each(2..8)] = Int.max_value()
+  fields[each(2..9)] = Int.max_value()
   expect ring.decode_slot(0, seal(fields)) == :damaged(:stray)
 }
 
 test "a record whose time can't be shown is stray" {
   micros = each(time.min_millis * 1000 - 1, (time.max_millis + 1) * 1000)
-  expect ring.decode_slot(0, seal([record_tag, 7, 1, micros, 0, 0, 70_000, 0])) == :damaged(:stray)
+  expect ring.decode_slot(0, seal([record_tag, 7, 1, micros, 0, 0, 70_000, 0, 0]))
+    == :damaged(:stray)
 }
 
 test "only a sound header is accepted" {
   expect Header.decode(ring.encode_record(sample(2))) is none
-  expect Header.decode(seal([header_tag, 7, 0, 600, 0, 0, 0, 0])) is none
-  expect Header.decode(seal([header_tag, 7, 5, 0, 0, 0, 0, 0])) is none
+  expect Header.decode(seal([header_tag, 7, 0, 600, 0, 0, 0, 0, 0])) is none
+  expect Header.decode(seal([header_tag, 7, 5, 0, 0, 0, 0, 0, 0])) is none
+}
+
+test "every block says what was replaced, and the header then has a tag that older programs refuse" {
+  later = Ring { ..ring, replaced: 3 }
+  expect Header { ring: later, interval: 600 }.encode().starts_with("HUTHEAD2")
+  for block in [later.encode_unused(), later.encode_marker(4), later.encode_record(sample(4))] {
+    expect block.le64(64) == 3 and claimed_ring(block, 5) == later
+  }
+
+  expect Header.decode(seal([later_header_tag, 7, 5, 600, 0, 0, 0, 0, each(-1, 0, 1 << 62)]))
+    is none
 }

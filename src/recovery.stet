@@ -26,7 +26,8 @@ pub fn recover(ring: Ring, slots: [Slot]) -> Recovery {
   require slots.size == ring.capacity
 
   // Every number in the ring's last lap is accounted for, and a whole record's is never reused.
-  claim result.first == max(1, result.next() - ring.capacity)
+  // What was replaced before the file was made stays replaced.
+  claim result.first == max(ring.replaced + 1, result.next() - ring.capacity)
   claim every slot in slots {
     if slot is :whole(record) { record.number < result.next() }
   }
@@ -49,29 +50,35 @@ pub fn recover(ring: Ring, slots: [Slot]) -> Recovery {
   claim every index, slot in slots {
     if slot is :whole(record)
         and (record.number - 1) % ring.capacity == index
-        and record.number < result.first {
+        and ring.replaced < record.number < result.first {
       any other in slots { number_in(other) >= record.number + ring.capacity }
     }
   }
 
   // A slot that can't be read is a lost number's, or else it's counted.
   claim every index, slot in slots {
-    if slot == :damaged(:unreadable) and index < result.entries.size {
-      result.entries[(index + 1 - result.first).floor_mod(ring.capacity)] == :lost(:unreadable)
+    if slot == :damaged(:unreadable)
+        and result.entries.get((index + 1 - result.first).floor_mod(ring.capacity)) is some(entry) {
+      entry == :lost(:unreadable)
     }
   }
 
   claim result.other_unreadable
-    == slots[result.entries.size..].count(slot => slot == :damaged(:unreadable))
+    == range_list(result.next(), result.first + ring.capacity)
+      .count(number => { slots[(number - 1) % ring.capacity] == :damaged(:unreadable) })
 
   next = resume_at(ring, slots)
-  first = max(1, next - ring.capacity)
+  first = max(ring.replaced + 1, next - ring.capacity)
   entries = List.filled_by(
     next - first,
     index => entry_for(first + index, slots[(first + index - 1) % ring.capacity]),
   )
 
-  other_unreadable = slots[entries.size..].count(slot => slot == :damaged(:unreadable))
+  var other_unreadable = 0
+  for number in next..first + ring.capacity {
+    if slots[(number - 1) % ring.capacity] == :damaged(:unreadable) { other_unreadable += 1 }
+  }
+
   Recovery { first, entries, other_unreadable }
 }
 
@@ -89,15 +96,15 @@ pub spec fn number_in(slot: Slot) -> Int {
 fn resume_at(ring: Ring, slots: [Slot]) -> Int {
   require slots.size == ring.capacity
 
-  claim newest_number(slots) < result <= newest_number(slots) + ring.capacity + 1
-  claim every passed in newest_number(slots) + 1..result {
+  claim newest_number(ring, slots) < result <= newest_number(ring, slots) + ring.capacity + 1
+  claim every passed in newest_number(ring, slots) + 1..result {
     slots[(passed - 1) % ring.capacity] is :damaged(_)
   }
 
   claim slots[(result - 1) % ring.capacity] is not :damaged(_)
-    or result == newest_number(slots) + ring.capacity + 1
+    or result == newest_number(ring, slots) + ring.capacity + 1
 
-  newest = newest_number(slots)
+  newest = newest_number(ring, slots)
   var next = newest + 1
   while next <= newest + ring.capacity and slots[(next - 1) % ring.capacity] is :damaged(_) {
     next += 1
@@ -115,7 +122,7 @@ pub fn numbers_to_mark(ring: Ring, slots: [Slot]) -> List<Number> {
   claim every number in result { slots[(number - 1) % ring.capacity] == :damaged(:torn) }
 
   var numbers = List<Number>()
-  for passed in newest_number(slots) + 1..resume_at(ring, slots) {
+  for passed in newest_number(ring, slots) + 1..resume_at(ring, slots) {
     if Number.of(passed) is some(number) and slots[ring.slot_of(number)] == :damaged(:torn) {
       numbers.push(number)
     }
@@ -124,12 +131,12 @@ pub fn numbers_to_mark(ring: Ring, slots: [Slot]) -> List<Number> {
   numbers
 }
 
-// Returns 0 if there's no record or marker.
-fn newest_number(slots: [Slot]) -> Int {
-  claim result >= 0 and every slot in slots { number_in(slot) <= result }
-  claim result == 0 or any slot in slots { number_in(slot) == result }
+// If there's no record or marker, it's the last that was replaced before the file was made, or 0.
+fn newest_number(ring: Ring, slots: [Slot]) -> Int {
+  claim result >= ring.replaced and every slot in slots { number_in(slot) <= result }
+  claim result == ring.replaced or any slot in slots { number_in(slot) == result }
 
-  var newest = 0
+  var newest = Int(ring.replaced)
   for slot in slots {
     if slot is :whole(record) { newest = max(newest, record.number) }
     if slot is :marker(number) { newest = max(newest, number) }

@@ -85,3 +85,32 @@ test "slots that can't be read are counted, if no lost line covers them" {
     "writing resumes at #5",
   ]
 }
+
+fn recovered_after(replaced: Int, slots: [Slot]) -> Recovery {
+  recover(Ring { id: 1, capacity: slots.size, replaced }, slots)
+}
+
+test "numbers that were replaced before the file was made aren't called lost" {
+  expect recovered_after(5, [:unused, whole(6), whole(7), :unused]).report() == [
+    "recovered 2 whole readings out of #6 to #7",
+    "the ring has replaced #1 to #5",
+    "the last whole reading is #7, of 2027-01-06T01:10:00Z",
+    "writing resumes at #8",
+  ]
+
+  expect recovered_after(5, [whole(9), whole(6), whole(7), whole(8)]).first == 6
+  expect recovered_after(5, [whole(9), whole(10), whole(7), whole(8)]).first == 7
+}
+
+test "the numbers don't start again if all that a later file held is damaged" {
+  expect recovered_after(5, [:unused, torn, unreadable, :unused])
+    == Recovery { first: 6, entries: [:lost(:torn), :lost(:unreadable)] }
+}
+
+test "in a later file, the other slots that can't be read may come before the readings" {
+  expect recovered_after(5, [unreadable, unreadable, whole(7), :unused]) == Recovery {
+    first: 6,
+    entries: [:lost(:unreadable), :kept(reading_at(70))],
+    other_unreadable: 1,
+  }
+}
