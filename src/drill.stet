@@ -3,11 +3,11 @@ import io
 import ./faults { Fault, FaultyDisk }
 import ./files
 import ./journal
-import ./layout { Record }
+import ./layout { Loss, Record }
 import ./posix { Folder }
 import ./readings { Reading, Temperature }
 import ./recorder { Recorder }
-import ./recovery { Entry, Loss, Recovery }
+import ./recovery { Entry, Recovery }
 import ./storage { Storage }
 
 const scratch_name = "drill.journal"

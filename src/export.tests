@@ -1,4 +1,5 @@
-import ./recovery { Entry, Loss }
+import ./layout { Loss }
+import ./recovery { Entry }
 import ./samples { midnight, reading_at }
 
 fn at(minute: Int) -> Moment { midnight + 1m * minute }

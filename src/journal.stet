@@ -17,8 +17,14 @@ pub BadJournal is Shown {
   }
 }
 
-// The interval is none if the header is damaged or can't be read.
-pub data Contents { ring: Ring, interval: Seconds?, recovery: Recovery, to_mark: List<Number> }
+pub data Contents {
+  ring: Ring,
+  interval: Seconds?,  // It's none if the header is damaged or can't be read.
+  recovery: Recovery,
+  to_mark: List<Number>,
+  unreadable: List<Size> = [],     // The slots that can't be read just now.
+  has_carried_loss: Bool = false,  // Whether a rebuild carried over any of the recovery's losses.
+}
 
 // Writes every block, so that the file has all of its space from the start.
 pub fn format(header: Header) {
@@ -115,7 +121,23 @@ pub fn load(needs_header: Bool = true) -> Contents {
     saved_record_is_on_its_page(ring, record, disk)
   }
 
-  Contents { ring, interval, recovery: found, to_mark: recovery.numbers_to_mark(ring, slots) }
+  Contents {
+    ring,
+    interval,
+    recovery: found,
+    to_mark: recovery.numbers_to_mark(ring, slots),
+    unreadable: unreadable_among(slots),
+    has_carried_loss: slots.any(slot => slot is :carried(number, _) and number >= found.first),
+  }
+}
+
+fn unreadable_among(slots: [Slot]) -> List<Size> {
+  var unreadable = List<Size>()
+  for index, slot in slots {
+    if slot == :damaged(:unreadable) { unreadable.push(index) }
+  }
+
+  unreadable
 }
 
 proof fn saved_record_is_on_its_page(ring: Ring, record: Record, disk: List<u8>) {
@@ -181,7 +203,7 @@ pub fn first_free(ring: Ring, start: Int, passed: Size) -> Int? {
         number = record.number + 1
         unreadable = 0
       }
-      :marker(marked) if marked >= number => number = marked + 1
+      :marker(marked) | :carried(marked, _) if marked >= number => number = marked + 1
       :damaged(:unreadable) => {
         number += 1
         unreadable += 1
@@ -263,7 +285,8 @@ spec fn members_among(count: Int, ring: Ring, disk: [u8]) -> Int {
   claim every fewer in 0..count { members_among(fewer, ring, disk) <= result }
 
   if count <= 0 { return 0 }
-  is_member = in_slot(ring, count - 1, disk) is some(:unused | :whole(_) | :marker(_))
+  is_member =
+    in_slot(ring, count - 1, disk) is some(:unused | :whole(_) | :marker(_) | :carried(_, _))
   members_among(count - 1, ring, disk) + if is_member { 1 } else { 0 }
 }
 

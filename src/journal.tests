@@ -127,7 +127,7 @@ test "only a bad sector is taken for damage, when there's no header" {
 }
 
 type Lap = Int where 0 <= it <= 2
-type Page = unused | record(Lap) | marker(Lap) | torn | unreadable | misplaced
+type Page = unused | record(Lap) | marker(Lap) | carried(Lap) | torn | unreadable | misplaced
 
 // Each page is written by one of two journals.
 type Pages = List<(Page, Bool)> where 2 <= it.size <= 7
@@ -144,12 +144,13 @@ test "without its header, a file is read as the journal that most slots belong t
       :unused | :unreadable => ring.encode_unused()
       :record(lap) => ring.encode_record(Record { ..record_of, number: slot + 1 + lap * capacity })
       :marker(lap) => ring.encode_marker(slot + 1 + lap * capacity)
+      :carried(lap) => ring.encode_carried(slot + 1 + lap * capacity, :stale)
       :torn => ring.encode_unused()[..100] + List.filled(3996, u8(1))
       :misplaced => ring.encode_record(record_of)
     })
 
     if page is :unreadable { Storage.bad_pages.push(slot + 1) }
-    if page is :unused | :record(_) | :marker(_) { members.push(ring.id) }
+    if page is :unused | :record(_) | :marker(_) | :carried(_) { members.push(ring.id) }
   }
 
   id = members.first_where(id => 2 * members.count(each => each == id) > capacity) else {

@@ -6,6 +6,7 @@
 //   header  HUTHEAD1 journal id  capacity  interval                                         replaced
 //   unused  HUTFREE1 journal id                                                             replaced
 //   marker  HUTTORN1 journal id  number                                                     replaced
+//   carried HUTLOST1 journal id  number    loss code                                        replaced
 //   record  HUTREAD1 journal id  number    time      temperature, humidity, pressure, wind  replaced
 //
 // The interval is in seconds, the time is in microseconds since 1970, and the measurements are in
@@ -25,6 +26,7 @@ const header_tag = 0x3144_4145_4854_5548        // HUTHEAD1
 const later_header_tag = 0x3244_4145_4854_5548  // HUTHEAD2
 const unused_tag = 0x3145_4552_4654_5548        // HUTFREE1
 const marker_tag = 0x314e_524f_5454_5548        // HUTTORN1
+const carried_tag = 0x3154_534f_4c54_5548       // HUTLOST1
 const record_tag = 0x3144_4145_5254_5548        // HUTREAD1
 const not_measured = Int.min_value()
 
@@ -45,10 +47,20 @@ pub data Header { ring: Ring, interval: Seconds }
 
 pub data Record { number: Number, reading: Reading }
 
+// Why a number has no reading. Journals in the field depend on the codes.
+pub table Loss | code: Int | explanation: Str {
+  torn         | 1         | "torn by a cut write or damaged since"
+  stale        | 2         | "stale (the slot still holds an older lap's record)"
+  unwritten    | 3         | "never reached the disk"
+  stray        | 4         | "overwritten by a block that belongs elsewhere"
+  unreadable   | 5         | "the disk can't read it"
+}
+
 pub type Slot =
   | unused
   | whole(Record)
   | marker(Number)  // A recorder found this number's record torn, and left this in its place.
+  | carried(Number, Loss)  // This number had been lost, in this way, before a rebuild.
   | damaged(Damage)
 
 pub type Damage =
@@ -82,6 +94,10 @@ pub fn Ring.encode_unused(self) -> List<u8> { seal([unused_tag, @id, 0, 0, 0, 0,
 
 pub fn Ring.encode_marker(self, number: Number) -> List<u8> {
   seal([marker_tag, @id, number, 0, 0, 0, 0, 0, @replaced])
+}
+
+pub fn Ring.encode_carried(self, number: Number, loss: Loss) -> List<u8> {
+  seal([carried_tag, @id, number, loss.code, 0, 0, 0, 0, @replaced])
 }
 
 pub fn Ring.encode_record(self, record: Record) -> List<u8> {
@@ -132,6 +148,13 @@ pub fn Ring.decode_slot(self, slot: Size, block: [u8]) -> Slot {
   if fields[0] == unused_tag { return :unused }
   if fields[0] == marker_tag and Number.of(fields[2]) is some(number) and @slot_of(number) == slot {
     return :marker(number)
+  }
+
+  if fields[0] == carried_tag
+      and Number.of(fields[2]) is some(number)
+      and @slot_of(number) == slot
+      and Loss.all.first_where(loss => loss.code == fields[3]) is some(loss) {
+    return :carried(number, loss)
   }
 
   if fields[0] == record_tag

@@ -16,12 +16,14 @@ fn sample(number: Number) -> Record {
   Record { number, reading }
 }
 
-test "what's written reads back the same" (any_header: Header, record: Record) {
+test "what's written reads back the same" (any_header: Header, record: Record, loss: Loss) {
   expect Header.decode(any_header.encode()) == any_header
   any_ring = any_header.ring
   slot = any_ring.slot_of(record.number)
   expect any_ring.decode_slot(slot, any_ring.encode_record(record)) == :whole(record)
   expect any_ring.decode_slot(slot, any_ring.encode_marker(record.number)) == :marker(record.number)
+  expect any_ring.decode_slot(slot, any_ring.encode_carried(record.number, loss))
+    == :carried(record.number, loss)
   expect any_ring.decode_slot(slot, any_ring.encode_unused()) == :unused
 }
 
@@ -66,6 +68,7 @@ test "a block from another journal or another slot is stray" {
   expect ring.decode_slot(0, other.encode_unused()) == :damaged(:stray)
   expect ring.decode_slot(0, ring.encode_record(sample(2))) == :damaged(:stray)
   expect ring.decode_slot(0, ring.encode_marker(2)) == :damaged(:stray)
+  expect ring.decode_slot(0, ring.encode_carried(2, :torn)) == :damaged(:stray)
   expect ring.decode_slot(0, header.encode()) == :damaged(:stray)
 }
 
@@ -97,4 +100,14 @@ test "every block says what was replaced, and the header then has a tag that old
 
   expect Header.decode(seal([later_header_tag, 7, 5, 600, 0, 0, 0, 0, each(-1, 0, 1 << 62)]))
     is none
+}
+
+test "a carried loss keeps its code, and an unknown code is stray" {
+  for index, loss in [Loss.torn, :stale, :unwritten, :stray, :unreadable] {
+    block = ring.encode_carried(2, loss)
+    expect block.starts_with("HUTLOST1") and block.le64(16) == 2 and block.le_i64(24) == index + 1
+  }
+
+  expect ring.decode_slot(0, seal([carried_tag, 7, 1, each(0, 6), 0, 0, 0, 0, 0]))
+    == :damaged(:stray)
 }

@@ -73,12 +73,18 @@ pub fn Recorder.start() -> (Recorder, Recovery) {
 }
 
 // A slot after the last whole reading that can't be read just now may hold a newer one, so writing
-// has to pass over it. Returns how many there are, and fails if that's too many.
+// has to pass over it. Returns how many there are, and fails if that's too many. A loss that a
+// rebuild carried over doesn't count, since its slot says for certain what became of its number.
 fn passed_at_start(contents: journal.Contents) -> Size {
   entries = contents.recovery.entries
   lost_from = (entries.find_last_where(entry => entry is :kept(_)) else -1) + 1
-  unreadable = entries[lost_from..].count(entry => entry is :lost(:unreadable))
-  is_all_lost = entries.size - lost_from == contents.ring.capacity
+  unreadable = contents.unreadable.count(slot => {
+    lost_from
+      <= (slot + 1 - contents.recovery.first).floor_mod(contents.ring.capacity)
+      < entries.size
+  })
+
+  is_all_lost = entries.size - lost_from == contents.ring.capacity and not contents.has_carried_loss
   limit = if is_all_lost { 0 } else { journal.max_passed(contents.ring) }
   if unreadable > limit { fail CannotRecord.blind }
   unreadable

@@ -160,6 +160,40 @@ test "a torn write isn't reported again as a new loss, a lap later" {
   expect Recorder.start().1 == Recovery { first: 1, entries: [:lost(:torn), :kept(reading_at(2))] }
 }
 
+fn with_carried_losses(capacity: Int, count: Int) {
+  ring = Ring { id: 1, capacity }
+  journal.format(Header { ring, interval: 600 })
+  for number in 1..=count {
+    storage.write_all(4096 * number, ring.encode_carried(number, :unreadable))
+  }
+}
+
+test "carried losses never stop a recorder, and their slots are used again" {
+  count = each(5, 8)
+  with_carried_losses(8, count)
+  var recorder = Recorder.start().0
+  for number in count + 1..=count + 8 { expect recorder.save(reading_at(number)).number == number }
+  expect journal.load().recovery.entries.all(entry => entry is :kept(_))
+}
+
+test "after carried losses, a recorder passes as many slots that can't be read as it ever does" {
+  with_carried_losses(8, 8)
+  Storage.bad_pages = [1, 2, 3]
+  expect Recorder.start() fails CannotRecord.blind
+  Storage.bad_pages = [1, 2]
+  var recorder = Recorder.start().0
+  expect recorder.save(reading_at(1)).number == 11
+}
+
+test "a save moves past a carried loss that couldn't be read at startup" {
+  with_carried_losses(8, 0)
+  storage.write_all(2 * 4096, Ring { id: 1, capacity: 8 }.encode_carried(2, :torn))
+  Storage.bad_pages = [2]
+  var recorder = Recorder.start().0
+  Storage.bad_pages = []
+  for number in [1, 3] { expect recorder.save(reading_at(number)).number == number }
+}
+
 type Calls = Int where 0 <= it <= 11
 type Slots = Int where 2 <= it <= 5
 

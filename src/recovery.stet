@@ -1,14 +1,6 @@
 // Decides, from what the slots hold, which readings are whole and where writing resumes.
-import ./layout { Number, Ring, Slot }
+import ./layout { Loss, Number, Ring, Slot }
 import ./readings { Reading }
-
-pub table Loss | explanation: Str {
-  torn         | "torn by a cut write or damaged since"
-  stale        | "stale (the slot still holds an older lap's record)"
-  unwritten    | "never reached the disk"
-  stray        | "overwritten by a block that belongs elsewhere"
-  unreadable   | "the disk can't read it"
-}
 
 pub type Entry = kept(Reading) | lost(Loss)
 
@@ -85,7 +77,7 @@ pub fn recover(ring: Ring, slots: [Slot]) -> Recovery {
 pub spec fn number_in(slot: Slot) -> Int {
   match slot {
     :whole(record) => record.number
-    :marker(number) => number
+    :marker(number) | :carried(number, _) => number
     :unused | :damaged(_) => 0
   }
 }
@@ -139,7 +131,7 @@ fn newest_number(ring: Ring, slots: [Slot]) -> Int {
   var newest = Int(ring.replaced)
   for slot in slots {
     if slot is :whole(record) { newest = max(newest, record.number) }
-    if slot is :marker(number) { newest = max(newest, number) }
+    if slot is :marker(number) | :carried(number, _) { newest = max(newest, number) }
   }
 
   newest
@@ -149,7 +141,8 @@ fn entry_for(number: Int, slot: Slot) -> Entry {
   match slot {
     :whole(record) if record.number == number => :kept(record.reading)
     :marker(marked) if marked == number => :lost(:torn)
-    :whole(_) | :marker(_) => :lost(:stale)
+    :carried(carried, loss) if carried == number => :lost(loss)
+    :whole(_) | :marker(_) | :carried(_, _) => :lost(:stale)
     :unused => :lost(:unwritten)
     :damaged(:torn) => :lost(:torn)
     :damaged(:stray) => :lost(:stray)

@@ -114,3 +114,12 @@ test "in a later file, the other slots that can't be read may come before the re
     other_unreadable: 1,
   }
 }
+
+test "a carried loss keeps its number and its cause for a lap" {
+  loss = each(Loss.all)
+  expect recovered([whole(1), :carried(2, loss), :unused])
+    == Recovery { first: 1, entries: [:kept(reading_at(10)), :lost(loss)] }
+  expect recovered([whole(3), :carried(2, loss)])
+    == Recovery { first: 2, entries: [:lost(loss), :kept(reading_at(30))] }
+  expect recovered([whole(5), :carried(2, loss)]).entries[0] == :lost(:stale)
+}
