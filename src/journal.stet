@@ -1,7 +1,9 @@
 // Lays out a new journal in Storage, and reads one back.
-import ./layout { Capacity, Header, Number, Record, Ring, Seconds, Slot, block_size, page_of }
+import ./layout {
+  Capacity, Header, Number, Record, Ring, Seconds, Slot, block_size, max_number, page_of,
+}
 import ./posix { SystemError }
-import ./recovery { Recovery }
+import ./recovery { Entry, Recovery }
 import ./storage { Storage, contents_lock_is }
 
 const blocks_per_call = 64
@@ -26,14 +28,28 @@ pub data Contents {
   has_carried_loss: Bool = false,  // Whether a rebuild carried over any of the recovery's losses.
 }
 
-// Writes every block, so that the file has all of its space from the start.
-pub fn format(header: Header) {
+// Writes every block, so that the file has all of its space from the start. The entries are for the
+// numbers that follow those that the ring has replaced.
+pub fn format(header: Header, entries: [Entry] = []) {
+  require entries.size <= header.ring.capacity, header.ring.replaced + entries.size <= max_number
+
   storage.write_all(0, header.encode())
   ring = header.ring
-  unused = ring.encode_unused().repeat(blocks_per_call)
-  for slot in 0..ring.capacity by blocks_per_call {
-    count = min(blocks_per_call, ring.capacity - slot)
-    storage.write_all(ring.offset_of(slot), unused[..count * block_size])
+  unused = ring.encode_unused()
+  var blocks = List<u8>()
+  for first in 0..ring.capacity by blocks_per_call {
+    blocks.clear()
+    for slot in first..min(first + blocks_per_call, ring.capacity) {
+      index = (slot - ring.replaced).floor_mod(ring.capacity)
+      number = ring.replaced + 1 + index
+      match entries.get(index) {
+        some(:kept(reading)) => blocks.extend(ring.encode_record(Record { number, reading }))
+        some(:lost(loss)) => blocks.extend(ring.encode_carried(number, loss))
+        none => blocks.extend(unused)
+      }
+    }
+
+    storage.write_all(ring.offset_of(first), blocks)
   }
 
   Storage.sync()

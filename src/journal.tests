@@ -172,3 +172,26 @@ test "what was replaced before the file was made is known without its header" {
   put(0, "x")
   expect load(needs_header: false) == Contents { ..whole, interval: none }
 }
+
+type Entries = List<Entry> where it.size <= 8
+type Spare = Int where 0 <= it <= 70
+
+test "a journal that's made with a history gives just that back, with or without its header" (
+  replaced: layout.Count,
+  entries: Entries,
+  spare: Spare,
+) {
+  ring = Ring {
+    id: 1,
+    capacity: max(2, entries.size + spare),
+    replaced: min(replaced, max_number - entries.size),
+  }
+
+  format(Header { ring, interval: 600 }, entries)
+  Storage.cut_power(:dropped)
+  found = load()
+  expect found.recovery == Recovery { first: ring.replaced + 1, entries }
+  expect found.to_mark.is_empty() and found.unreadable.is_empty()
+  put(0, "x")
+  expect load(needs_header: false) == Contents { ..found, interval: none }
+}

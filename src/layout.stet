@@ -30,10 +30,12 @@ const carried_tag = 0x3154_534f_4c54_5548       // HUTLOST1
 const record_tag = 0x3144_4145_5254_5548        // HUTREAD1
 const not_measured = Int.min_value()
 
+pub const max_number = 1 << 62
+
 pub type Capacity = Int where 2 <= it <= 0xffff_ffff, "has to be from 2 to 4294967295"
 pub type Seconds = Int where it >= 1
-pub type Number = Int where 1 <= it <= 1 << 62  // Records are numbered from 1, and never wrap.
-pub type Count = Int where 0 <= it < 1 << 62
+pub type Number = Int where 1 <= it <= max_number  // Records are numbered from 1, and never wrap.
+pub type Count = Int where 0 <= it < max_number
 
 pub data Ring {
   // It's random, so that blocks left on the disk by another journal can be told from ours.
