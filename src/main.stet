@@ -88,9 +88,11 @@ fn record(folder: Folder) -> u8 {
   }
 
   with Storage = files.open(folder, journal_name, :update) {
-    // If init was killed just before its last sync, the journal's name isn't on the disk yet.
-    folder.fsync()
     var (writer, found) = Recorder.start()
+
+    // If init or a rebuild stopped just before its last sync, the journal's name isn't on the disk
+    // yet. This comes after the start, since until then a rebuild could still change the name.
+    folder.fsync()
     warn_of(found.report())
     if intake.save_all(edit writer) == 0 { 0 } else { bad_lines }
   }

@@ -242,7 +242,7 @@ test "a second recorder is refused" {
   with Storage = files.open(folder, journal_name, :update) {
     _ = Recorder.start()
     expect hut("record", first_line)
-      == Outcome { code: 2, errors: ["hut: hut: another recorder is running"] }
+      == Outcome { code: 2, errors: ["hut: hut: another recorder is running, or a rebuild"] }
     expect hut("check").code == 0
   }
 }

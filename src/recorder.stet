@@ -14,7 +14,7 @@ pub unique type Recorder {
 }
 
 pub table CannotRecord | message: Str {
-  in_use               | "another recorder is running"
+  in_use               | "another recorder is running, or a rebuild"
   blind                | "too many slots after the last whole reading can't be read to resume safely"
   displaced            | "the journal was removed, replaced or damaged while in use"
   failed_before        | "an earlier write or sync failed"
@@ -50,14 +50,12 @@ pub fn Recorder.start() -> (Recorder, Recovery) {
   claim if succeeds { Storage.write never failed and Storage.sync never failed }
 
   // It decides where to resume only once it's the sole recorder, and nothing is left in the cache.
-  claim before Storage.sync() { Storage.lock(:recorder, :own_now) returned _ }
+  claim before Storage.sync() { is_only_writer() }
   claim before journal.load() { Storage.sync returned _ }
   claim Storage.lock(:recorder, :release) never called
   claim before Storage.write(_, _) { contents_lock_is(:own) }
 
-  Storage.lock(:recorder, :own_now) catch SystemError { cause: :locked, .. } {
-    fail CannotRecord.in_use
-  }
+  become_only_writer()
 
   // A recorder that was killed may have left a record in the cache, so settle that first.
   Storage.sync()
@@ -70,6 +68,23 @@ pub fn Recorder.start() -> (Recorder, Recovery) {
   }
 
   (Recorder { header, next: contents.recovery.next(), passed }, contents.recovery)
+}
+
+// Keeps out every other recorder and rebuild, until the file is closed.
+pub fn become_only_writer() {
+  Storage.lock(:recorder, :own_now) catch SystemError { cause: :locked, .. } {
+    fail CannotRecord.in_use
+  }
+
+  // A rebuild may have finished since the file was opened, and then this is the one that it kept.
+  if not Storage.has_name() { fail CannotRecord.in_use }
+}
+
+pub spec fn is_only_writer() -> Bool {
+  Storage.lock(:recorder, :own_now) returned _
+    and after Storage.lock(lock, _) returned _ {
+      lock != :recorder or Storage.has_name returned true
+    }
 }
 
 // A slot after the last whole reading that can't be read just now may hold a newer one, so writing

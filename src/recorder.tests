@@ -40,6 +40,15 @@ test "a reading isn't called saved if the journal goes just before or during its
   expect recorder.save(reading_at(1)) fails CannotRecord.displaced
 }
 
+test "a recorder doesn't write to a file that lost its name before it was locked" {
+  _ = new_journal(3)
+  storage.write_all(4096, "x")  // A recorder would put a marker here.
+  before = copy Storage.cache
+  Storage.has_name.answer_next(false)
+  expect Recorder.start() fails CannotRecord.in_use
+  expect Storage.cache == before
+}
+
 test "a recorder won't guess where to resume in a ring that it can't read" {
   _ = new_journal(2)
   Storage.bad_pages = [1, 2]
@@ -238,7 +247,7 @@ test "whatever fails, what was called saved is kept for a lap, and nothing else 
     if step is :two_cuts(calls, fate) {
       Storage.cut_power(fate)
       Storage.max_transfer = 1 << 30
-      Storage.calls_left = 6 + calls  // The marker's write is the tenth call.
+      Storage.calls_left = 7 + calls  // The marker's write is the eleventh call.
       _ = some(Recorder.start()) catch _ { none }
       Storage.cut_power(fate)
     }

@@ -18,7 +18,7 @@ pub port Storage {
 }
 
 pub type Lock =
-  | recorder  // Owned for as long as a recorder runs, so that there's only one.
+  | recorder  // Owned for as long as a recorder or a rebuild runs, so that there's only one.
   | contents  // Owned while a record is saved, and shared while the ring is read.
 
 // The latest call on a lock did this to the one on the contents.

@@ -32,9 +32,10 @@ CHECK = LOAD + [
     ("print", "lost #1: torn by a cut write or damaged since"),
     ("print", "writing resumes at #2"),
 ]
-RECORD = [("fsync", "hut"), ("fdatasync", JOURNAL)] + LOAD + [
+RECORD = [("fdatasync", JOURNAL)] + LOAD + [
     ("pwrite", JOURNAL, PAGE, PAGE),  # the marker for #1
     ("fdatasync", JOURNAL),
+    ("fsync", "hut"),
     READ_HEADER,
     ("pread", JOURNAL, 2 * PAGE, PAGE),
     ("pwrite", JOURNAL, 2 * PAGE, PAGE),
