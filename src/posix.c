@@ -81,6 +81,14 @@ static StetOutcome posix_Folder_rename(Folder *self, Text from, Text to, StetOut
   return outcome == 0 ? ok() : failure("rename", errno);
 }
 
+static StetOutcome posix_Folder_rename_over(Folder *self, Text from, Text to, StetOutcome ok(void)) {
+  return renameat(self->fd, from.data, self->fd, to.data) == 0 ? ok() : failure("rename", errno);
+}
+
+static StetOutcome posix_Folder_link(Folder *self, Text from, Text to, StetOutcome ok(void)) {
+  return linkat(self->fd, from.data, self->fd, to.data, 0) == 0 ? ok() : failure("link", errno);
+}
+
 static StetOutcome posix_Folder_unlink(Folder *self, Text name, StetOutcome ok(void)) {
   return unlinkat(self->fd, name.data, 0) == 0 ? ok() : failure("unlink", errno);
 }

@@ -35,6 +35,14 @@ pub port Posix {
   Folder.rename(self, from: Str, to: Str) fails SystemError
     require not from.has(0), not to.has(0)
 
+  // A rename that replaces `to` in one step.
+  Folder.rename_over(self, from: Str, to: Str) fails SystemError
+    require not from.has(0), not to.has(0)
+
+  // Gives a file a second name. Fails if `to` exists.
+  Folder.link(self, from: Str, to: Str) fails SystemError
+    require not from.has(0), not to.has(0)
+
   Folder.unlink(self, name: Str) fails SystemError
     require not name.has(0)
 

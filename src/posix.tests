@@ -31,6 +31,17 @@ test "a rename never replaces a file" {
   expect folder.unlink("a") fails SystemError { cause: :missing, .. }
 }
 
+test "a link keeps the very file that a rename replaces, and never replaces one itself" {
+  folder = Folder.open(grants.writable("hut"))
+  first = folder.open_file("a", :create).identity()
+  second = folder.open_file("b", :create).identity()
+  expect folder.link("a", "b") fails SystemError { call: "link", cause: :exists, .. }
+  folder.link("a", "c")
+  folder.rename_over("b", "a")
+  expect folder.identity_of("a") == second and folder.identity_of("c") == first
+  expect folder.rename_over("b", "a") fails SystemError { call: "rename", cause: :missing, .. }
+}
+
 test "a locked byte keeps out another owner until it's released" {
   folder = Folder.open(grants.writable("hut"))
   first = folder.open_file("a", :create)
