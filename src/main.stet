@@ -8,8 +8,9 @@ import ./export { Stretch }
 import ./files { journal_name }
 import ./intake
 import ./journal
-import ./layout { Capacity }
+import ./layout { Capacity, Header }
 import ./posix { Folder }
+import ./rebuild
 import ./recorder { Recorder }
 import ./storage { Storage }
 
@@ -20,11 +21,12 @@ data Options {
 }
 
 type Command =
-  | init(Init)      // create the journal
-  | record          // save lines of TIME TEMPERATURE HUMIDITY PRESSURE WIND from standard input
-  | check           // say what's whole and what's lost, and change nothing
-  | export(Export)  // print a stretch of time as CSV, with its gaps
-  | drill           // cut writes short on a scratch journal, and show recovery at work
+  | init(Init)        // create the journal
+  | record            // save lines of TIME TEMPERATURE HUMIDITY PRESSURE WIND from standard input
+  | check             // say what's whole and what's lost, and change nothing
+  | export(Export)    // print a stretch of time as CSV, with its gaps
+  | rebuild(Rebuild)  // put a fresh file in the journal's place, with the same history
+  | drill             // cut writes short on a scratch journal, and show recovery at work
 
 data Init {
   slots: Capacity = 10_000,  // how many readings to keep, at 4 KiB each
@@ -39,11 +41,19 @@ data Export {
   where from is none or to is none or (from is some(start) and to is some(end) and start < end),
     "--from has to be before --to"
 
+data Rebuild {
+  slots: Capacity?,     // how many readings to keep, if not the present number
+  interval: Interval?,  // how often a reading is expected, only if the header is damaged
+  accept_loss: Bool,    // give up what can't be read, and the oldest numbers if they don't fit
+}
+
 type Interval = Duration
   where it >= 1s and it.micros() % 1_000_000 == 0, "has to be a whole number of seconds, from 1s"
 
 Options is cli.Cli { folder as "FOLDER", command as "COMMAND" }
 Init is cli.Cli { slots as "--slots N", every as "--every TIME" }
+
+Rebuild is cli.Cli { slots as "--slots N", interval as "--every TIME" }
 
 Export is cli.Cli {
   from as "--from TIME", to as "--to TIME", interval as "--every TIME"
@@ -51,9 +61,17 @@ Export is cli.Cli {
 
 // The C code only writes, renames or removes for these functions, whose own claims say what and
 // when.
-claim never uses posix.Posix.pwrite except [files.create, Recorder.start, Recorder.save]
+claim never uses posix.Posix.pwrite except [
+  files.create,
+  Recorder.start,
+  Recorder.save,
+  rebuild.run,
+]
+
 claim never uses posix.Posix.rename except [files.create]
-claim never uses posix.Posix.unlink except [files.create, drill.run]
+claim never uses posix.Posix.unlink except [files.create, drill.run, rebuild.run]
+claim never uses posix.Posix.link except [rebuild.run]
+claim never uses posix.Posix.rename_over except [rebuild.run]
 
 const bad_lines: u8 = 1
 const drill_went_wrong: u8 = 1
@@ -68,10 +86,24 @@ table IntervalProblem | exit_code: u8 | message: Str {
 fn init(folder: Folder, options: Init) {
   claim before io.write_stdout(_) { files.create(name: journal_name) returned _ }
 
-  ring = files.create(folder, journal_name, options.slots, options.every.seconds()).ring
-  io.write_stdout(
-    "created {journal_name}: {ring.capacity} slots, {ring.file_size()} bytes, a reading every {options.every}\n"
-  )
+  header = files.create(folder, journal_name, options.slots, options.every.seconds())
+  io.write_stdout("created {described(header)}\n")
+}
+
+fn described(header: Header) -> Text {
+  ring = header.ring
+  interval = Duration.from_seconds(header.interval)
+  "{journal_name}: {ring.capacity} slots, {ring.file_size()} bytes, a reading every {interval}"
+}
+
+fn rebuild_journal(folder: Folder, options: Rebuild) {
+  source = rebuild.open(folder, journal_name)
+  warn_if_headless(source.contents)
+  interval = interval_of(source.contents, options.interval).seconds()
+  capacity = options.slots else source.contents.ring.capacity
+  rebuilt = rebuild.run(source, capacity, interval, options.accept_loss)
+  io.print_error("hut: the old file is kept as {rebuilt.kept_name}")
+  io.write_stdout("rebuilt {described(rebuilt.header)}\n{rebuilt.recovery.report().join("\n")}\n")
 }
 
 fn record(folder: Folder) -> u8 {
@@ -117,13 +149,25 @@ fn load(folder: Folder) -> journal.Contents {
     journal.load(needs_header: false)
   }
 
+  warn_if_headless(contents)
+  contents
+}
+
+fn warn_if_headless(contents: journal.Contents) {
   if contents.interval is none {
     io.print_error(
       "hut: the header of {journal_name} is damaged or can't be read, so this goes by its slots alone"
     )
   }
+}
 
-  contents
+fn interval_of(contents: journal.Contents, given: Interval?) -> Duration {
+  match (contents.interval, given) {
+    (some(seconds), none) => Duration.from_seconds(seconds)
+    (none, some(stated)) => stated
+    (some(_), some(_)) => fail IntervalProblem.needless
+    (none, none) => fail IntervalProblem.unknown
+  }
 }
 
 fn check(folder: Folder) -> u8 {
@@ -158,13 +202,7 @@ fn print_stretch(folder: Folder, stretch: Stretch, given: Interval?) -> u8 {
   }
 
   contents = load(folder)
-  interval: Duration = match (contents.interval, given) {
-    (some(seconds), none) => Duration.from_seconds(seconds)
-    (none, some(stated)) => stated
-    (some(_), some(_)) => fail IntervalProblem.needless
-    (none, none) => fail IntervalProblem.unknown
-  }
-
+  interval = interval_of(contents, given)
   print_rows(export.rows(contents.recovery, interval, stretch, Clock.now()))
   if contents.interval is none { failed } else { 0 }
 }
@@ -191,6 +229,7 @@ fn run(options: Options) -> u8 {
       init(folder, settings)
     }
     :record => return record(folder)
+    :rebuild(settings) => rebuild_journal(folder, settings)
     :drill => if not drill.run(folder) { return drill_went_wrong }
     :check => return check(folder)
     :export(Export { from, to, interval }) =>
@@ -212,6 +251,8 @@ fn main() -> u8 {
       files.Refusal(refusal) => stop(refused, "{place}: {refusal.message}")
       recorder.CannotRecord(:in_use) => stop(refused, "{place}: {recorder.CannotRecord.in_use}")
       recorder.CannotRecord(problem) => stop(failed, "{place}: {problem}")
+      rebuild.CannotRebuild(problem) =>
+        stop(if problem is :too_small(_, _) { refused } else { failed }, "{place}: {problem}")
       intake.NotSaved(line) =>
         stop(failed, "line {line.line_number} was NOT saved, and recording has stopped: {line.why}")
       IntervalProblem(problem) => stop(problem.exit_code, "{place}: {problem.message}")

@@ -1,24 +1,73 @@
 // Puts a fresh file in a journal's place, with the same history.
 import ./files
 import ./journal { BadJournal, Contents }
-import ./layout { Header }
+import ./layout { Capacity, Header, Ring, Seconds, max_number }
 import ./posix { Folder, Identity, SystemError }
 import ./recorder { CannotRecord }
 import ./recovery { Entry, Recovery }
 import ./storage { OpenFile, Storage }
 
-pub type CannotRebuild = not_as_written
+pub type CannotRebuild =
+  | unreadable(slots: Size)
+  | too_small(needed: Size, capacity: Capacity)
+  | not_as_written
 
 pub CannotRebuild is Shown {
   fn text(self) -> Text {
     match self {
+      :unreadable(slots) => "{slots.with_noun("slot", "slots")} can't be read, so try again later, or give up what may be there with --accept-loss"
+      :too_small(needed, capacity) => "the history needs {needed} slots, so ask for that many, or keep just the newest {capacity} numbers with --accept-loss"
       :not_as_written => "the new file didn't read back as it was written"
     }
   }
 }
 
+// A journal as it was loaded. No other writer can change it until this is dropped.
+pub type Source { file: OpenFile, pub readonly contents: Contents }
+
 // `recovery` is what was read back from the new file.
 pub data Rebuilt { header: Header, recovery: Recovery, kept_name: Text }
+
+pub fn open(folder: Folder, name: Str) -> Source {
+  // It's never written to, but the lock can only be had on a file that's open to write.
+  file = files.open(folder, name, :update)
+  contents = with Storage = file {
+    recorder.become_only_writer()
+    journal.load(needs_header: false)
+  }
+
+  Source { file, contents }
+}
+
+pub fn run(source: Source, capacity: Capacity, interval: Seconds, accepts_loss: Bool) -> Rebuilt {
+  history = history_to_carry(source.contents, capacity, accepts_loss)
+  if history.next() > max_number { fail CannotRecord.out_of_numbers }
+
+  // With a new id, the old file's blocks can never pass as the new one's.
+  ring = Ring { id: Random.below(Int.max_value()), capacity, replaced: history.first - 1 }
+  file = source.file
+  replace_file(
+    file.folder,
+    file.name,
+    file.file.identity(),
+    Header { ring, interval },
+    history.entries,
+  )
+}
+
+fn history_to_carry(contents: Contents, capacity: Capacity, accepts_loss: Bool) -> Recovery {
+  entries = contents.recovery.entries
+  if not accepts_loss {
+    if not contents.unreadable.is_empty() {
+      fail CannotRebuild.unreadable(contents.unreadable.size)
+    }
+
+    if entries.size > capacity { fail CannotRebuild.too_small(entries.size, capacity) }
+  }
+
+  newest = entries.last_items(capacity)
+  Recovery { first: contents.recovery.next() - newest.size, entries: newest }
+}
 
 // The name leads to the old file until the new one is complete, and the old file has its second
 // name before it loses the first. So a power cut leaves one journal or the other, and never loses
