@@ -1,16 +1,18 @@
 // Shows recovery at work, by running the real recorder on a scratch journal with a faulty disk.
 import io
-import ./faults { Fault, FaultyDisk }
+import ./faults { FailingPower, Fault, FaultyDisk }
 import ./files
 import ./journal
 import ./layout { Loss, Record }
-import ./posix { Folder }
+import ./posix { Folder, Posix }
 import ./readings { Reading, Temperature }
+import ./rebuild
 import ./recorder { Recorder }
 import ./recovery { Entry, Recovery }
 import ./storage { Storage }
 
 const scratch_name = "drill.journal"
+const kept_name = "drill.journal.1"
 const capacity = 4
 
 // What recovery should make of the reading that the fault hit.
@@ -27,39 +29,78 @@ table Scene   | earlier: Int | fault: Fault        | is_called_saved: Bool | ver
   stale       | 5            | :lying_disk         | true                  | :lost(:stale)    | "The disk drops a write, and lies that it's synced"
 }
 
+// A rebuild gets through `steps`: it removes any draft, writes the header and then the slots, syncs
+// them, links the old file, syncs the folder, renames the draft, and syncs the folder again.
+table Cut | steps: Int | is_new: Bool | title: Str {
+  writing | 2          | false        | "The power fails as a rebuild writes its new file"
+  linked  | 6          | false        | "The power fails just before a rebuild swaps the files"
+  swapped | 7          | true         | "The power fails just after a rebuild swaps the files"
+}
+
 // Returns whether every scene ended as it should.
 pub fn run(folder: Folder) -> Bool {
   // The drill only ever names its scratch journal.
-  claim before posix.Posix.open_file(_, name, _) { name.starts_with("drill.") }
-  claim before posix.Posix.unlink(_, name) { name.starts_with("drill.") }
-  claim before posix.Posix.rename(_, from, to) {
-    from.starts_with("drill.") and to.starts_with("drill.")
-  }
+  claim before Posix.open_file(_, name, _) { name.starts_with("drill.") }
+  claim before Posix.unlink(_, name) { name.starts_with("drill.") }
+  claim before Posix.rename(_, from, to) { are_scratch(from, to) }
+  claim before Posix.rename_over(_, from, to) { are_scratch(from, to) }
+  claim before Posix.link(_, from, to) { are_scratch(from, to) }
 
   folder.lock()  // Two drills would share the scratch journal.
   var passed = 0
   for index, scene in Scene.all {
     say("{index + 1}. {scene.title}")
-    is_right = play(folder, scene)
-    say(if is_right { "   ok\n" } else { "   WRONG: this isn't what should have happened\n" })
-    if is_right { passed += 1 }
+    if say_verdict(play(folder, scene)) { passed += 1 }
   }
 
-  files.remove(folder, scratch_name)
-  say("{passed} of {Scene.all.size} drills ended as they should")
-  passed == Scene.all.size
+  for index, cut in Cut.all {
+    say("{Scene.all.size + index + 1}. {cut.title}")
+    if say_verdict(play_rebuild(folder, cut)) { passed += 1 }
+  }
+
+  clear(folder)
+  total = Scene.all.size + Cut.all.size
+  say("{passed} of {total} drills ended as they should")
+  passed == total
 }
 
-fn play(folder: Folder, scene: Scene) -> Bool {
+spec fn are_scratch(from: Str, to: Str) -> Bool {
+  from.starts_with("drill.") and to.starts_with("drill.")
+}
+
+fn say_verdict(is_right: Bool) -> Bool {
+  say(if is_right { "   ok\n" } else { "   WRONG: this isn't what should have happened\n" })
+  is_right
+}
+
+fn say_report(label: Str, found: Recovery) {
+  for index, line in found.report() {
+    say("   {(if index == 0 { label } else { "" }).pad_end(8)} {line}")
+  }
+}
+
+fn clear(folder: Folder) {
   files.remove(folder, scratch_name)
+  files.remove(folder, kept_name)
+  files.remove(folder, "drill.journal.2")
+}
+
+// Makes a new scratch journal, and saves this many readings in it.
+fn set_up(folder: Folder, count: Int) -> List<Record> {
+  clear(folder)
   _ = files.create(folder, scratch_name, capacity, 600)
   var saved = List<Record>()
   with Storage = files.open(folder, scratch_name, :update) {
     var writer = Recorder.start().0
-    for number in 1..=scene.earlier { saved.push(writer.save(sample(number))) }
+    for number in 1..=count { saved.push(writer.save(sample(number))) }
   }
 
   say("   before:  {saved.size.with_noun("reading", "readings")} saved in a ring of {capacity}")
+  saved
+}
+
+fn play(folder: Folder, scene: Scene) -> Bool {
+  var saved = set_up(folder, scene.earlier)
   hit = scene.earlier + 1
   with Storage = files.open(folder, scratch_name, :update) {
     with Storage = FaultyDisk { fault: scene.fault } { saved.append(try_saving(hit)) }
@@ -68,10 +109,7 @@ fn play(folder: Folder, scene: Scene) -> Bool {
   is_told_right = saved.any(record => record.number == hit) == scene.is_called_saved
   with Storage = files.open(folder, scratch_name, :update) {
     var (writer, found) = Recorder.start()
-    for index, line in found.report() {
-      say("   {if index == 0 { "restart:" } else { "        " }} {line}")
-    }
-
+    say_report("restart:", found)
     is_recovered = is_as_expected(found, saved, hit, scene.verdict)
 
     resumed = writer.save(sample(found.next()))
@@ -79,6 +117,38 @@ fn play(folder: Folder, scene: Scene) -> Bool {
     is_resumed = entry(journal.load().recovery, resumed.number) == some(:kept(resumed.reading))
     is_told_right and is_recovered and is_resumed
   }
+}
+
+fn play_rebuild(folder: Folder, cut: Cut) -> Bool {
+  _ = set_up(folder, capacity + 1)
+  before = load(folder, scratch_name)
+  bigger = 2 * capacity
+  var was_cut = false
+  with Posix = FailingPower { steps_left: cut.steps } { _ = enlarge(folder, bigger) } catch e {
+    say("   fault:   NOT rebuilt with {bigger} slots: {e}")
+    was_cut = true
+  }
+
+  found = load(folder, scratch_name)
+  say("   restart: the journal has {found.ring.capacity} slots")
+  say_report("", found.recovery)
+  is_whole = found.recovery == before.recovery
+    and if cut.is_new { found.ring.capacity == bigger } else { found == before }
+
+  rebuilt = enlarge(folder, bigger)
+  say("   after:   rebuilt with {rebuilt.header.ring.capacity} slots")
+  was_cut
+    and is_whole
+    and load(folder, scratch_name).recovery == before.recovery
+    and load(folder, kept_name) == before
+}
+
+fn enlarge(folder: Folder, slots: Int) -> rebuild.Rebuilt {
+  rebuild.run(rebuild.open(folder, scratch_name), slots, 600, accepts_loss: false)
+}
+
+fn load(folder: Folder, name: Str) -> journal.Contents {
+  with Storage = files.open(folder, name, :read) { journal.load() }
 }
 
 // Offers two readings from this number on, and returns those that the recorder called saved.

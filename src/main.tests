@@ -325,9 +325,9 @@ test "the drill passes, clears up, and leaves the real journal alone" {
   folder = Folder.open(grants.writable("hut"))
   before = folder.open_file(journal_name, :read).pread(0, 1 << 20)
   outcome = hut("drill")
-  expect outcome.code == 0 and outcome.out.ends_with("7 of 7 drills ended as they should\n")
+  expect outcome.code == 0 and outcome.out.ends_with("10 of 10 drills ended as they should\n")
   expect folder.open_file(journal_name, :read).pread(0, 1 << 20) == before
-  expect folder.open_file("drill.journal", :read) fails posix.SystemError { cause: :missing, .. }
+  for ending in ["", ".new", ".1", ".2"] { expect is_missing("drill.journal{ending}") }
 }
 
 fn write_in_journal(at: Size, bytes: [u8]) {
