@@ -1,7 +1,9 @@
 // These tests call the real C code, each in an empty folder.
 import grants
-import ./layout { Ring }
-import ./posix { Posix }
+import ./faults { FailingPower }
+import ./layout { Record }
+import ./posix { File, Posix }
+import ./recorder { Recorder }
 import ./samples { reading_at }
 
 const header = Header { ring: Ring { id: 7, capacity: 3, replaced: 4 }, interval: 600 }
@@ -95,4 +97,149 @@ test "a journal that's been moved or replaced meanwhile is left as it is" {
   expect replace_file(hut(), "j", old_file, header, []) fails CannotRecord.displaced
   expect if other is some(file) { hut().identity_of("j") == file } else { is_missing("j") }
   expect is_missing("j.1") and is_missing("j.new")
+}
+
+fn rebuilt(capacity: Capacity, accepts_loss: Bool = false) -> Rebuilt {
+  folder = hut()
+  run(open(folder, "j"), capacity, 600, accepts_loss)
+}
+
+fn write_in_journal(at: Size, bytes: [u8]) { _ = hut().open_file("j", :update).pwrite(at, bytes) }
+
+test "a journal that has used all of its numbers isn't rebuilt" {
+  _ = new_journal()
+  write_in_journal(2 * 4096, loaded().ring
+    .encode_record(Record { number: max_number, reading: reading_at(1) }))
+  expect rebuilt(2) fails CannotRecord.out_of_numbers
+}
+
+test "after two power cuts anywhere, the history is whole and the first file is still there" {
+  old_file = new_journal()
+  folder = hut()
+  with Storage = files.open(folder, "j", :update) {
+    var writer = Recorder.start().0
+    for minute in 1..=3 { _ = writer.save(reading_at(minute)) }
+  }
+
+  before = loaded().recovery
+  bytes = bytes_of("j")
+  for steps_left in [each(0..8), each(0..8)] {
+    with Posix = FailingPower { steps_left } {
+      _ = run(open(folder, "j"), 3, 600, false) catch SystemError(_) { continue }
+    }
+
+    expect false
+  }
+
+  expect loaded().recovery == before and rebuilt(3).recovery == before
+  expect folder.identity_of("j.1") == old_file and bytes_of("j.1") == bytes and is_missing("j.new")
+}
+
+// These pages of one file can't be read.
+data BadSectors { file: Identity, pages: List<Int> }
+
+BadSectors is Posix {
+  fn open(self, _folder: grants.Writable) -> Folder { panic("the folder is already open") }
+
+  fn pread(self, file: File, at: Size, size: Size) -> List<u8> {
+    if file.identity() == @file and @pages.any(page => at <= page * 4096 < at + size) {
+      fail SystemError { call: "pread", cause: :bad_sector, message: "Input/output error" }
+    }
+
+    file.pread(at, size)
+  }
+
+  forward lock,
+    fsync,
+    open_file,
+    rename,
+    rename_over,
+    link,
+    unlink,
+    identity_of,
+    identity,
+    size,
+    pwrite,
+    fdatasync,
+    drop_cache,
+    lock_byte
+}
+
+type Slots = Int where 2 <= it <= 7
+type Few = Int where 0 <= it <= 9
+type Harm = torn | stale | unwritten | stray | unreadable
+type Harms = List<(Few, Harm)> where it.size <= 3
+
+// Slots and perhaps the header are harmed, the journal is rebuilt, and more readings are saved.
+data Round { harms: Harms, loses_header: Bool, capacity: Slots, saves: Few }
+
+type Rounds = List<Round> where 2 <= it.size <= 4
+
+// Returns the pages that can't be read.
+fn harm(ring: Ring, round: Round) -> List<Int> {
+  var bad_pages = List<Int>()
+  for (place, kind) in round.harms {
+    slot = place % ring.capacity
+    at = ring.offset_of(slot)
+    first_lap = ring.replaced + 1 + (slot - ring.replaced).floor_mod(ring.capacity)
+    match kind {
+      :torn => write_in_journal(at + 100, "x")
+      :stale => write_in_journal(at, ring.encode_marker(first_lap))
+      :unwritten => write_in_journal(at, ring.encode_unused())
+      :stray => write_in_journal(at, Ring { ..ring, id: -1 }.encode_unused())
+      :unreadable => _ = bad_pages.push_unique(slot + 1)
+    }
+  }
+
+  if round.loses_header and 2 * round.harms.size < ring.capacity { write_in_journal(100, "x") }
+  bad_pages
+}
+
+// The model is the ticket's: a list of numbers, whose oldest goes only when there are too many.
+fn Recovery.fit(edit self, capacity: Int) {
+  while @entries.size > capacity {
+    _ = @entries.remove(0)
+    @first += 1
+  }
+}
+
+test "whatever the harm, the history carries over, and is only cut when that's accepted" (
+  rounds: Rounds,
+) {
+  folder = hut()
+  for ending in ["", ".1", ".2", ".3", ".4"] { files.remove(folder, "j{ending}") }
+  _ = new_journal()
+  for round in rounds {
+    pages = harm(loaded().ring, round)
+    bytes = bytes_of("j")
+    var model = Recovery { first: 1, entries: [] }
+    kept_name = with Posix = BadSectors { file: folder.identity_of("j"), pages } {
+      source = open(folder, "j")
+      model = Recovery { ..source.contents.recovery, other_unreadable: 0 }
+      if pages.size > 0 {
+        expect run(source, round.capacity, 600, false) fails CannotRebuild.unreadable(count)
+          and count == pages.size
+      } else if model.entries.size > round.capacity {
+        expect run(source, round.capacity, 600, false) fails CannotRebuild.too_small(needed, _)
+          and needed == model.entries.size
+      }
+
+      done = run(source, round.capacity, 600, pages.size > 0 or model.entries.size > round.capacity)
+      model.fit(round.capacity)
+      expect done.recovery == model
+      done.kept_name
+    }
+
+    expect bytes_of(kept_name) == bytes
+    with Storage = files.open(folder, "j", :update) {
+      var (writer, found) = Recorder.start()
+      expect found == model
+      for minute in 0..round.saves {
+        expect writer.save(reading_at(minute)).number == model.next()
+        model.entries.push(:kept(reading_at(minute)))
+        model.fit(round.capacity)
+        expect journal.load().recovery == model
+      }
+    }
+  }
 }
