@@ -33,3 +33,16 @@ mv out expected
 printf x | dd of=hut/weather.journal bs=1 seek=100 conv=notrunc 2> /dev/null
 expect_exit 3 "$PROGRAM" hut export --to 2027-01-08T08:00:00Z --every 1m
 cmp out expected
+
+# A rebuild mends the header, and a bigger ring fills up before any more is replaced.
+expect_exit 0 "$PROGRAM" hut rebuild --slots 30000 --every 1m
+expect_exit 0 "$PROGRAM" hut export --to 2027-01-08T08:00:00Z
+cmp out expected
+readings 10506 11505 | expect_exit 0 "$PROGRAM" hut record
+expect_exit 0 "$PROGRAM" hut check
+expect_text out 'recovered 10,999 whole readings out of #504 to #11503'
+
+# The kernel itself refuses the new file its space.
+expect_exit 3 python3 -c "$limited" "$PROGRAM" hut rebuild
+[ ! -s out ]
+[ "$(cd hut && echo *)" = 'weather.journal weather.journal.1' ]

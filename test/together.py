@@ -1,6 +1,6 @@
 #!/usr/bin/env python3
 """Runs the built program beside itself, and kills it as it records."""
-import csv, itertools, os, subprocess, threading, time
+import csv, itertools, os, pathlib, subprocess, threading, time
 from subprocess import DEVNULL, PIPE
 
 SLOTS = 64
@@ -66,3 +66,26 @@ for turn in range(5):
     found = exported()
     assert max(saved) <= max(found) <= max(saved) + 1
     assert all(found[number] == when for number, when in saved.items() if number > max(found) - SLOTS)
+
+# Rebuilds race with each other and with recorders. None may lose a reading or change a kept file.
+before, kept = exported(), {}
+for turn in range(15):
+    when = f"2028-01-01T00:{turn:02}:00Z"
+    rebuilds = [start("rebuild", "--slots", "100", stdout=DEVNULL, stderr=PIPE, text=True) for _ in range(3)]
+    time.sleep(turn / 1000)
+    recorder = start("record", stdin=PIPE, stdout=PIPE, stderr=DEVNULL, text=True)
+    said, _ = recorder.communicate(f"{when} -5 80 742 3\n", timeout=120)
+    assert recorder.returncode == (0 if said else 2)
+    if said:
+        before[int(said.split()[1][1:])] = when
+    assert exported() == before
+    for rebuild in rebuilds:
+        _, errors = rebuild.communicate(timeout=120)
+        assert rebuild.returncode in [0, 2], errors
+        if rebuild.returncode == 0:
+            name = pathlib.Path("hut", errors.split()[-1])
+            assert name not in kept
+            kept[name] = name.read_bytes()
+
+assert exported() == before and all(name.read_bytes() == held for name, held in kept.items())
+assert len(os.listdir("hut")) == len(kept) + 1

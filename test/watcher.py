@@ -3,7 +3,7 @@
 It adds a seccomp filter, which has the kernel pause each of these calls and ask us about it. The
 program is the one that's shipped, and its C code still runs in its own sandbox.
 """
-import ctypes, errno, fcntl, os, platform, select, struct, subprocess, sys, tempfile
+import ctypes, errno, fcntl, os, platform, select, signal, struct, subprocess, sys, tempfile
 from concurrent.futures import ThreadPoolExecutor
 from typing import NamedTuple
 
@@ -15,6 +15,8 @@ CALLS = {
     "fdatasync": (75, 83, []),
     "posix_fadvise": (221, 223, [1, 2, 3]),  # offset, size, advice
     "rename": (316, 276, []),
+    "rename over": (264, 38, []),
+    "link": (265, 37, []),
 }
 MACHINES = ["x86_64", "aarch64"]
 SECCOMP_CALL = [317, 277]
@@ -55,8 +57,12 @@ def start_filtered(command, **streams):
     return listener, subprocess.Popen(command, **streams)
 
 
-def watch(folder, *arguments, input="", cwd=".", failing_at=None, error=errno.EIO):
-    """The call at index `failing_at` of the events isn't made, and fails with `error`."""
+def watch(folder, *arguments, input="", cwd=".", failing_at=None, error=errno.EIO,
+          killed_at=None, meanwhile=lambda: None):
+    """The call at index `failing_at` of the events isn't made, and fails with `error`.
+
+    The program is killed just before the one at `killed_at`. `meanwhile` is run before each call.
+    """
     events = []
     real_folder = os.path.relpath(os.path.realpath(os.path.join(cwd, folder)))
     with tempfile.TemporaryFile() as stdin, tempfile.TemporaryFile() as stdout, \
@@ -88,6 +94,12 @@ def watch(folder, *arguments, input="", cwd=".", failing_at=None, error=errno.EI
             answer = (0, CONTINUE)
             if path.split("/")[0] in [".", real_folder]:
                 note_output()
+                meanwhile()
+                if len(events) == killed_at:
+                    os.kill(pid, signal.SIGKILL)  # This is the program's sandbox for its C code.
+                    process.kill()
+                    process.wait()
+                    break
                 if len(events) == failing_at:
                     answer = (-error, 0)
                 name = names[number]
