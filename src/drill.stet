@@ -144,6 +144,8 @@ fn play_rebuild(folder: Folder, cut: Cut) -> Bool {
 }
 
 fn enlarge(folder: Folder, slots: Int) -> rebuild.Rebuilt {
+  claim before Posix.rename_over(_, from, to) { are_scratch(from, to) }
+
   rebuild.run(rebuild.open(folder, scratch_name), slots, 600, accepts_loss: false)
 }
 

@@ -89,7 +89,8 @@ pub fn load(needs_header: Bool = true) -> Contents {
         and record.number > result.ring.replaced
         and storage.holds(disk)
         and appears_at(disk, result.ring.encode_record(record), page_of(result.ring, record.number))
-        and not storage.is_unreadable(page_of(result.ring, record.number), 4096) {
+        and (result.unreadable.is_empty()
+          or not storage.is_unreadable(page_of(result.ring, record.number), 4096)) {
       result.recovery.entries.get(record.number - result.recovery.first)
           == some(:kept(record.reading))
         or is_lapped(record.number, result.ring, disk)
@@ -125,11 +126,13 @@ pub fn load(needs_header: Bool = true) -> Contents {
   slots = read_slots(ring)
   Storage.lock(:contents, :release)
   found = recovery.recover(ring, slots)
+  unreadable = unreadable_among(slots)
   prove every disk: List<u8>, record: Record {
     if record.number > ring.replaced
         and storage.holds(disk)
         and appears_at(disk, ring.encode_record(record), page_of(ring, record.number))
-        and not storage.is_unreadable(page_of(ring, record.number), 4096) {
+        and (unreadable.is_empty()
+          or not storage.is_unreadable(page_of(ring, record.number), 4096)) {
       found.entries.get(record.number - found.first) == some(:kept(record.reading))
         or is_lapped(record.number, ring, disk)
     }
@@ -142,12 +145,14 @@ pub fn load(needs_header: Bool = true) -> Contents {
     interval,
     recovery: found,
     to_mark: recovery.numbers_to_mark(ring, slots),
-    unreadable: unreadable_among(slots),
+    unreadable,
     has_carried_loss: slots.any(slot => slot is :carried(number, _) and number >= found.first),
   }
 }
 
 fn unreadable_among(slots: [Slot]) -> List<Size> {
+  claim every index, slot in slots { result.has(index) == (slot == :damaged(:unreadable)) }
+
   var unreadable = List<Size>()
   for index, slot in slots {
     if slot == :damaged(:unreadable) { unreadable.push(index) }

@@ -97,6 +97,14 @@ fn described(header: Header) -> Text {
 }
 
 fn rebuild_journal(folder: Folder, options: Rebuild) {
+  // It prints only once the rebuild has succeeded, and accepts a loss only if the operator did.
+  claim before io.write_stdout(_) { rebuild.run returned _ }
+  claim before rebuild.run(source, _, _, accepts_loss) {
+    accepts_loss == options.accept_loss and any rebuild.open(_, name) returned opened {
+      name == journal_name and opened.contents == source.contents
+    }
+  }
+
   source = rebuild.open(folder, journal_name)
   warn_if_headless(source.contents)
   interval = interval_of(source.contents, options.interval).seconds()
