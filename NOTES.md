@@ -1,7 +1,10 @@
 # Notes
 
 ## Open questions
-None.
+- **May a rebuild that's cut short leave weather.journal.N as a second name for the journal in use?**
+  We say yes. The old file gets that name just before the swap, so that no power cut can leave it
+  without one. If the cut falls between the two, that name changes along with the journal until the
+  next rebuild. Any other order can leave no journal, or an unused new file that looks like a kept one.
 
 ## Rules that must always hold
 1. A reading that I was told is saved survives a power cut, until the ring comes around to it.
@@ -89,7 +92,9 @@ None.
 - The old file itself is kept as weather.journal.1, or the lowest such number that's free. No earlier
   one is changed or removed.
 - A rebuild that fails exits with 3, removes its unfinished file and leaves the old journal in place,
-  as far as the disk lets it.
+  as far as the disk lets it. If only its output is lost, the journal is the new one.
 - A rebuild that's cut short may leave weather.journal.new, which the next one removes. It may also
   leave weather.journal.N as a second name for the journal that's still in use. The next one keeps
-  the old file under that name.
+  the old file under that name, or removes the name if it fails during the swap.
+- A rebuild fails with exit 3 if the new file doesn't read back as it was written, or if the journal
+  has used all of its numbers.

@@ -15,6 +15,7 @@ Build it with `stet build`, which needs a C compiler. Keep tmp/main.foreign besi
     END
     $hut data check
     $hut data export --from 2027-01-06T05:30:00Z --to 2027-01-06T09:10:00Z
+    $hut data rebuild --slots 30000
     $hut data drill
 
 The export prints:
@@ -31,7 +32,8 @@ The export prints:
 | `record` | Reports what was recovered on standard error, and then saves each line of standard input. It prints `saved #N TIME` once that reading is synced. It skips a bad line, passes over a slot that it can't read, and stops if the disk fails or the journal is removed or replaced. |
 | `check` | Prints the same report: what's whole, what's lost and why, and where writing resumes. |
 | `export` | Prints CSV in time order, from `--from` until just before `--to`. Both are optional. A `GAP` row shows lost records, or a time with no readings. If the header is damaged, it needs the interval, as `--every TIME`. |
-| `drill` | Plays seven faults on a scratch journal, such as cut writes and a failed sync, and checks each recovery. |
+| `rebuild` | Puts a fresh file in the journal's place, with the same history, and keeps the old one. It gives the ring another size, mends a header and gets away from bad sectors. See below. |
+| `drill` | Plays ten faults on a scratch journal, such as cut writes, a failed sync and a rebuild that's cut short, and checks each recovery. |
 
 A line has the time (RFC 3339), the temperature (-100 to 70 °C), the humidity (0 to 100%), the
 pressure (250 to 1100 hPa) and the wind speed (0 to 150 m/s). Numbers have up to two decimal places,
@@ -44,8 +46,37 @@ command can't be used as given, and with 3 if the disk, the journal or the outpu
 change the exit code. If the header is damaged, `check` and `export` do without it, warn, and exit
 with 3.
 
+## Rebuilding
+Stop the recorder, and run `rebuild [--slots N] [--every TIME] [--accept-loss]` as the user who
+records, since the new file gets its owner and permissions as in `init`. The disk needs room for the
+new file beside the old one, and has to support hard links, which FAT and exFAT don't.
+
+Afterwards `check` and `export` print what they did before, but for the `other slots` line, and the
+numbers carry on. A bigger ring fills up before any more is replaced. At a reading every 10 minutes,
+the default ring holds 69 days, and `--slots 30000` holds 208.
+
+| It refuses if | Exit code | What to do |
+|-|-|-|
+| A recorder or another rebuild is running | 2 | Stop it, or wait. |
+| The header is damaged | 3 | Give the interval, as `--every TIME`. With a whole header, that's refused with 2. |
+| A slot can't be read | 3 | Try again later, since it may come back. With `--accept-loss`, a number that's lost that way stays lost. |
+| The report's first line spans more than N numbers | 2 | Ask for as many slots as it says. With `--accept-loss`, the newest N numbers carry over, and the rest count as replaced. |
+
+`--accept-loss` accepts both kinds of loss at once. A journal that `check` refuses is refused too.
+
+The old file is kept as weather.journal.1, or the lowest such number that's free. Don't delete it, so
+that its bad sectors aren't used again. To read it, copy it to another folder as weather.journal.
+
+After a failure or a power cut, the journal is the old one or the whole new one, and you can run
+`rebuild` again. If it then refuses `--every`, the header was mended the first time. A power cut may
+leave weather.journal.new, which the next rebuild removes. It may also leave weather.journal.N as a
+second name for the journal in use, and the next rebuild keeps the old file under that name.
+
+A build from before `rebuild` may misreport a rebuilt journal or refuse it, so update every copy.
+
 ## When `record` refuses
-A refusal harms no saved reading. If the table says to **start afresh**, stop any recorder, set the
+A refusal harms no saved reading. Where the table says to **rebuild**, the history stays in one
+journal. Only if it says to **start afresh**, or `rebuild` can't be used, stop any recorder, set the
 journal aside and make a new one, with the `init` options that you used before:
 
     mkdir old && mv data/weather.journal old/
@@ -57,21 +88,33 @@ that wasn't called saved.
 
 | It says | To keep the readings | To record again |
 |-|-|-|
-| `it isn't a journal, or its header is damaged`, or `pread: Input/output error` | Export with the interval that you gave `init`, as in `$hut old export --every 10m`. It exits with 3, but every row is there. If it's refused too, see below. | Start afresh. |
-| `it has N bytes, but should have M` | Give a copy the right size, with `cp -r old copy && truncate -s M copy/weather.journal`, and export that. What was cut off is a gap. | Start afresh. |
-| `too many slots after the last whole reading can't be read` | Export now, and again if the disk recovers. Unreadable slots are left as they are. | Try again, since the fault may pass. If it lasts, start afresh. |
-| `pwrite:` or `fdatasync:`, and an error | Export as usual. | Mend the cause, such as a full disk, and try again. If it stops at the same slot each time, start afresh, on another disk if you can. |
+| `it isn't a journal, or its header is damaged`, or `pread: Input/output error` | Export with the interval that you gave `init`, as in `$hut data export --every 10m`. It exits with 3, but every row is there. If it's refused too, see below. | Rebuild, with that `--every`. |
+| `it has N bytes, but should have M` | Put a copy of the right size in its place, with `mkdir old && mv data/weather.journal old/ && cp old/weather.journal data/ && truncate -s M data/weather.journal`. What was cut off is a gap. | Rebuild, which gives the file all of its space again. |
+| `too many slots after the last whole reading can't be read` | Export now, and again if the disk recovers. Unreadable slots are left as they are. | Try again, since the fault may pass. If it lasts, rebuild with `--accept-loss`. |
+| `pwrite:` or `fdatasync:`, and an error | Export as usual. | Mend the cause, such as a full disk, and try again. If it stops at the same slot each time, rebuild. If the whole disk is failing, copy the journal to another. |
 | `the journal was removed, replaced or damaged while in use` | If it was moved, put it back, or export it from a folder of its own. If it was deleted or overwritten, only a backup has them. | Run `record` again, and look up what it says then. |
 | `open: Too many levels of symbolic links` | Put the file itself in the link's place, with `mv "$(realpath data/weather.journal)" data/weather.journal`. | Run `record` again. |
 | `open:` and another error | Make weather.journal an ordinary file that you can read and write, on a disk that isn't read-only. | Run `record` again. |
 | `the journal has used all of its numbers` | Export as usual. | Start afresh. |
-| `another recorder is running` | They're safe. | Use that recorder, or stop it first. |
+| `another recorder is running, or a rebuild` | They're safe. | Use that recorder, or stop it first. Wait for a rebuild to end. |
 | `there's no journal here yet` | Check FOLDER, and that its disk is mounted. | If there really is none, run `init`. |
 
 If `export --every` is refused too, more than the header is damaged. If the file's size isn't the one
 that `init` printed, 4,096 × (slots + 1) bytes, give a copy that size as above. Otherwise at least half
 of its slots are damaged or can't be read. Keep the file, and try again when the disk answers, or on a
-copy made by a tool such as ddrescue. If they're really damaged, this program can't export the rest.
+copy made by a tool such as ddrescue. If they're really damaged, this program can't export the rest,
+and you have to start afresh.
+
+## Limits
+- **Unreadable slots can hide a whole lap.** `record` only counts those that follow the last whole
+  reading. If every reading of the newest lap is hidden, and the next slot can be read only because
+  that lap passed it over, a new reading gets a number that's already a lap old. It's called saved and
+  isn't written over early, but once the others can be read, it's shown as a stale gap, and a rebuild
+  carries over that gap. One bad slot can do that in a ring of 2 or 3, but it takes about a hundred in
+  a ring of 10,000.
+- **Another journal's header counts as whole,** if its checksum is right and it's for a file of this
+  size. Nothing tells whether the header or the slots are the strangers. So the slots are reported as
+  lost, `record` reuses them, and a rebuild carries over those losses and not the readings.
 
 ## What's proved
 The proofs cover the Stet code, for calls that don't crash or run out of memory. They stop where it
@@ -97,7 +140,7 @@ calls the C code, and they rely on Stet's library to read and write times and nu
 - **Each lost number is named.** Every number of the last lap is recovered or counted as lost,
   including damage just after the newest record. The report that `check` and `record` print names
   each lost one, and counts the other slots that can't be read. An export names each that may belong to its stretch, going by the whole records on
-  either side. The lap is worked out from what can be read, and NOTES.md says when that misleads.
+  either side. The lap is worked out from what can be read, and Limits and NOTES.md say when that misleads.
 - **Each long wait has a `GAP` row:** one of more than one and a half intervals between readings, if
   any of it is in the stretch, or from the last reading to `--to` or now. A `--from` before the
   first reading gets one too. No `GAP` row denies a reading that was recovered.
@@ -112,14 +155,22 @@ calls the C code, and they rely on Stet's library to read and write times and nu
   was measured by hand.
 - **`init` says "created" only after** it has synced the file, renamed it and synced the folder. It
   never writes if there's a journal already.
+- **A rebuild carries over the newest numbers that fit,** each with its reading or the cause of its
+  loss, and writing resumes at the same number. Without `--accept-loss` that's all of them, and it
+  touches no file if they don't fit or a slot can't be read. That the new file holds this history is
+  checked on every rebuild, by reading it back before the swap. That this check passes on a sound disk
+  is only tested.
+- **`rebuild` says "rebuilt" only after** it has synced the new file, given the old one a second name,
+  synced the folder, renamed the new file and synced the folder again, in that order. It never writes
+  to the old file. That a power cut leaves all of a rename or none is assumed.
 - **Nothing else changes the journal.** `check` and `export` never write, and the drill only opens,
-  renames or removes files whose names begin with `drill.`. `record` writes only inside the size
+  links, renames or removes files whose names begin with `drill.`. `record` writes only inside the size
   that the file had when it started.
 - **The locks are asked for** before each save and each load, and before a recorder decides where to
-  resume. That they keep other runs out is only tested.
+  resume or a rebuild reads the old file. That they keep other runs out is only tested.
 
 ## What's only tested
-- The C code. A script watches the built program's reads, writes, syncs, rename and cache drop as
+- The C code. A script watches the built program's reads, writes, syncs, link, renames and cache drop as
   they reach the kernel, checks their files and order, and makes each of them fail.
 - That saved readings outlast power cuts, kills and failed syncs, over many runs. Random runs try
   those on a simulated disk, and scripts kill the real program and have the kernel cut a write short.
@@ -127,6 +178,10 @@ calls the C code, and they rely on Stet's library to read and write times and nu
 - That the ring doesn't come around early. The proofs count a lap in record numbers, which damaged
   slots use up too. Random runs check that a read outage at startup costs only a few readings.
 - How many unreadable slots in a row stop `record`, at startup and at a save.
+- That a rebuild that fails or is killed at any of those calls can be run again, that a failure gives
+  back its space, which number the old file gets, and that earlier ones are left alone.
+- That a rebuilt journal's history outlasts a damaged header, and that losses which were carried over
+  don't stop `record` or a later rebuild.
 - The steps above for a damaged header, a wrong size and a link.
 - That `record` stops when its journal is removed, replaced or cut short, and not when it's copied.
 - That `init` syncs the folder's own name.

@@ -4,7 +4,7 @@ set -eu
 . "$(dirname "$0")/helpers"
 
 start_with_readings() {
-  rm -rf data old copy
+  rm -rf data old
   expect_exit 0 "$PROGRAM" data init --slots 8 --every 1m
   readings 1 11 | expect_exit 0 "$PROGRAM" data record
   expect_exit 0 "$PROGRAM" data export
@@ -26,6 +26,19 @@ expect_readings() {
   grep ^reading, out | cmp - expected
 }
 
+expect_one_history() {
+  expect_exit 0 "$PROGRAM" data export
+  expect_readings
+  readings 12 12 | expect_exit 0 "$PROGRAM" data record
+  expect_text out 'saved #12 '
+}
+
+start_with_readings
+printf x | dd of=data/weather.journal bs=1 seek=100 conv=notrunc 2> /dev/null
+record_is_refused 'its header is damaged'
+expect_exit 0 "$PROGRAM" data rebuild --every 1m
+expect_one_history
+
 start_with_readings
 printf x | dd of=data/weather.journal bs=1 seek=100 conv=notrunc 2> /dev/null
 record_is_refused 'its header is damaged'
@@ -38,14 +51,15 @@ for change in +100 -100; do
   start_with_readings
   truncate -s "$change" data/weather.journal
   record_is_refused 'but should have 36864'
-  start_afresh
-  cp -r old copy && truncate -s 36864 copy/weather.journal
-  expect_exit 0 "$PROGRAM" copy export
+  mkdir old && mv data/weather.journal old/ && cp old/weather.journal data/
+  truncate -s 36864 data/weather.journal
+  expect_exit 0 "$PROGRAM" data rebuild
+  expect_exit 0 "$PROGRAM" data export
   if [ "$change" = -100 ]; then
     expect_text out 'lost #8: torn'
     sed -i /^reading,8,/d expected
   fi
-  expect_readings
+  expect_one_history
 done
 
 start_with_readings
