@@ -254,6 +254,12 @@ pub fn is_in_place(header: Header) -> Bool {
 
 // Works out which ring the file holds, and its interval if the header gives that.
 fn identify(needs_header: Bool) -> (Ring, Seconds?) {
+  claim every disk: List<u8> {
+    if succeeds and result.1 is none and storage.holds(disk) {
+      disk.size >= 4096 and (Header.decode(disk[..4096]) is none or storage.is_unreadable(0, 4096))
+    }
+  }
+
   size = Storage.size()
   header = read_header(size) catch problem {
     is_damaged =
