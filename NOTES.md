@@ -1,17 +1,18 @@
 # Notes
 
 ## Open questions
-- **May a rebuild that's cut short leave weather.journal.N as a second name for the journal in use?**
-  We say yes. The old file gets that name just before the swap, so that no power cut can leave it
-  without one. If the cut falls between the two, that name changes along with the journal until the
-  next rebuild. Any other order can leave no journal, or an unused new file that looks like a kept one.
+- **Should `export --after N` say so if the ring has replaced numbers above N?** The ticket doesn't
+  say. We say yes, by rule 4, since those readings leave a hole between two fetches. It prints today's
+  row, `no readings before TIME (the ring has replaced older records)`, even with no `--from`. A first
+  fetch has nothing before it, so `--after 0` prints just what a plain export does.
 
 ## Rules that must always hold
 1. A reading that I was told is saved survives a power cut, until the ring comes around to it.
 2. If a write or a sync fails, I'm never told that the reading was saved.
 3. A torn or stale record never turns up as good weather.
 4. Every gap is shown plainly.
-5. An export has every reading that the journal holds for that stretch, just as I gave it.
+5. An export has every reading that the journal holds for that stretch, just as I gave it, but for
+   those that `--after` leaves out.
 6. Only `rebuild` gives the journal another size, and neither a drill nor a second `init` touches it.
 7. A reading that I was told is saved is never written over before the ring comes around, whichever
    reads fail.
@@ -20,6 +21,8 @@
 10. Wherever a rebuild is cut short, the journal is the old one or the whole new one, with no repair
     by hand.
 11. Without `--accept-loss`, a rebuild loses no reading, changes no number and hides no gap.
+12. `export --after N` prints each reading above N that the journal holds for the stretch, once, and no
+    other reading.
 
 ## Other rules
 - A damaged slot just after the newest whole record may have held the oldest reading or a newer one.
@@ -47,6 +50,15 @@
   `--to`, and any part of the stretch before the first.
 - A lost record's time isn't known. An export shows it if the stretch overlaps the time between the
   whole records on either side of it, or if the clock went back between those.
+- With `--after N`, a `lost` row names only numbers above N, and a wait between two readings that are
+  both numbered N or less has no row. That's so even if a newer reading has the same time as either.
+  Gaps are still judged by all of the readings, so leaving one out makes no gap. The rows for the time
+  before the first reading and after the last stay, whatever those readings' numbers.
+- If the ring has replaced #N and nothing above it, a fetch has no row for a wait just after #N, whose
+  time is no longer known.
+- `--after` takes a whole number from 0 up. Anything else is refused with exit 2, and so is the number
+  at which writing resumes or a higher one. That refusal prints nothing on standard output, says where
+  writing resumes, and comes after those for `--every`. Having nothing new isn't an error.
 - Only one `record` or `rebuild` runs at a time, and a second is refused with exit 2. The other
   commands may run beside it. `record` waits while `check` or `export` reads the ring, though not while
   they print. One that's suspended holds it up. Beside a rebuild, they see the old journal or the new.
@@ -94,7 +106,8 @@
 - A rebuild that fails exits with 3, removes its unfinished file and leaves the old journal in place,
   as far as the disk lets it. If only its output is lost, the journal is the new one.
 - A rebuild that's cut short may leave weather.journal.new, which the next one removes. It may also
-  leave weather.journal.N as a second name for the journal that's still in use. The next one keeps
-  the old file under that name, or removes the name if it fails during the swap.
+  leave weather.journal.N as a second name for the journal that's still in use, which changes along
+  with the journal. The next one keeps the old file under that name, or removes the name if it fails
+  during the swap.
 - A rebuild fails with exit 3 if the new file doesn't read back as it was written, or if the journal
   has used all of its numbers.
