@@ -2,8 +2,8 @@
 part export_csv
 
 import ./gaps {
-  are_neighbors, has_no_readings, has_time, is_earliest, is_latest, is_long_wait, may_be_from,
-  may_have_had,
+  are_neighbors, has_no_readings, has_time, is_earliest, is_latest, is_long_wait, is_old_wait,
+  may_be_from, may_have_had, was_fetched,
 }
 import ./readings { Reading, Value, time_text }
 import ./recovery { LostRun, Recovery }
@@ -35,21 +35,29 @@ fn Stretch.ends_after(self, time: Moment) -> Bool {
   if @to is some(to) { time < to } else { true }
 }
 
-// The rows are in time order. `interval` is how often a reading is expected.
-pub fn rows(found: Recovery, interval: Duration, stretch: Stretch, now: Moment) -> List<Row> {
+// The rows are in time order. `interval` is how often a reading is expected. `fetched` is the
+// highest number that the operator has already had, or 0 if there's none.
+pub fn rows(
+  found: Recovery,
+  interval: Duration,
+  stretch: Stretch,
+  now: Moment,
+  fetched: Int = 0,
+) -> List<Row> {
   require interval > 0s
 
-  // Each reading that's shown was recovered, with that number, and is in the stretch.
+  // Each reading that's shown was recovered, with that number, is in the stretch and is new.
   claim every row in result {
     if row is :reading(shown) {
       found.entries.get(shown.number - found.first) == some(:kept(shown.reading))
         and stretch.has(shown.reading.time)
+        and shown.number > fetched
     }
   }
 
-  // And none that's in the stretch is left out.
+  // And no such reading is left out.
   claim every index, entry in found.entries {
-    if entry is :kept(reading) and stretch.has(reading.time) {
+    if entry is :kept(reading) and stretch.has(reading.time) and found.first + index > fetched {
       any row in result {
         row is :reading(shown) and shown.number == found.first + index and shown.reading == reading
       }
@@ -65,21 +73,25 @@ pub fn rows(found: Recovery, interval: Duration, stretch: Stretch, now: Moment) 
     }
   }
 
-  // Each lost record that may have been in the stretch is named.
+  // Each new lost record that may have been in the stretch is named.
   claim every index, entry in found.entries {
     every time: Moment {
-      if entry is :lost(loss) and stretch.has(time) and may_be_from(found, index, time) {
+      if entry is :lost(loss)
+          and found.first + index > fetched
+          and stretch.has(time)
+          and may_be_from(found, index, time) {
         any row in result { row is :lost(run) and run.names(found.first + index, loss) }
       }
     }
   }
 
-  // Each long wait between readings has a row, if any of it is in the stretch.
+  // Each long wait between readings has a row, if any of it is in the stretch and it's news.
   claim every after: Moment, before: Moment, time: Moment {
     if are_neighbors(found, after, before)
         and is_long_wait(after, before, interval)
         and after < time < before
-        and stretch.has(time) {
+        and stretch.has(time)
+        and not is_old_wait(found, fetched, after, before) {
       result.has(:silence(after, before))
     }
   }
@@ -99,18 +111,21 @@ pub fn rows(found: Recovery, interval: Duration, stretch: Stretch, now: Moment) 
 
   claim if has_no_readings(found) { result.has(:nothing_at_all) }
 
-  // And no gap denies a reading that was recovered.
+  // And no gap denies a reading that was recovered, even one that's left out.
   claim every row in result { is_true(row, found, interval) }
+
+  // Nor is it old news.
+  claim every row in result { not is_old_gap(row, found, fetched) }
 
   kept = kept_readings(found)
 
   // Each row has the time that it sorts by. A gap has that of the reading that it follows.
   var timeline = kept
-    .filter(each => stretch.has(each.reading.time))
+    .filter(each => each.number > fetched and stretch.has(each.reading.time))
     .map(each => (each.reading.time.micros(), Row.reading(each)))
-  timeline.append(losses(found, kept, stretch))
+  timeline.append(losses(found, kept, stretch, fetched))
   times = kept.map(each => each.reading.time).sorted()
-  timeline.append(silences(proof_only(found), times, interval, stretch))
+  timeline.append(silences(found, times, interval, stretch, fetched))
   timeline.append(ends(found, times, interval, stretch, now))
   in_time_order(timeline)
 }
@@ -152,6 +167,11 @@ spec fn is_true(row: Row, found: Recovery, interval: Duration) -> Bool {
     :nothing_after(last) => is_latest(found, last)
     :nothing_at_all => has_no_readings(found)
   }
+}
+
+spec fn is_old_gap(row: Row, found: Recovery, fetched: Int) -> Bool {
+  (row is :lost(run) and run.first <= fetched)
+    or (row is :silence(after, before) and is_old_wait(found, fetched, after, before))
 }
 
 // These are the times of all the recovered readings, in order.
@@ -211,13 +231,19 @@ spec fn are_kept(found: Recovery, kept: [Numbered]) -> Bool {
 }
 
 // A lost record's time is lost with it, so go by the whole records on either side.
-fn losses(found: Recovery, kept: [Numbered], stretch: Stretch) -> List<(Int, Row)> {
+fn losses(found: Recovery, kept: [Numbered], stretch: Stretch, fetched: Int) -> List<(Int, Row)> {
   proved require are_kept(found, kept)
 
-  claim every (_, row) in result { row is :lost(run) and found.confirms(run) }
+  claim every (_, row) in result {
+    row is :lost(run) and found.confirms(run) and run.first > fetched
+  }
+
   claim every index, entry in found.entries {
     every time: Moment {
-      if entry is :lost(loss) and stretch.has(time) and may_be_from(found, index, time) {
+      if entry is :lost(loss)
+          and found.first + index > fetched
+          and stretch.has(time)
+          and may_be_from(found, index, time) {
         any (_, row) in result { row is :lost(run) and run.names(found.first + index, loss) }
       }
     }
@@ -227,8 +253,9 @@ fn losses(found: Recovery, kept: [Numbered], stretch: Stretch) -> List<(Int, Row
     index = kept.partition_point(each => each.number < run.first)
     after = kept.get(index - 1)?.reading.time
     before = kept.get(index)?.reading.time
-    if not may_overlap(stretch, after, before) { return none }
-    (after?.micros() else before_all, Row.lost(run))
+    if run.last <= fetched or not may_overlap(stretch, after, before) { return none }
+    new_part = LostRun { ..run, first: max(run.first, fetched + 1) }
+    (after?.micros() else before_all, Row.lost(new_part))
   })
 }
 
@@ -247,31 +274,50 @@ fn may_overlap(stretch: Stretch, after: Moment?, before: Moment?) -> Bool {
 // Half an interval is allowed for a reading that's merely late.
 fn is_overdue(wait: Duration, interval: Duration) -> Bool { wait > interval + interval / 2 }
 
+fn fetched_times(found: Recovery, fetched: Int) -> Set<Moment> {
+  claim every time: Moment { result.has(time) == was_fetched(found, fetched, time) }
+
+  var times = Set<Moment>()
+  for index, entry in found.entries {
+    if entry is :kept(reading) and found.first + index <= fetched { times.add(reading.time) }
+  }
+
+  times
+}
+
 fn silences(
-  found: ProofOnly<Recovery>,
+  found: Recovery,
   times: [Moment],
   interval: Duration,
   stretch: Stretch,
+  fetched: Int,
 ) -> List<(Int, Row)> {
   proved require are_times(found, times), interval > 0s
 
-  claim every (_, row) in result { row is :silence(_, _) and is_true(row, found, interval) }
+  claim every (_, row) in result {
+    row is :silence(_, _) and is_true(row, found, interval) and not is_old_gap(row, found, fetched)
+  }
+
   claim every after: Moment, before: Moment, time: Moment {
     if are_neighbors(found, after, before)
         and is_long_wait(after, before, interval)
         and after < time < before
-        and stretch.has(time) {
+        and stretch.has(time)
+        and not is_old_wait(found, fetched, after, before) {
       any (_, row) in result { row == :silence(after, before) }
     }
   }
 
+  // Going by times, and not numbers, keeps a reading that was sent twice from reviving an old wait.
+  old_times = fetched_times(found, fetched)
   var gaps = List<(Int, Row)>()
   for index in 1..times.size {
     invariant every done in 1..index {
       every time: Moment {
         if is_long_wait(times[done - 1], times[done], interval)
             and times[done - 1] < time < times[done]
-            and stretch.has(time) {
+            and stretch.has(time)
+            and not is_old_wait(found, fetched, times[done - 1], times[done]) {
           any (_, row) in gaps { row == :silence(times[done - 1], times[done]) }
         }
       }
@@ -281,7 +327,8 @@ fn silences(
     before = times[index]
     if is_overdue(before - after, interval)
         and stretch.ends_after(after)
-        and (stretch.from else after) < before {
+        and (stretch.from else after) < before
+        and not (old_times.has(after) and old_times.has(before)) {
       gaps.push((after.micros(), :silence(after, before)))
     }
   }
@@ -305,7 +352,11 @@ fn ends(
 ) -> List<(Int, Row)> {
   proved require are_times(found, times), interval > 0s
 
-  claim every (_, row) in result { row is not :reading(_) and is_true(row, found, interval) }
+  claim every (_, row) in result {
+    row is :nothing_before(_, _) | :nothing_after(_) | :nothing_at_all
+      and is_true(row, found, interval)
+  }
+
   claim every first: Moment {
     if is_earliest(found, first) and stretch.opens_before(first) {
       any (_, row) in result { row == :nothing_before(first, found.first > 1) }

@@ -13,9 +13,10 @@ fn outline(
   to: Int? = none,
   first: Int = 1,
   now: Int = 0,
+  fetched: Int = 0,
 ) -> List<Text> {
   stretch = Stretch { from: from.map(minute => at(minute)), to: to.map(minute => at(minute)) }
-  rows(Recovery { first, entries }, 10m, stretch, at(now)).map(row => {
+  rows(Recovery { first, entries }, 10m, stretch, at(now), fetched).map(row => {
     if row is :reading(each) {
       "{each.number}"
     } else {
@@ -68,6 +69,34 @@ test "readings from a clock that jumped are put in time order" {
   expect outline([kept(20), kept(10), kept(20), kept(0)]) == ["4", "2", "1", "3"]
   expect outline([kept(20), :lost(:unreadable), kept(10), kept(0)], to: 5)
     == ["4", "lost #2: the disk can't read it"]
+}
+
+test "a fetch has a reading that came late, and makes no gap of those that it leaves out" {
+  expect outline([kept(0), kept(10), kept(20), kept(30), kept(40), kept(5)], fetched: 4)
+    == ["6", "5"]
+}
+
+test "a fetch names only the lost numbers that are new" {
+  entries: List<Entry> = [kept(0), :lost(:unreadable), :lost(:unreadable), kept(10)]
+  expect outline(entries, fetched: 1) == ["lost #2 to #3: the disk can't read it", "4"]
+  expect outline(entries, fetched: 2) == ["lost #3: the disk can't read it", "4"]
+  expect outline(entries, fetched: 3) == ["4"]
+}
+
+test "a fetch shows a wait if the reading on either side of it is new" {
+  wait = "no readings between 00:00:00Z and 01:00:00Z"
+  expect outline([kept(0), kept(60)], fetched: 1) == [wait, "2"]
+  expect outline([kept(60), kept(0)], fetched: 1) == ["2", wait]
+  expect outline([kept(0), kept(60), kept(70)], fetched: 2) == ["3"]
+}
+
+test "a reading that's sent twice doesn't bring back an old wait" {
+  expect outline([kept(0), kept(60), kept(each(0, 60))], fetched: 2) == ["3"]
+}
+
+test "a fetch with nothing new still says that the hut has gone quiet" {
+  expect outline([kept(0)], now: 15, fetched: 1).is_empty()
+  expect outline([kept(0)], now: 16, fetched: 1) == ["no readings after 00:00:00Z"]
 }
 
 type Minute = Int where 0 <= it <= 90

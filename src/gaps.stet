@@ -34,6 +34,18 @@ pub spec fn has_time(found: Recovery, time: Moment) -> Bool {
   any entry in found.entries { entry is :kept(reading) and reading.time == time }
 }
 
+// A reading of this time is among those numbered `fetched` or less.
+pub spec fn was_fetched(found: Recovery, fetched: Int, time: Moment) -> Bool {
+  any index, entry in found.entries {
+    entry is :kept(reading) and reading.time == time and found.first + index <= fetched
+  }
+}
+
+// The operator has already had the readings on both sides of this wait.
+pub spec fn is_old_wait(found: Recovery, fetched: Int, after: Moment, before: Moment) -> Bool {
+  was_fetched(found, fetched, after) and was_fetched(found, fetched, before)
+}
+
 pub spec fn has_no_readings(found: Recovery) -> Bool {
   every entry in found.entries { entry is :lost(_) }
 }
