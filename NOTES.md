@@ -59,6 +59,7 @@
 - `--after` takes a whole number from 0 up. Anything else is refused with exit 2, and so is the number
   at which writing resumes or a higher one. That refusal prints nothing on standard output, says where
   writing resumes, and comes after those for `--every`. Having nothing new isn't an error.
+  A number of 2^63 or more, which no journal reaches, is just called out of range.
 - Only one `record` or `rebuild` runs at a time, and a second is refused with exit 2. The other
   commands may run beside it. `record` waits while `check` or `export` reads the ring, though not while
   they print. One that's suspended holds it up. Beside a rebuild, they see the old journal or the new.

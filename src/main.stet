@@ -36,6 +36,7 @@ data Init {
 data Export {
   from: Moment?,        // start at this time, such as 2027-01-06T00:00:00Z
   to: Moment?,          // stop just before this time
+  after: Fetched = 0,   // the highest number that you've had so far, to print only what's new
   interval: Interval?,  // how often a reading was expected, only if the header is damaged
 }
   where from is none or to is none or (from is some(start) and to is some(end) and start < end),
@@ -50,13 +51,15 @@ data Rebuild {
 type Interval = Duration
   where it >= 1s and it.micros() % 1_000_000 == 0, "has to be a whole number of seconds, from 1s"
 
+type Fetched = Int where it >= 0, "has to be a whole number from 0 up"
+
 Options is cli.Cli { folder as "FOLDER", command as "COMMAND" }
 Init is cli.Cli { slots as "--slots N", every as "--every TIME" }
 
 Rebuild is cli.Cli { slots as "--slots N", interval as "--every TIME" }
 
 Export is cli.Cli {
-  from as "--from TIME", to as "--to TIME", interval as "--every TIME"
+  from as "--from TIME", to as "--to TIME", after as "--after N", interval as "--every TIME"
 }
 
 // The C code only writes, renames or removes for these functions, whose own claims say what and
@@ -82,6 +85,9 @@ table IntervalProblem | exit_code: u8 | message: Str {
   needless            | refused       | "the header is whole and gives the interval, so leave out --every"
   unknown             | failed        | "the interval was in the header, so give it with --every TIME, as for init"
 }
+
+// `--after` names a number that this journal hasn't given out.
+type WrongJournal { resumes_at: Int }
 
 fn init(folder: Folder, options: Init) {
   claim before io.write_stdout(_) { files.create(name: journal_name) returned _ }
@@ -191,27 +197,32 @@ fn check(folder: Folder) -> u8 {
   if contents.interval is none { failed } else { 0 }
 }
 
-fn print_stretch(folder: Folder, stretch: Stretch, given: Interval?) -> u8 {
+fn print_stretch(folder: Folder, stretch: Stretch, after: Fetched, given: Interval?) -> u8 {
   claim posix.Posix.pwrite never called
 
   // It prints the heading and then every row, for this stretch of what's in the journal. The
   // interval is the header's, or the operator's if there's no header.
-  claim before export.rows(found, interval, asked, now) {
-    asked == stretch and Clock.now returned now and any load(_) returned contents {
-      found == contents.recovery and match contents.interval {
-        some(seconds) => given is none and interval == Duration.from_seconds(seconds)
-        none => given is some(stated) and interval == stated
+  claim before export.rows(found, interval, asked, now, fetched) {
+    asked == stretch
+      and fetched == after
+      and Clock.now returned now
+      and any load(_) returned contents {
+        found == contents.recovery and match contents.interval {
+          some(seconds) => given is none and interval == Duration.from_seconds(seconds)
+          none => given is some(stated) and interval == stated
+        }
       }
-    }
   }
 
   claim if succeeds {
-    any export.rows(_, _, _, _) returned rows { io.printed() == csv_of(rows) }
+    any export.rows(_, _, _, _, _) returned rows { io.printed() == csv_of(rows) }
   }
 
   contents = load(folder)
   interval = interval_of(contents, given)
-  print_rows(export.rows(contents.recovery, interval, stretch, Clock.now()))
+  resumes_at = contents.recovery.next()
+  if after >= resumes_at { fail WrongJournal { resumes_at } }
+  print_rows(export.rows(contents.recovery, interval, stretch, Clock.now(), after))
   if contents.interval is none { failed } else { 0 }
 }
 
@@ -240,8 +251,8 @@ fn run(options: Options) -> u8 {
     :rebuild(settings) => rebuild_journal(folder, settings)
     :drill => if not drill.run(folder) { return drill_went_wrong }
     :check => return check(folder)
-    :export(Export { from, to, interval }) =>
-      return print_stretch(folder, Stretch { from, to }, interval)
+    :export(Export { from, to, after, interval }) =>
+      return print_stretch(folder, Stretch { from, to }, after, interval)
   }
 
   0
@@ -264,6 +275,10 @@ fn main() -> u8 {
       intake.NotSaved(line) =>
         stop(failed, "line {line.line_number} was NOT saved, and recording has stopped: {line.why}")
       IntervalProblem(problem) => stop(problem.exit_code, "{place}: {problem.message}")
+      WrongJournal(wrong) => stop(
+        refused,
+        "{place}: --after is too high, since writing resumes at #{wrong.resumes_at}, so this may be the wrong journal",
+      )
       journal.BadJournal(problem) => stop(failed, "{place}/{journal_name}: {problem}")
       posix.SystemError(problem) => stop(failed, "{place}: {problem}")
       io.Error(problem) => stop(failed, "{problem}")

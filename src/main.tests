@@ -274,6 +274,74 @@ test "an export gives back what was recorded, and shows an outage" {
   expect hut("export --from 2027-01-06T09:00:00Z --to 2027-01-06T08:00:00Z").code == 2
 }
 
+test "a fetch has just what's new, even if it reached the journal late" {
+  _ = hut("init --slots 10")
+  _ = hut(
+    "record",
+    """
+      2027-01-06T05:00:00Z -12.5 81 742.3 14.2
+      2027-01-06T06:00:00Z -12 82 742.1 13
+      2027-01-06T06:10:00Z -11.75 82 742 12.5
+      2027-01-06T06:20:00Z -11.5 80 742 11
+      2027-01-06T06:30:00Z -11 79 742.2 -
+      2027-01-06T06:05:00Z -11.9 82 742.05 12.75
+      2027-01-06T07:30:00Z -9 70 744 2
+
+      """,
+  )
+  expect hut("export --after 0 --to 2027-01-06T06:05:00Z") == Outcome {
+    out: """
+      kind,number,time,temperature_c,humidity_percent,pressure_hpa,wind_m_s,note
+      reading,1,2027-01-06T05:00:00Z,-12.50,81.00,742.30,14.20,
+      GAP,,,,,,,no readings between 2027-01-06T05:00:00Z and 2027-01-06T06:00:00Z
+      reading,2,2027-01-06T06:00:00Z,-12.00,82.00,742.10,13.00,
+
+      """,
+  }
+
+  expect hut("export --after 4 --to 2027-01-06T07:40:00Z") == Outcome {
+    out: """
+      kind,number,time,temperature_c,humidity_percent,pressure_hpa,wind_m_s,note
+      reading,6,2027-01-06T06:05:00Z,-11.90,82.00,742.05,12.75,
+      reading,5,2027-01-06T06:30:00Z,-11.00,79.00,742.20,,
+      GAP,,,,,,,no readings between 2027-01-06T06:30:00Z and 2027-01-06T07:30:00Z
+      reading,7,2027-01-06T07:30:00Z,-9.00,70.00,744.00,2.00,
+
+      """,
+  }
+
+  expect hut("export --after 3 --from 2027-01-06T06:10:00Z --to 2027-01-06T06:30:00Z") == Outcome {
+    out: "{export.heading}reading,4,2027-01-06T06:20:00Z,-11.50,80.00,742.00,11.00,\n",
+  }
+
+  expect hut("export --after 7 --to 2027-01-06T07:40:00Z") == Outcome { out: export.heading }
+  expect hut("export --after 8") == Outcome { code: 2, errors: [too_high(8)] }
+}
+
+fn too_high(resumes_at: Int) -> Text {
+  "hut: hut: --after is too high, since writing resumes at #{resumes_at}, so this may be the wrong journal"
+}
+
+test "--after takes only a whole number from 0 up" {
+  _ = hut("init --slots 8")
+  _ = hut("record", first_line.repeat(5))
+  outcome = hut("export --after={each("4.5", "-1", "four", "#4", "1e0", "0x1", "")}")
+  expect outcome.code == 2 and outcome.out == "" and outcome.errors[0].contains("--after")
+}
+
+test "--after has to be below the number at which writing resumes, and may be a lost one" {
+  _ = hut("init --slots 4")
+  expect hut("export --after 0")
+    == Outcome { out: "{export.heading}GAP,,,,,,,the journal has no whole readings\n" }
+  expect hut("export --after 1") == Outcome { code: 2, errors: [too_high(1)] }
+
+  _ = hut("record", first_line + second_line)
+  write_in_journal(2 * 4096 + 100, "x")
+  expect hut("export --after 2 --to 2027-01-06T05:31:00Z") == Outcome { out: export.heading }
+  expect hut("export --after {each(3, 4, Int.max_value())}")
+    == Outcome { code: 2, errors: [too_high(3)] }
+}
+
 // This doesn't use the program's own way of writing a number.
 fn spelled(value: Value?, missing: Str) -> Text {
   units = value?.units else return missing
@@ -389,6 +457,26 @@ test "export takes --every just when the header is damaged, and judges gaps by i
   for bad in ["0s", "1.5s"] {
     expect hut("export --every {bad}") is Outcome { code: 2, out: "", .. }
   }
+}
+
+test "a fetch does without a damaged header, given the interval" {
+  _ = hut("init --slots 8")
+  _ = hut("record", first_line + second_line)
+  write_in_journal(100, "x")
+  expect hut("export --after 1 --every 5m --to 2027-01-06T05:41:00Z") == Outcome {
+    code: 3,
+    out: """
+      kind,number,time,temperature_c,humidity_percent,pressure_hpa,wind_m_s,note
+      GAP,,,,,,,no readings between 2027-01-06T05:30:00Z and 2027-01-06T05:40:00Z
+      reading,2,2027-01-06T05:40:00Z,-12.75,83.00,742.10,,
+
+      """,
+    errors: [header_warning],
+  }
+
+  expect hut("export --after 3 --every 5m")
+    == Outcome { code: 2, errors: [header_warning, too_high(3)] }
+  expect hut("export --after {each(1, 3)}") == hut("export")
 }
 
 test "record and init refuse a damaged header, and nothing writes to the file" {
