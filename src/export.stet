@@ -3,7 +3,7 @@ part export_csv
 
 import ./gaps {
   are_neighbors, has_no_readings, has_time, is_earliest, is_latest, is_long_wait, is_old_wait,
-  may_be_from, may_have_had, was_fetched,
+  is_overtaken, may_be_from, may_have_had, was_fetched,
 }
 import ./readings { Reading, Value, time_text }
 import ./recovery { LostRun, Recovery }
@@ -111,6 +111,13 @@ pub fn rows(
 
   claim if has_no_readings(found) { result.has(:nothing_at_all) }
 
+  // Readings that were replaced between two fetches don't go missing in silence.
+  claim every first: Moment {
+    if is_earliest(found, first) and is_overtaken(found, fetched) and stretch.from is none {
+      result.has(:nothing_before(first, true))
+    }
+  }
+
   // And no gap denies a reading that was recovered, even one that's left out.
   claim every row in result { is_true(row, found, interval) }
 
@@ -126,7 +133,7 @@ pub fn rows(
   timeline.append(losses(found, kept, stretch, fetched))
   times = kept.map(each => each.reading.time).sorted()
   timeline.append(silences(found, times, interval, stretch, fetched))
-  timeline.append(ends(found, times, interval, stretch, now))
+  timeline.append(ends(found, times, interval, stretch, now, fetched))
   in_time_order(timeline)
 }
 
@@ -349,6 +356,7 @@ fn ends(
   interval: Duration,
   stretch: Stretch,
   now: Moment,
+  fetched: Int,
 ) -> List<(Int, Row)> {
   proved require are_times(found, times), interval > 0s
 
@@ -358,7 +366,9 @@ fn ends(
   }
 
   claim every first: Moment {
-    if is_earliest(found, first) and stretch.opens_before(first) {
+    if is_earliest(found, first)
+        and (stretch.opens_before(first)
+          or (is_overtaken(found, fetched) and stretch.from is none)) {
       any (_, row) in result { row == :nothing_before(first, found.first > 1) }
     }
   }
@@ -377,7 +387,15 @@ fn ends(
   first = times[0]
   last = times[times.size - 1]
   var gaps = List<(Int, Row)>()
-  if (stretch.from else first) < first or not stretch.ends_after(first) {
+
+  // With no `from`, a fetch starts where the last one ended, which the ring may have left behind.
+  starts_earlier = if stretch.from is some(from) {
+    from < first
+  } else {
+    0 < fetched < found.first - 1
+  }
+
+  if starts_earlier or not stretch.ends_after(first) {
     gaps.push((before_all, :nothing_before(first, found.first > 1)))
   }
 

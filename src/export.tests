@@ -99,6 +99,15 @@ test "a fetch with nothing new still says that the hut has gone quiet" {
   expect outline([kept(0)], now: 16, fetched: 1) == ["no readings after 00:00:00Z"]
 }
 
+test "a fetch says so if the ring has replaced numbers since the last one" {
+  entries = [kept(60), kept(70)]
+  replaced = "no readings before 01:00:00Z (the ring has replaced older records)"
+  expect outline(entries, first: 9, fetched: each(1, 7)) == [replaced, "9", "10"]
+  expect outline(entries, from: 0, first: 9, fetched: 7) == [replaced, "9", "10"]
+  expect outline(entries, from: 60, first: 9, fetched: 7) == ["9", "10"]
+  expect outline(entries, first: 9, fetched: each(0, 8)) == ["9", "10"]
+}
+
 type Minute = Int where 0 <= it <= 90
 
 // Each record has a time, and one that's marked is lost.

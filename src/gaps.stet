@@ -46,6 +46,11 @@ pub spec fn is_old_wait(found: Recovery, fetched: Int, after: Moment, before: Mo
   was_fetched(found, fetched, after) and was_fetched(found, fetched, before)
 }
 
+// Since an earlier fetch, the ring has replaced a number that the operator never had.
+pub spec fn is_overtaken(found: Recovery, fetched: Int) -> Bool {
+  fetched >= 1 and fetched + 1 < found.first
+}
+
 pub spec fn has_no_readings(found: Recovery) -> Bool {
   every entry in found.entries { entry is :lost(_) }
 }
