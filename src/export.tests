@@ -159,3 +159,62 @@ test "a stretch has just its readings, and nothing is missing from it without a 
     }
   }
 }
+
+type Few = Int where 0 <= it <= 12
+
+// The times are ten minutes apart or more, so that ties and long waits are both common.
+fn entries_of(records: [(Few, Bool)]) -> List<Entry> {
+  records.map(((step, is_lost)) => if is_lost { Entry.lost(:torn) } else { kept(10 * step) })
+}
+
+test "a fetch is the plain export, less the old news" (
+  records: List<(Few, Bool)>,
+  replaced: Few,
+  count: Few,
+  from: Minute?,
+  length: Minute?,
+) {
+  found = Recovery { first: replaced + 1, entries: entries_of(records) }
+  fetched = replaced + min(count, records.size)
+  stretch = Stretch {
+    from: from.map(minute => at(minute)),
+    to: length.map(minutes => at((from else 0) + minutes + 1)),
+  }
+
+  old_times = records.first_items(count).filter_map(((step, is_lost)) => {
+    if is_lost { none } else { at(10 * step) }
+  })
+
+  var expected = List<Row>()
+  for row in rows(found, 10m, stretch, at(100)) {
+    match row {
+      :reading(shown) if shown.number <= fetched => {}
+      :silence(after, before) if old_times.has(after) and old_times.has(before) => {}
+      :lost(run) if run.last <= fetched => {}
+      :lost(run) if run.first <= fetched =>
+        expected.push(:lost(LostRun { ..run, first: fetched + 1 }))
+      else => expected.push(row)
+    }
+  }
+
+  expect rows(found, 10m, stretch, at(100), fetched) == expected
+}
+
+test "fetches that follow one another bring each reading once, and every long wait" (
+  batches: List<List<Few>>,
+) {
+  var entries = List<Entry>(), received = List<Row>(), highest = 0
+  whole = Stretch { from: none, to: none }
+  for batch in batches {
+    for step in batch { entries.push(kept(10 * step)) }
+    for row in rows(Recovery { first: 1, entries }, 10m, whole, at(0), highest) {
+      if row is :reading(shown) { highest = max(highest, shown.number) }
+      received.push(row)
+    }
+  }
+
+  expect received.count(row => row is :reading(_)) == entries.size
+  for row in rows(Recovery { first: 1, entries }, 10m, whole, at(0)) {
+    if row is :reading(_) | :silence(_, _) { expect received.count(each => each == row) == 1 }
+  }
+}

@@ -12,6 +12,17 @@ expect_exit 0 "$PROGRAM" hut export --to 2027-01-08T07:01:00Z
 readings 501 10500 | awk '{ print "reading," NR + 500 "," $1 ",-5.00,80.00,742.00," $5 ".00," }' > expected
 tail -n +2 out | cmp - expected
 
+# A fetch has just the rows that are new, and a gap if the ring has replaced any of those.
+expect_exit 0 "$PROGRAM" hut export --after 5500 --to 2027-01-08T07:01:00Z
+tail -n 5000 expected > new
+tail -n +2 out | cmp - new
+expect_exit 0 "$PROGRAM" hut export --after 499 --to 2027-01-08T07:01:00Z
+[ "$(sed -n 2p out)" = 'GAP,,,,,,,no readings before 2027-01-01T08:21:00Z (the ring has replaced older records)' ]
+tail -n +3 out | cmp - expected
+expect_exit 2 "$PROGRAM" hut export --after 10501
+[ ! -s out ]
+expect_text err 'writing resumes at #10501'
+
 # A limit on file size has the kernel itself cut a write short, 100 bytes into #10502's page.
 limited='import os, resource, sys
 resource.setrlimit(resource.RLIMIT_FSIZE, (502 * 4096 + 100,) * 2)

@@ -25,9 +25,9 @@ def feed(recorder):
         pass
 
 
-def exported():
+def exported(*options):
     """Returns each reading's time by its number. With no power cut, no record may be lost."""
-    run = start("export", stdout=PIPE, text=True)
+    run = start("export", *options, stdout=PIPE, text=True)
     rows = list(csv.DictReader(run.stdout))
     assert run.wait() == 0
     assert not any(row["note"].startswith("lost") for row in rows), rows
@@ -52,6 +52,8 @@ for turn in range(5):
         for _ in range(10):
             numbers = list(exported())
             assert numbers == list(range(max(1, numbers[-1] - SLOTS + 1), numbers[-1] + 1))
+            new = list(exported("--after", str(numbers[-1])))
+            assert not new or new == list(range(max(numbers[-1], new[-1] - SLOTS) + 1, new[-1] + 1))
     finally:
         recorder.kill()
         recorder.wait()
