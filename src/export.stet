@@ -64,11 +64,11 @@ pub fn rows(
     }
   }
 
-  // They come in time order.
+  // They come in time order, and each only once.
   claim every later in 0..result.size {
     every earlier in 0..later {
       if result[earlier] is :reading(one) and result[later] is :reading(next) {
-        one.reading.time <= next.reading.time
+        one.reading.time <= next.reading.time and one.number != next.number
       }
     }
   }
@@ -142,10 +142,12 @@ fn in_time_order(take timeline: List<(Int, Row)>) -> List<Row> {
     if row is :reading(shown) { time == shown.reading.time.micros() }
   }
 
+  proved require has_no_repeats(timeline)
+
   claim every later in 0..result.size {
     every earlier in 0..later {
       if result[earlier] is :reading(one) and result[later] is :reading(next) {
-        one.reading.time <= next.reading.time
+        one.reading.time <= next.reading.time and one.number != next.number
       }
     }
   }
@@ -157,6 +159,16 @@ fn in_time_order(take timeline: List<(Int, Row)>) -> List<Row> {
 
   timeline.sort_by_int(((time, _)) => time)
   timeline.map(((_, row)) => row)
+}
+
+spec fn has_no_repeats(timeline: [(Int, Row)]) -> Bool {
+  every later in 0..timeline.size {
+    every earlier in 0..later {
+      if timeline[earlier].1 is :reading(one) and timeline[later].1 is :reading(next) {
+        one.number != next.number
+      }
+    }
+  }
 }
 
 spec fn Stretch.opens_before(self, time: Moment) -> Bool {

@@ -214,6 +214,13 @@ fn print_stretch(folder: Folder, stretch: Stretch, after: Fetched, given: Interv
       }
   }
 
+  // With no `--after`, every number is new. One that the journal hasn't reached is refused, before
+  // anything is printed, and no other is.
+  claim before export.rows(found, _, _, _, _) { found.first >= 1 and after < found.next() }
+  claim if fails WrongJournal(_) {
+    io.printed() == "".bytes and any load(_) returned contents { after >= contents.recovery.next() }
+  }
+
   claim if succeeds {
     any export.rows(_, _, _, _, _) returned rows { io.printed() == csv_of(rows) }
   }
