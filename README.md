@@ -31,7 +31,7 @@ The export prints:
 | `init` | Creates weather.journal at its full size. The defaults are 10,000 slots and a reading every 10 minutes. Each slot takes 4 KiB, so that a torn write can't reach another reading. |
 | `record` | Reports what was recovered on standard error, and then saves each line of standard input. It prints `saved #N TIME` once that reading is synced. It skips a bad line, passes over a slot that it can't read, and stops if the disk fails or the journal is removed or replaced. |
 | `check` | Prints the same report: what's whole, what's lost and why, and where writing resumes. |
-| `export` | Prints CSV in time order, from `--from` until just before `--to`. Both are optional. A `GAP` row shows lost records, or a time with no readings. If the header is damaged, it needs the interval, as `--every TIME`. |
+| `export` | Prints CSV in time order, from `--from` until just before `--to`. Both are optional. A `GAP` row shows lost records, or a time with no readings. With `--after N`, it prints only what's new since #N. See below. If the header is damaged, it needs the interval, as `--every TIME`. |
 | `rebuild` | Puts a fresh file in the journal's place, with the same history, and keeps the old one. It gives the ring another size, mends a header and gets away from bad sectors. See below. |
 | `drill` | Plays ten faults on a scratch journal, such as cut writes, a failed sync and a rebuild that's cut short, and checks each recovery. |
 
@@ -45,6 +45,37 @@ It exits with 1 if a line was refused, a value was left out or a drill went wron
 command can't be used as given, and with 3 if the disk, the journal or the output failed. Gaps don't
 change the exit code. If the header is damaged, `check` and `export` do without it, warn, and exit
 with 3.
+
+## Fetching what's new
+`export --after N` prints the readings numbered above N, however late they reached the journal. Give 0
+for a first fetch. With the journal above, at 09:05:
+
+    $ $hut data export --after 0
+    kind,number,time,temperature_c,humidity_percent,pressure_hpa,wind_m_s,note
+    reading,1,2027-01-06T05:30:00Z,-12.50,81.00,742.30,14.20,
+    reading,2,2027-01-06T05:40:00Z,-12.75,83.00,742.10,,
+    GAP,,,,,,,no readings between 2027-01-06T05:40:00Z and 2027-01-06T09:00:00Z
+    reading,3,2027-01-06T09:00:00Z,-9.00,70.00,744.00,2.00,
+
+The highest number was 3. Then the reading of 09:10 is recorded, and after it a late one of 05:35:
+
+    $ $hut data export --after 3
+    kind,number,time,temperature_c,humidity_percent,pressure_hpa,wind_m_s,note
+    reading,5,2027-01-06T05:35:00Z,-12.60,82.00,742.20,13.00,
+    reading,4,2027-01-06T09:10:00Z,-8.50,69.00,744.10,3.00,
+
+The next fetch is `--after 5`. Rows are in time order, so **the highest number may not be the last.**
+For the same reason, keep your old N if the link dropped partway, or if `--from` or `--to` may have
+left out a lower number that you still want.
+
+- A `lost` row names only numbers above N, and a wait between two readings that you've had gets no row.
+  A number that's lost because `the disk can't read it` may come back, so ask again later from below it.
+- Having nothing new isn't an error. If the hut has gone quiet, each fetch says `no readings after TIME`.
+- If the ring has replaced numbers above N since your last fetch, a row says `no readings before TIME
+  (the ring has replaced older records)`. A `--from` at or after that time leaves it out.
+- If N is the number at which writing resumes, or higher, you may have the wrong journal. It's refused
+  with exit 2, and the message gives that number. A rebuild keeps the numbers, but after starting
+  afresh, fetch from 0.
 
 ## Rebuilding
 Stop the recorder, and run `rebuild [--slots N] [--every TIME] [--accept-loss]` as the user who
@@ -150,6 +181,12 @@ calls the C code, and they rely on Stet's library to read and write times and nu
   An export prints all the recovered readings in the stretch and no others, in time order, and each
   row's cells read back as that reading. That a good line isn't refused is only tested, and so is that
   a garbled number costs the whole line.
+- **A fetch has each recovered reading above N in the stretch, once, and no other.** With `--after N`,
+  what's said above of an export holds for the numbers above N, and for the waits that aren't between
+  two readings numbered N or less. No `lost` row names another number, and no other wait between
+  readings has a row. If N isn't 0, the ring has replaced a number above it and there's no `--from`, a
+  `GAP` row says that there's nothing before the first reading, if there is one. Rows are only printed
+  for an N below the number at which writing resumes, and no such N is refused as too high.
 - **No more than 1,000 bytes and a newline are parsed as a line,** and the reader is never asked to
   gather more than 1,002. That all the rest of a long line is skipped is only tested, and the memory
   was measured by hand.
@@ -186,7 +223,7 @@ calls the C code, and they rely on Stet's library to read and write times and nu
 - That `record` stops when its journal is removed, replaced or cut short, and not when it's copied.
 - That `init` syncs the folder's own name.
 - What a new journal holds, that every torn slot at the end gets a marker, and which cause a loss is given.
-- That no row is repeated, where `GAP` rows fall among the readings, and that a stretch which starts
+- That no `GAP` row is repeated, where `GAP` rows fall among the readings, and that a stretch which starts
   after the last reading says so.
 - Splitting the input into lines, the options, the exit codes, the warnings, the CSV heading, the
   report's other lines, and the drill's verdicts.
