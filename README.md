@@ -148,65 +148,79 @@ and you have to start afresh.
   lost, `record` reuses them, and a rebuild carries over those losses and not the readings.
 
 ## What's proved
-The proofs cover the Stet code, for calls that don't crash or run out of memory. They stop where it
-calls the C code, and they rely on Stet's library to read and write times and numbers.
+The proofs cover the Stet code, in runs that don't crash or run out of memory. They stop where it calls
+the C code, and they rely on Stet's library to read and write times and numbers. They assume that a
+power cut leaves a synced slot as it is, and all of a rename or none, and that the file doesn't change
+while it's read.
 
-- **"Saved" comes after the sync.** `record` only says it of a reading whose block was written to its
-  own page, with byte counts that add up, and then synced, and only once the folder has been synced.
-  It never says it once a write or a sync has failed. After the sync, it has checked that the file
-  still has its name, its header and its size.
-- **A record that's still on that page is recovered,** unless the page can't be read, or the ring
-  holds something that's at least a lap newer. Writing resumes above every whole record's number. A
-  marker only replaces a torn page. That a synced page stays as it is through a power cut is assumed,
-  and so is that the file doesn't change while it's read.
-- **Whichever reads fail, a save only replaces a record whose number is at least a lap older.** It
-  writes only to its own page, and only after finding that page free.
-- **Without the header, the journal is the one that more than half of the slots belong to,** and all
-  that's said here of recovering and exporting still holds. That's only done if the header is damaged
-  or can't be read. The interval is the header's or else `--every`, and `record` never starts or
-  writes a marker without the header. That such a journal isn't refused is only tested.
-- **Torn and stale records aren't readings.** A reading is only recovered from a block with the right
-  CRC-32, journal id and page, whose number is in the last lap. The kernel is asked to drop its cache
-  before any block is read.
-- **Each lost number is named.** Every number of the last lap is recovered or counted as lost,
-  including damage just after the newest record. The report that `check` and `record` print names
-  each lost one, and counts the other slots that can't be read. An export names each that may belong to its stretch, going by the whole records on
-  either side. The lap is worked out from what can be read, and Limits and NOTES.md say when that misleads.
-- **Each long wait has a `GAP` row:** one of more than one and a half intervals between readings, if
-  any of it is in the stretch, or from the last reading to `--to` or now. A `--from` before the
-  first reading gets one too. No `GAP` row denies a reading that was recovered.
-- **A reading comes back as it was sent.** What's saved is what the line's five words say, with the
-  time kept to the microsecond. At most one value is left out, and only if its word isn't a number in
-  range. The `saved` line has the reading's number and time, and names any value that was left out.
-  An export prints all the recovered readings in the stretch and no others, in time order, and each
-  row's cells read back as that reading. That a good line isn't refused is only tested, and so is that
-  a garbled number costs the whole line.
-- **A fetch has each recovered reading above N in the stretch, once, and no other.** With `--after N`,
-  what's said above of an export holds for the numbers above N, and for the waits that aren't between
-  two readings numbered N or less. No `lost` row names another number, and no other wait between
-  readings has a row. If N isn't 0, the ring has replaced a number above it and there's no `--from`, a
-  `GAP` row says that there's nothing before the first reading, if there is one. Rows are only printed
-  for an N below the number at which writing resumes, and no such N is refused as too high.
-- **No more than 1,000 bytes and a newline are parsed as a line,** and the reader is never asked to
-  gather more than 1,002. That all the rest of a long line is skipped is only tested, and the memory
-  was measured by hand.
+Each proof is about one run of one command. **That a number is never given out again, or out of order,
+isn't proved, and isn't always so.** One fetch after another can therefore miss a reading. REVIEWS.md
+has the cases.
+
+Below, a *lap* is as many numbers as the ring has slots.
+
+### Recording
+- **"Saved" comes after the sync.** By then all of the reading has been written to its own slot, the
+  file and the folder have been synced, and the file still has its name, its header and its size.
+  Once a write or a sync has failed, `record` never says "saved".
+- **What's saved is what the line says,** with the time kept to the microsecond. At most one value is
+  left out, and only if it isn't a number in range. The `saved` line gives the reading's number and
+  time, and names any value that was left out.
+- **Whichever reads fail, a save only replaces a reading whose number is at least a lap older.** It
+  writes to just that one slot. The only other slots that `record` writes to are torn ones, to mark them.
+- **A line of more than 1,000 bytes is never parsed,** and no more than 1,002 are gathered to find its end.
+
+### Recovering
+- **A reading that's still whole in its slot is recovered,** unless the slot can't be read, or the ring
+  holds a number that's at least a lap newer. Writing resumes above every reading that could be read.
+- **Torn and stale records aren't readings.** A reading has to have the right CRC-32 and journal id, be
+  in its own slot, and have a number in the last lap. The kernel is asked to drop its cache first.
+- **Each lost number is named.** Every number of the last lap is recovered or counted as lost, and so is
+  damage just after the newest reading. The report names each loss, and counts any other slots that
+  can't be read. The lap is worked out from what can be read, and Limits and NOTES.md say when
+  that misleads.
+- **If the header is damaged or can't be read, the journal is the one that more than half of the slots
+  belong to.** The rules for recovering and exporting still hold, and an export takes its interval from
+  `--every`. `record` never starts or writes without the header.
+
+### Exporting
+- **An export has every recovered reading in the stretch, once, and no other.** They're in time order,
+  and each row reads back as the reading that was saved.
+- **Each long wait in the stretch has a `GAP` row.** That's more than one and a half intervals between
+  readings, or from the latest time in the journal to `--to` or now. A `--from` before the earliest
+  reading gets one too. No `GAP` row denies a reading that was recovered.
+- **A lost number has a row if the readings on either side of it put it in the stretch.** If it came
+  out of time order, its real stretch may have none.
+- **A fetch has every recovered reading above N in the stretch, once, and no other.** It has the gaps
+  above too, except for lost numbers up to N, and waits between two readings numbered N or less.
+  Those never get a row.
+- **A fetch says if the ring has replaced a number above N,** provided that N isn't 0, there's no
+  `--from`, and the journal has a reading.
+- **N is too high just if it's the number at which writing resumes, or above.** Then no row is printed.
+
+### Files
 - **`init` says "created" only after** it has synced the file, renamed it and synced the folder. It
   never writes if there's a journal already.
 - **A rebuild carries over the newest numbers that fit,** each with its reading or the cause of its
   loss, and writing resumes at the same number. Without `--accept-loss` that's all of them, and it
   touches no file if they don't fit or a slot can't be read. That the new file holds this history is
-  checked on every rebuild, by reading it back before the swap. That this check passes on a sound disk
-  is only tested.
-- **`rebuild` says "rebuilt" only after** it has synced the new file, given the old one a second name,
-  synced the folder, renamed the new file and synced the folder again, in that order. It never writes
-  to the old file. That a power cut leaves all of a rename or none is assumed.
-- **Nothing else changes the journal.** `check` and `export` never write, and the drill only opens,
-  links, renames or removes files whose names begin with `drill.`. `record` writes only inside the size
-  that the file had when it started.
-- **The locks are asked for** before each save and each load, and before a recorder decides where to
-  resume or a rebuild reads the old file. That they keep other runs out is only tested.
+  checked on every rebuild, by reading it back before the swap.
+- **A rebuild swaps the files in a safe order.** It syncs the new file, gives the old one a second name,
+  syncs the folder, renames the new file and syncs the folder again. It never writes to the old file.
+- **Nothing else changes the journal.** `check` and `export` never write, and the drill only touches
+  files whose names begin with `drill.`. `record` writes only inside the size that the file had when
+  it started.
+- **The locks are asked for** before each save, before the ring is read, and before a recorder or a
+  rebuild starts work.
 
 ## What's only tested
+- That good input isn't refused: a good line, a journal with only its header damaged, or a rebuild on a
+  sound disk. Also that a garbled number costs the whole line.
+- A few steps between the proved parts: that each command opens the right file, that the last lap and
+  its losses reach the report and the export as they were worked out, that a rebuild uses the right
+  size and interval, and that it says "rebuilt" only if the swap succeeded.
+- That the locks keep other runs out.
+- That all the rest of a long line is skipped. The memory that takes was measured by hand.
 - The C code. A script watches the built program's reads, writes, syncs, link, renames and cache drop as
   they reach the kernel, checks their files and order, and makes each of them fail.
 - That saved readings outlast power cuts, kills and failed syncs, over many runs. Random runs try
@@ -222,9 +236,9 @@ calls the C code, and they rely on Stet's library to read and write times and nu
 - The steps above for a damaged header, a wrong size and a link.
 - That `record` stops when its journal is removed, replaced or cut short, and not when it's copied.
 - That `init` syncs the folder's own name.
-- What a new journal holds, that every torn slot at the end gets a marker, and which cause a loss is given.
-- That no `GAP` row is repeated, where `GAP` rows fall among the readings, and that a stretch which starts
-  after the last reading says so.
+- What a new journal holds, that every torn slot at the end is marked, and which cause a loss is given.
+- That no `GAP` row is repeated or is about another stretch, where `GAP` rows fall among the readings,
+  and that a stretch which starts after the last reading says so.
 - Splitting the input into lines, the options, the exit codes, the warnings, the CSV heading, the
   report's other lines, and the drill's verdicts.
 
