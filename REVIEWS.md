@@ -68,3 +68,69 @@ seen, and could hurt.
 - 785 random runs of saves, kills, damage, rebuilds and fetches, against a model. They took N from
   readings only, and stopped if every slot was damaged. Recorders, rebuilds and fetches all at once.
 - 250,000 readings through one recorder into 200,000 slots. An export took under 1 s, and a rebuild 2 s.
+
+## 2027-01-06, a second look, of 79dd07e
+The code is the same as above, and so are the conventions. This looked where that review didn't, and
+doesn't repeat its findings.
+
+### Bugs, worst first
+**4. A recorder that's run once per reading never reuses a slot with a stray block, so each saved
+reading can replace the one before.**
+- Input: `init` both data and other, record three readings in data, and give it the other's header, with
+  `dd if=other/weather.journal of=data/weather.journal bs=4096 count=1 conv=notrunc`. Run `record` four
+  times, as cron would, with one reading each, from 05:30 to 06:00. Run `export`.
+- It did: `saved #10001`, `#20001`, `#30001` and `#40001`, each with exit 0. The export has only 06:00, and
+  `lost #40002 to #50000`. A ring of 10,000 keeps one reading, with no further fault.
+- Right: all four are kept, as they are if the slots are zeroed, or if one run saves them all. Limits
+  gives up the old readings, but it and NOTES.md both say of those slots that "`record` reuses them".
+  SPEC.md says that a saved reading lasts until the ring comes around.
+- One misplaced block is enough for a false loss in every lap. Record two readings in a ring of 5, copy
+  slot 1 over slot 4, and go on with one run for each reading. It skips #4, #9 and #14, and reports
+  `lost #14: overwritten by a block that belongs elsewhere`. NOTES.md says that a lost record keeps its
+  slot "for a lap", and a torn slot 4 costs only #4.
+
+**5. A saved reading can be destroyed with no loss reported, if the slot before it was passed over.**
+- Input: `init`, and record 05:00 and 05:10. While slot 3 can't be read, record 05:20, which is saved
+  as #4. With all slots readable, run `printf snow | dd of=data/weather.journal bs=4096 seek=4 conv=notrunc`.
+  Run `check`, `export --to 2027-01-06T05:25:00Z` and `rebuild`.
+- It did: `check` says `recovered 2 whole readings out of #1 to #2` and `writing resumes at #3`, with no
+  `lost` or `other slots` line, just as for a sound journal. The export has no `GAP` row, and one to a
+  later time says only `no readings after` 05:10. The rebuild reports no loss either, and the next two
+  readings get #3 and #4.
+- Right: the report and the export say that #4 is lost, or at least that a slot is damaged. SPEC.md says
+  that it "tells the operator exactly what was recovered", and that "any gap is shown plainly". It starts
+  as bug 2 does, but here the reading is gone for good, and nothing hints at it.
+- A full ring blames the wrong reading. Do the same after 12 readings in 10 slots, so that #14 is saved
+  and damaged. The report says `lost #4`, and doesn't mention #14.
+
+### For the owner to decide
+Each of these is named in README.md or NOTES.md, or follows from them. Each was seen, and could hurt.
+- **Readers that overlap hold up the recorder for as long as they keep coming.** With eight loops of
+  `check` on a default ring, one reading waited for the whole 60 s that they ran, with no warning. A power
+  cut would lose what's waiting. Four loops cost up to 2 s, and two next to nothing.
+- **Without the header, one extra page costs the newest readings.** Record 120 readings in 100 slots,
+  damage the header, and append 4,096 zeros. #101 to #120 are whole but are called lost, and
+  `rebuild --every 10m` drops them without `--accept-loss`. The old file still has them.
+- **A smaller ring can keep the losses and drop every reading.** Record 10 readings in 100 slots, and zero
+  slots 11 to 40. `rebuild --slots 20` suggests `--accept-loss`, which then keeps `lost #21 to #40` alone.
+- **A passing read fault on the oldest reading makes a fetch call it replaced.** With 12 readings in 10
+  slots and slot 3 unreadable, `--after 2` says that older records were replaced, and `lost #13`. Asking
+  again from just below that, with `--after 12`, doesn't bring #3, though it's back.
+- **An export has no row or warning for `other slots that can't be read`,** which may hold a saved reading.
+  Make slot 4 unreadable in bug 5, in place of the damage. The export leaves out #4 with exit 0, and
+  `--after 4` says that this may be the wrong journal.
+- **One failed read of the header stops an unattended recorder.** If it's the read after the sync, the
+  line is called `NOT saved` though it's in the journal, so sending it again would keep it twice.
+
+### What else was tried, with no bug found
+- Waits of 11 minutes: an idle sender, a fetch whose link has stalled while `record` goes on, and a save
+  that's waiting for the lock. Non-blocking pipes, input a byte at a time, a terminal that hangs up in
+  mid-line, and SIGTERM, SIGINT and SIGHUP in `record` and `export`.
+- 3,000 random exports of 250 journals with ties, late readings and losses, against a model of `--from`,
+  `--to` and `--after`. It checked the readings, the `lost` and `between` rows, order and repeats.
+- The drill, killed and given a full disk at 92 of its steps, and run again. It cleared up each time,
+  and left the real journal as it was.
+- An older copy written over the journal in use, a clock reset to 1970, offsets and leap seconds at the
+  ends of the calendar, intervals from 1 s to 10,000 years, odd folder names, and running by a link on PATH.
+- 60,000 slots with every other one damaged, where each command took under 1 s. `record` took 15 s to
+  start on 99,999 wiped slots.
