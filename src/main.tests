@@ -667,3 +667,35 @@ test "a slot that can't be read is refused before a ring that's too small" {
     expect journal_bytes() == bytes and is_missing("weather.journal.1")
   }
 }
+
+// A line for each of these times of day, such as "05:00 05:10".
+fn lines_at(times: Str) -> Text {
+  times.words().map(when => "2027-01-06T{when}:00Z -9 70 744 2\n").join("")
+}
+
+test "record refuses a journal with another's header, and changes nothing" {
+  _ = hut("init --slots 8")
+  _ = hut("record", lines_at("05:00 05:10 05:20"))
+  write_in_journal(0, files.create(Folder.open(grants.writable("hut")), "other", 8, 600).encode())
+  before = journal_bytes()
+  expect hut("record", lines_at("05:30")) == Outcome {
+    code: 3,
+    errors: [
+      "hut: hut: most slots hold blocks that belong elsewhere, so the header may be another journal's",
+    ],
+  }
+
+  expect journal_bytes() == before
+}
+
+test "a misplaced block costs one number, and its slot is used again a lap later" {
+  _ = hut("init --slots 5")
+  _ = hut("record", first_line.repeat(2))
+  write_in_journal(4 * 4096, journal_bytes()[4096..2 * 4096])
+  for number in [3, 5, 6, 7, 8, 9] {
+    expect hut("record", first_line).out == "saved #{number} 2027-01-06T05:30:00Z\n"
+    losses = hut("check").out.lines().filter(line => line.starts_with("lost")).join("\n")
+    expect losses
+      == if number < 9 { "lost #4: overwritten by a block that belongs elsewhere" } else { "" }
+  }
+}
