@@ -377,3 +377,47 @@ test "whichever reads fail, a saved reading is only written over by one that's a
     }
   }
 }
+
+type Harm = torn | from_next_slot | from_other_journal
+
+fn spoil(ring: Ring, slot: Size, harm: Harm) {
+  storage.write_all(ring.offset_of(slot), match harm {
+    :torn => List.filled(4096, u8(0))
+    :from_next_slot => ring.encode_record(Record { number: slot + 2, reading: reading_at(0) })
+    :from_other_journal => Ring { ..ring, id: 2 }.encode_unused()
+  })
+
+  Storage.sync()
+}
+
+// What befalls each slot of a ring.
+type Harms = List<Harm?> where 2 <= it.size <= 6
+
+test "two laps heal any damage, unless most blocks belong elsewhere and nothing is changed" (
+  harms: Harms,
+  earlier: Count,
+) {
+  capacity = harms.size
+  var recorder = new_journal(capacity)
+  for minute in 0..earlier { _ = recorder.save(reading_at(minute)) }
+  for slot, harm in harms {
+    if harm is some(kind) { spoil(recorder.header.ring, slot, kind) }
+  }
+
+  if 2 * harms.count(harm => harm is some(:from_next_slot | :from_other_journal)) > capacity {
+    before = copy Storage.cache
+    expect Recorder.start() fails CannotRecord(_)
+    expect Storage.cache == before
+    return
+  }
+
+  for minute in 0..2 * capacity {
+    reported = journal.load().recovery
+    recorder = Recorder.start().0
+    expect journal.load().recovery == reported  // Each loss keeps its number and its cause.
+    _ = recorder.save(reading_at(minute))
+  }
+
+  expect journal.load().recovery.entries
+    == List.filled_by(capacity, index => recovery.Entry.kept(reading_at(capacity + index)))
+}
