@@ -30,8 +30,8 @@
   replaced.
 - Each torn slot after the newest reading keeps its place, though that shortens the lap. If 990 unused
   slots of 1,000 are wiped, 990 losses are reported, and the next reading replaces #1.
-- A lost record keeps its number and its slot for a lap. `record` replaces a torn one at the end of
-  the journal with a marker, which is still reported as torn.
+- A lost record keeps its number and its slot for a lap. `record` replaces a torn or misplaced block at
+  the end of the journal with a marker, which is still reported with that cause.
 - A write that left no trace at the end of the journal isn't reported, and its number is used again.
 - A reading that wasn't called saved may still be recovered, if all of it reached the disk. If it's
   sent again, it's kept twice: readings with the same time are never merged.
@@ -84,7 +84,10 @@
   belongs if it can be read, has the right checksum and that journal's id, and is unused or has a
   number that goes there. They print what they would with a whole header, warn, and exit with 3.
 - A header with the right checksum and size is whole, even if most slots belong to another journal.
-  Those slots are reported as lost, and `record` reuses them.
+  Those slots are reported as lost.
+- If more than half of the slots hold blocks that belong elsewhere, `record` refuses to start, with
+  exit 3, and changes nothing. That comes before its refusal for slots that can't be read. A marker or
+  a loss that a rebuild carried over isn't such a block.
 - Without the header, a file that lost or gained whole slots at its end may pass as a ring of that size.
 - The interval is never guessed. Without the header, `export` and `rebuild` need `--every`, or they
   print nothing, ask for it and exit with 3. With a whole header, `--every` is refused with exit 2.

@@ -120,6 +120,7 @@ that wasn't called saved.
 | It says | To keep the readings | To record again |
 |-|-|-|
 | `it isn't a journal, or its header is damaged`, or `pread: Input/output error` | Export with the interval that you gave `init`, as in `$hut data export --every 10m`. It exits with 3, but every row is there. If it's refused too, see below. | Rebuild, with that `--every`. |
+| `most slots hold blocks that belong elsewhere` | Don't rebuild yet. See "Another journal's header" below. | Rebuild, as it says there. |
 | `it has N bytes, but should have M` | Put a copy of the right size in its place, with `mkdir old && mv data/weather.journal old/ && cp old/weather.journal data/ && truncate -s M data/weather.journal`. What was cut off is a gap. | Rebuild, which gives the file all of its space again. |
 | `too many slots after the last whole reading can't be read` | Export now, and again if the disk recovers. Unreadable slots are left as they are. | Try again, since the fault may pass. If it lasts, rebuild with `--accept-loss`. |
 | `pwrite:` or `fdatasync:`, and an error | Export as usual. | Mend the cause, such as a full disk, and try again. If it stops at the same slot each time, rebuild. If the whole disk is failing, copy the journal to another. |
@@ -136,6 +137,24 @@ of its slots are damaged or can't be read. Keep the file, and try again when the
 copy made by a tool such as ddrescue. If they're really damaged, this program can't export the rest,
 and you have to start afresh.
 
+### Another journal's header
+If more than half of the slots hold blocks that belong elsewhere, the header has probably been replaced
+by another journal's. To get the readings back, wipe the header of a copy, so that the slots alone say
+which journal it is, and export that with the interval that you gave `init`. The export exits with 3.
+
+    mkdir copy && cp data/weather.journal copy/
+    dd if=/dev/zero of=copy/weather.journal bs=4096 count=1 conv=notrunc
+    $hut copy export --every 10m
+
+If those are your readings, keep what `$hut data export` prints too, since any that were saved under the
+wrong header won't carry over. Then mend the journal itself, and run `record` again:
+
+    dd if=/dev/zero of=data/weather.journal bs=4096 count=1 conv=notrunc
+    $hut data rebuild --every 10m
+
+If they aren't yours, or the copy is refused, leave the header alone, since it's the slots that were
+overwritten. `$hut data export` has what's left, and after a plain `rebuild` you can record again.
+
 ## Limits
 - **Unreadable slots can hide a whole lap.** `record` only counts those that follow the last whole
   reading. If every reading of the newest lap is hidden, and the next slot can be read only because
@@ -145,7 +164,8 @@ and you have to start afresh.
   a ring of 10,000.
 - **Another journal's header counts as whole,** if its checksum is right and it's for a file of this
   size. Nothing tells whether the header or the slots are the strangers. So the slots are reported as
-  lost, `record` reuses them, and a rebuild carries over those losses and not the readings.
+  lost, and `record` refuses to start. Unless you wipe the header first, as above, a rebuild carries
+  over those losses and not the readings.
 
 ## What's proved
 The proofs cover the Stet code, in runs that don't crash or run out of memory. They stop where it calls
@@ -167,7 +187,8 @@ Below, a *lap* is as many numbers as the ring has slots.
   left out, and only if it isn't a number in range. The `saved` line gives the reading's number and
   time, and names any value that was left out.
 - **Whichever reads fail, a save only replaces a reading whose number is at least a lap older.** It
-  writes to just that one slot. The only other slots that `record` writes to are torn ones, to mark them.
+  writes to just that one slot. The only other slots that `record` writes to are torn or misplaced
+  ones, to mark them.
 - **A line of more than 1,000 bytes is never parsed,** and no more than 1,002 are gathered to find its end.
 
 ### Recovering
@@ -233,10 +254,13 @@ Below, a *lap* is as many numbers as the ring has slots.
   back its space, which number the old file gets, and that earlier ones are left alone.
 - That a rebuilt journal's history outlasts a damaged header, and that losses which were carried over
   don't stop `record` or a later rebuild.
-- The steps above for a damaged header, a wrong size and a link.
+- The steps above for a damaged header, another journal's header, a wrong size and a link.
+- That `record` refuses to start just if most blocks belong elsewhere, and that a ring otherwise heals
+  from torn and misplaced blocks within two laps.
 - That `record` stops when its journal is removed, replaced or cut short, and not when it's copied.
 - That `init` syncs the folder's own name.
-- What a new journal holds, that every torn slot at the end is marked, and which cause a loss is given.
+- What a new journal holds, that every torn or misplaced block at the end is marked at startup, and
+  which cause a loss is given.
 - That no `GAP` row is repeated or is about another stretch, where `GAP` rows fall among the readings,
   and that a stretch which starts after the last reading says so.
 - Splitting the input into lines, the options, the exit codes, the warnings, the CSV heading, the

@@ -3,7 +3,7 @@ import ./layout {
   Capacity, Header, Number, Record, Ring, Seconds, Slot, block_size, max_number, page_of,
 }
 import ./posix { SystemError }
-import ./recovery { Entry, Recovery }
+import ./recovery { Entry, Marker, Recovery }
 import ./storage { Storage, contents_lock_is }
 
 const blocks_per_call = 64
@@ -23,8 +23,9 @@ pub data Contents {
   ring: Ring,
   interval: Seconds?,  // It's none if the header is damaged or can't be read.
   recovery: Recovery,
-  to_mark: List<Number>,
+  to_mark: List<Marker>,
   unreadable: List<Size> = [],     // The slots that can't be read just now.
+  stray_count: Size = 0,           // How many slots hold a block that belongs elsewhere.
   has_carried_loss: Bool = false,  // Whether a rebuild carried over any of the recovery's losses.
 }
 
@@ -110,10 +111,12 @@ pub fn load(needs_header: Bool = true) -> Contents {
     }
   }
 
-  // A marker only ever replaces a torn page.
+  // A marker only ever replaces a torn or misplaced block.
   claim every disk: List<u8> {
     if succeeds and storage.holds(disk) {
-      every number in result.to_mark { on_page(result.ring, number, disk) == some(:damaged(:torn)) }
+      every marker in result.to_mark {
+        on_page(result.ring, marker.number, disk) is some(:damaged(:torn | :stray))
+      }
     }
   }
 
@@ -144,8 +147,9 @@ pub fn load(needs_header: Bool = true) -> Contents {
     ring,
     interval,
     recovery: found,
-    to_mark: recovery.numbers_to_mark(ring, slots),
+    to_mark: recovery.markers_for(ring, slots),
     unreadable,
+    stray_count: slots.count(slot => slot == :damaged(:stray)),
     has_carried_loss: slots.any(slot => slot is :carried(number, _) and number >= found.first),
   }
 }
@@ -224,7 +228,7 @@ pub fn first_free(ring: Ring, start: Int, passed: Size) -> Int? {
         number = record.number + 1
         unreadable = 0
       }
-      :marker(marked) | :carried(marked, _) if marked >= number => number = marked + 1
+      :marker(marked, _) | :carried(marked, _) if marked >= number => number = marked + 1
       :damaged(:unreadable) => {
         number += 1
         unreadable += 1
@@ -313,7 +317,7 @@ spec fn members_among(count: Int, ring: Ring, disk: [u8]) -> Int {
 
   if count <= 0 { return 0 }
   is_member =
-    in_slot(ring, count - 1, disk) is some(:unused | :whole(_) | :marker(_) | :carried(_, _))
+    in_slot(ring, count - 1, disk) is some(:unused | :whole(_) | :marker(_, _) | :carried(_, _))
   members_among(count - 1, ring, disk) + if is_member { 1 } else { 0 }
 }
 

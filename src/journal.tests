@@ -143,7 +143,7 @@ test "without its header, a file is read as the journal that most slots belong t
     put(slot + 1, match page {
       :unused | :unreadable => ring.encode_unused()
       :record(lap) => ring.encode_record(Record { ..record_of, number: slot + 1 + lap * capacity })
-      :marker(lap) => ring.encode_marker(slot + 1 + lap * capacity)
+      :marker(lap) => ring.encode_marker(slot + 1 + lap * capacity, :torn)
       :carried(lap) => ring.encode_carried(slot + 1 + lap * capacity, :stale)
       :torn => ring.encode_unused()[..100] + List.filled(3996, u8(1))
       :misplaced => ring.encode_record(record_of)

@@ -5,7 +5,7 @@
 //   field   0        1           2         3         4 to 7                                 8
 //   header  HUTHEAD1 journal id  capacity  interval                                         replaced
 //   unused  HUTFREE1 journal id                                                             replaced
-//   marker  HUTTORN1 journal id  number                                                     replaced
+//   marker  HUTTORN1 journal id  number    loss code                                        replaced
 //   carried HUTLOST1 journal id  number    loss code                                        replaced
 //   record  HUTREAD1 journal id  number    time      temperature, humidity, pressure, wind  replaced
 //
@@ -61,7 +61,8 @@ pub table Loss | code: Int | explanation: Str {
 pub type Slot =
   | unused
   | whole(Record)
-  | marker(Number)  // A recorder found this number's record torn, and left this in its place.
+  // A recorder found this number's slot damaged, and left this in its place.
+  | marker(Number, Loss)
   | carried(Number, Loss)  // This number had been lost, in this way, before a rebuild.
   | damaged(Damage)
 
@@ -69,6 +70,14 @@ pub type Damage =
   | torn        // Its checksum is wrong.
   | stray       // Its checksum is right, but it doesn't belong in this slot of this journal.
   | unreadable  // The disk reported an error.
+
+pub fn Damage.loss(self) -> Loss {
+  match self {
+    :torn => :torn
+    :stray => :stray
+    :unreadable => :unreadable
+  }
+}
 
 pub fn Ring.slot_of(self, number: Number) -> Size { (number - 1) % @capacity }
 
@@ -94,8 +103,8 @@ fn Ring.tag(self) -> Int {
 // An unused slot has a mark of its own, so that a record that's wiped to zeros counts as damage.
 pub fn Ring.encode_unused(self) -> List<u8> { seal([unused_tag, @id, 0, 0, 0, 0, 0, 0, @replaced]) }
 
-pub fn Ring.encode_marker(self, number: Number) -> List<u8> {
-  seal([marker_tag, @id, number, 0, 0, 0, 0, 0, @replaced])
+pub fn Ring.encode_marker(self, number: Number, loss: Loss) -> List<u8> {
+  seal([marker_tag, @id, number, loss.code, 0, 0, 0, 0, @replaced])
 }
 
 pub fn Ring.encode_carried(self, number: Number, loss: Loss) -> List<u8> {
@@ -148,15 +157,13 @@ pub fn Ring.decode_slot(self, slot: Size, block: [u8]) -> Slot {
   fields = unseal(block) else return :damaged(:torn)
   if fields[1] != @id or fields[8] != @replaced { return :damaged(:stray) }
   if fields[0] == unused_tag { return :unused }
-  if fields[0] == marker_tag and Number.of(fields[2]) is some(number) and @slot_of(number) == slot {
-    return :marker(number)
-  }
-
-  if fields[0] == carried_tag
-      and Number.of(fields[2]) is some(number)
-      and @slot_of(number) == slot
-      and Loss.all.first_where(loss => loss.code == fields[3]) is some(loss) {
-    return :carried(number, loss)
+  if Number.of(fields[2]) is some(number) and @slot_of(number) == slot {
+    // Markers used to have no loss code, and were only for torn slots.
+    if fields[0] == marker_tag and fields[3] == 0 { return :marker(number, :torn) }
+    if Loss.all.first_where(loss => loss.code == fields[3]) is some(loss) {
+      if fields[0] == marker_tag { return :marker(number, loss) }
+      if fields[0] == carried_tag { return :carried(number, loss) }
+    }
   }
 
   if fields[0] == record_tag

@@ -21,7 +21,8 @@ test "what's written reads back the same" (any_header: Header, record: Record, l
   any_ring = any_header.ring
   slot = any_ring.slot_of(record.number)
   expect any_ring.decode_slot(slot, any_ring.encode_record(record)) == :whole(record)
-  expect any_ring.decode_slot(slot, any_ring.encode_marker(record.number)) == :marker(record.number)
+  expect any_ring.decode_slot(slot, any_ring.encode_marker(record.number, loss))
+    == :marker(record.number, loss)
   expect any_ring.decode_slot(slot, any_ring.encode_carried(record.number, loss))
     == :carried(record.number, loss)
   expect any_ring.decode_slot(slot, any_ring.encode_unused()) == :unused
@@ -34,7 +35,8 @@ test "the layout doesn't change" {
     == "485554524541443107000000000000000200000000000000808ab30360640600"
       + "1efbffffffffffff0000000000000080fb210100000000000000000000000000"
   expect block[64..4092].all(byte => byte == 0) and codec.hex(block[4092..]) == "d23bebc8"
-  expect ring.encode_marker(2).starts_with("HUTTORN1") and ring.encode_marker(2).le64(16) == 2
+  marker = ring.encode_marker(2, :stray)
+  expect marker.starts_with("HUTTORN1") and marker.le64(16) == 2 and marker.le64(24) == 4
   expect header.encode().starts_with("HUTHEAD1") and header.encode().le32(4092) == 0xb6b4a307
   expect ring.encode_unused().starts_with("HUTFREE1")
     and ring.encode_unused().le32(4092) == 0x5efe3935
@@ -67,7 +69,7 @@ test "a block from another journal or another slot is stray" {
   expect ring.decode_slot(0, other.encode_record(sample(1))) == :damaged(:stray)
   expect ring.decode_slot(0, other.encode_unused()) == :damaged(:stray)
   expect ring.decode_slot(0, ring.encode_record(sample(2))) == :damaged(:stray)
-  expect ring.decode_slot(0, ring.encode_marker(2)) == :damaged(:stray)
+  expect ring.decode_slot(0, ring.encode_marker(2, :torn)) == :damaged(:stray)
   expect ring.decode_slot(0, ring.encode_carried(2, :torn)) == :damaged(:stray)
   expect ring.decode_slot(0, header.encode()) == :damaged(:stray)
 }
@@ -94,12 +96,20 @@ test "only a sound header is accepted" {
 test "every block says what was replaced, and the header then has a tag that older programs refuse" {
   later = Ring { ..ring, replaced: 3 }
   expect Header { ring: later, interval: 600 }.encode().starts_with("HUTHEAD2")
-  for block in [later.encode_unused(), later.encode_marker(4), later.encode_record(sample(4))] {
+  for block in [
+    later.encode_unused(),
+    later.encode_marker(4, :torn),
+    later.encode_record(sample(4)),
+  ] {
     expect block.le64(64) == 3 and claimed_ring(block, 5) == later
   }
 
   expect Header.decode(seal([later_header_tag, 7, 5, 600, 0, 0, 0, 0, each(-1, 0, 1 << 62)]))
     is none
+}
+
+test "a marker from before they had loss codes is a torn slot's" {
+  expect ring.decode_slot(1, seal([marker_tag, 7, 2, 0, 0, 0, 0, 0, 0])) == :marker(2, :torn)
 }
 
 test "a carried loss keeps its code, and an unknown code is stray" {

@@ -184,7 +184,7 @@ fn harm(ring: Ring, round: Round) -> List<Int> {
     first_lap = ring.replaced + 1 + (slot - ring.replaced).floor_mod(ring.capacity)
     match kind {
       :torn => write_in_journal(at + 100, "x")
-      :stale => write_in_journal(at, ring.encode_marker(first_lap))
+      :stale => write_in_journal(at, ring.encode_marker(first_lap, :torn))
       :unwritten => write_in_journal(at, ring.encode_unused())
       :stray => write_in_journal(at, Ring { ..ring, id: -1 }.encode_unused())
       :unreadable => _ = bad_pages.push_unique(slot + 1)

@@ -15,6 +15,7 @@ pub unique type Recorder {
 
 pub table CannotRecord | message: Str {
   in_use               | "another recorder is running, or a rebuild"
+  mostly_stray         | "most slots hold blocks that belong elsewhere, so the header may be another journal's"
   blind                | "too many slots after the last whole reading can't be read to resume safely"
   displaced            | "the journal was removed, replaced or damaged while in use"
   failed_before        | "an earlier write or sync failed"
@@ -26,16 +27,18 @@ pub CannotRecord is Shown {
 }
 
 pub fn Recorder.start() -> (Recorder, Recovery) {
-  // It writes only to the pages of slots that it found torn.
+  // It writes only to the pages of slots that it found torn or misplaced.
   claim before Storage.write(at, bytes) {
     any journal.load() returned found {
-      any number in found.to_mark { is_in_page(at, bytes.size, found.ring, number) }
+      any marker in found.to_mark { is_in_page(at, bytes.size, found.ring, marker.number) }
     }
   }
 
-  // It never writes to a journal without its header.
+  // It never writes to a journal without its header, or with one that most of its slots contradict.
   claim before Storage.write(_, _) {
-    any journal.load() returned found { found.interval is not none }
+    any journal.load() returned found {
+      found.interval is not none and 2 * found.stray_count <= found.ring.capacity
+    }
   }
 
   claim if succeeds { result.0.next == result.1.next() }
@@ -44,6 +47,7 @@ pub fn Recorder.start() -> (Recorder, Recovery) {
       result.0.header.ring == found.ring
         and result.0.header.interval == found.interval
         and result.1 == found.recovery
+        and 2 * found.stray_count <= found.ring.capacity
     }
   }
 
@@ -62,9 +66,17 @@ pub fn Recorder.start() -> (Recorder, Recovery) {
   contents = journal.load()
   interval = contents.interval else fail journal.BadJournal.no_header
   header = Header { ring: contents.ring, interval }
+
+  // If it's the header that's the stranger, these are good readings, and markers would destroy
+  // them.
+  if contents.stray_count > header.ring.capacity / 2 { fail CannotRecord.mostly_stray }
   passed = passed_at_start(contents)
-  for number in contents.to_mark {
-    write_and_sync(contents.ring, number, contents.ring.encode_marker(number))
+  for marker in contents.to_mark {
+    write_and_sync(
+      header.ring,
+      marker.number,
+      header.ring.encode_marker(marker.number, marker.loss),
+    )
   }
 
   (Recorder { header, next: contents.recovery.next(), passed }, contents.recovery)

@@ -55,6 +55,13 @@ test "a recorder won't guess where to resume in a ring that it can't read" {
   expect Recorder.start() fails CannotRecord.blind
 }
 
+test "another journal's header is named before slots that can't be read" {
+  _ = new_journal(3)
+  storage.write_all(0, Header { ring: Ring { id: 2, capacity: 3 }, interval: 600 }.encode())
+  Storage.bad_pages = [1]
+  expect Recorder.start() fails CannotRecord.mostly_stray
+}
+
 test "a recorder passes over up to a hundredth of a large ring that it can't read" {
   var recorder = new_journal(300)
   _ = recorder.save(reading_at(1))
@@ -406,7 +413,7 @@ test "two laps heal any damage, unless most blocks belong elsewhere and nothing 
 
   if 2 * harms.count(harm => harm is some(:from_next_slot | :from_other_journal)) > capacity {
     before = copy Storage.cache
-    expect Recorder.start() fails CannotRecord(_)
+    expect Recorder.start() fails CannotRecord.mostly_stray
     expect Storage.cache == before
     return
   }

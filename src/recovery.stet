@@ -77,7 +77,7 @@ pub fn recover(ring: Ring, slots: [Slot]) -> Recovery {
 pub spec fn number_in(slot: Slot) -> Int {
   match slot {
     :whole(record) => record.number
-    :marker(number) | :carried(number, _) => number
+    :marker(number, _) | :carried(number, _) => number
     :unused | :damaged(_) => 0
   }
 }
@@ -105,22 +105,27 @@ fn resume_at(ring: Ring, slots: [Slot]) -> Int {
   next
 }
 
-// The numbers of the torn slots that writing will pass over. Unless they get markers, they'd look
-// like new torn writes a lap later. Unreadable slots are left, in case the disk can read them
-// again.
-pub fn numbers_to_mark(ring: Ring, slots: [Slot]) -> List<Number> {
+// What takes the place of a torn or misplaced block that writing passes over, since that would look
+// like new damage a lap later. An unreadable slot gets none, in case the disk can read it again.
+pub data Marker { number: Number, loss: Loss }
+
+pub fn markers_for(ring: Ring, slots: [Slot]) -> List<Marker> {
   require slots.size == ring.capacity
 
-  claim every number in result { slots[(number - 1) % ring.capacity] == :damaged(:torn) }
+  claim every marker in result {
+    slots[(marker.number - 1) % ring.capacity] is :damaged(:torn | :stray)
+  }
 
-  var numbers = List<Number>()
+  var markers = List<Marker>()
   for passed in newest_number(ring, slots) + 1..resume_at(ring, slots) {
-    if Number.of(passed) is some(number) and slots[ring.slot_of(number)] == :damaged(:torn) {
-      numbers.push(number)
+    if Number.of(passed) is some(number)
+        and slots[ring.slot_of(number)] is :damaged(damage)
+        and damage != :unreadable {
+      markers.push(Marker { number, loss: damage.loss() })
     }
   }
 
-  numbers
+  markers
 }
 
 // If there's no record or marker, it's the last that was replaced before the file was made, or 0.
@@ -131,7 +136,7 @@ fn newest_number(ring: Ring, slots: [Slot]) -> Int {
   var newest = Int(ring.replaced)
   for slot in slots {
     if slot is :whole(record) { newest = max(newest, record.number) }
-    if slot is :marker(number) | :carried(number, _) { newest = max(newest, number) }
+    if slot is :marker(number, _) | :carried(number, _) { newest = max(newest, number) }
   }
 
   newest
@@ -140,13 +145,10 @@ fn newest_number(ring: Ring, slots: [Slot]) -> Int {
 fn entry_for(number: Int, slot: Slot) -> Entry {
   match slot {
     :whole(record) if record.number == number => :kept(record.reading)
-    :marker(marked) if marked == number => :lost(:torn)
-    :carried(carried, loss) if carried == number => :lost(loss)
-    :whole(_) | :marker(_) | :carried(_, _) => :lost(:stale)
+    :marker(marked, loss) | :carried(marked, loss) if marked == number => :lost(loss)
+    :whole(_) | :marker(_, _) | :carried(_, _) => :lost(:stale)
     :unused => :lost(:unwritten)
-    :damaged(:torn) => :lost(:torn)
-    :damaged(:stray) => :lost(:stray)
-    :damaged(:unreadable) => :lost(:unreadable)
+    :damaged(damage) => :lost(damage.loss())
   }
 }
 

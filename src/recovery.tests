@@ -49,14 +49,19 @@ test "losses are grouped by their cause" {
 }
 
 test "a marker keeps a gap in view, and isn't a new loss when the ring comes around" {
-  expect recovered([:marker(1), :unused]) == Recovery { first: 1, entries: [:lost(:torn)] }
-  expect recovered([:marker(1), whole(2)])
-    == Recovery { first: 1, entries: [:lost(:torn), :kept(reading_at(20))] }
+  loss = each(Loss.torn, Loss.stray)
+  expect recovered([:marker(1, loss), :unused]) == Recovery { first: 1, entries: [:lost(loss)] }
+  expect recovered([:marker(1, loss), whole(2)])
+    == Recovery { first: 1, entries: [:lost(loss), :kept(reading_at(20))] }
 }
 
-test "only the torn slots after the newest record get markers" {
-  slots: List<Slot> = [torn, whole(2), torn, :damaged(:unreadable), torn, :unused]
-  expect numbers_to_mark(Ring { id: 1, capacity: 6 }, slots) == [3, 5]
+test "only the torn and misplaced blocks after the newest record get markers" {
+  slots: List<Slot> = [torn, whole(2), torn, :damaged(:unreadable), torn, :damaged(:stray), :unused]
+  expect markers_for(Ring { id: 1, capacity: 7 }, slots) == [
+    Marker { number: 3, loss: :torn },
+    Marker { number: 5, loss: :torn },
+    Marker { number: 6, loss: :stray },
+  ]
 }
 
 test "a ring with nothing whole loses one lap" {

@@ -26,11 +26,12 @@ expect_readings() {
   grep ^reading, out | cmp - expected
 }
 
+# Takes the next reading's number, if that isn't 12.
 expect_one_history() {
   expect_exit 0 "$PROGRAM" data export
   expect_readings
   readings 12 12 | expect_exit 0 "$PROGRAM" data record
-  expect_text out 'saved #12 '
+  expect_text out "saved #${1:-12} "
 }
 
 start_with_readings
@@ -45,6 +46,26 @@ record_is_refused 'its header is damaged'
 start_afresh
 expect_exit 3 "$PROGRAM" old export --every 1m
 expect_readings
+
+start_with_readings
+expect_exit 0 "$PROGRAM" other init --slots 8
+dd if=other/weather.journal of=data/weather.journal bs=4096 count=1 conv=notrunc 2> /dev/null
+record_is_refused 'most slots hold blocks that belong elsewhere'
+mkdir copy && cp data/weather.journal copy/
+dd if=/dev/zero of=copy/weather.journal bs=4096 count=1 conv=notrunc 2> /dev/null
+expect_exit 3 "$PROGRAM" copy export --every 1m
+expect_readings
+dd if=/dev/zero of=data/weather.journal bs=4096 count=1 conv=notrunc 2> /dev/null
+expect_exit 0 "$PROGRAM" data rebuild --every 1m
+expect_one_history
+
+# Here the header is right, and #4 to #8 are overwritten, which counts as the loss of #12 to #16.
+start_with_readings
+dd if=other/weather.journal of=data/weather.journal bs=4096 skip=4 seek=4 conv=notrunc 2> /dev/null
+record_is_refused 'most slots hold blocks that belong elsewhere'
+expect_exit 0 "$PROGRAM" data rebuild
+sed -i '/^reading,[4-8],/d' expected
+expect_one_history 17
 
 # Cutting the file short costs only #8, which was in the last slot.
 for change in +100 -100; do
