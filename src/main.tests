@@ -641,11 +641,8 @@ test "a recorder and a rebuild each keep out the other, and a second rebuild" {
   expect hut("check").code == 0
 }
 
-test "a slot that can't be read is refused before a ring that's too small" {
-  _ = hut("init --slots 4")
-  _ = hut("record", first_line.repeat(3))
+fn fail_next_load_of_slot_two() {
   bytes = journal_bytes()
-  accepts_loss = each(false, true)
   bad_sector = posix.SystemError { call: "pread", cause: :bad_sector, message: "no" }
   posix.Posix.pread.answer_next(bytes[..4096])
 
@@ -653,6 +650,14 @@ test "a slot that can't be read is refused before a ring that's too small" {
   posix.Posix.pread.answer_next(bad_sector)
   posix.Posix.pread.answer_next(bytes[4096..2 * 4096])
   posix.Posix.pread.answer_next(bad_sector)
+}
+
+test "a slot that can't be read is refused before a ring that's too small" {
+  _ = hut("init --slots 4")
+  _ = hut("record", first_line.repeat(3))
+  bytes = journal_bytes()
+  accepts_loss = each(false, true)
+  fail_next_load_of_slot_two()
   if accepts_loss {
     expect hut("rebuild --slots 2 --accept-loss").out.contains("lost #2: the disk can't read it")
     expect hut("rebuild").out.contains("lost #2: the disk can't read it")
@@ -698,4 +703,44 @@ test "a misplaced block costs one number, and its slot is used again a lap later
     expect losses
       == if number < 9 { "lost #4: overwritten by a block that belongs elsewhere" } else { "" }
   }
+}
+
+test "a torn reading beyond a slot that was passed over is reported by check, export and rebuild" {
+  _ = hut("init --slots 8")
+  unused = journal_bytes()[4096..2 * 4096]
+  _ = hut("record", lines_at("05:00 05:10"))
+  sound_report = hut("check").out
+  sound_export = hut("export --to 2027-01-06T05:25:00Z").out
+
+  // This leaves what a recorder would if it couldn't read slot 3, and then tears #4.
+  _ = hut("record", lines_at("05:20 05:20"))
+  write_in_journal(3 * 4096, unused)
+  write_in_journal(4 * 4096, "snow")
+  expect hut("check") == Outcome {
+    out: """
+      recovered 2 whole readings out of #1 to #2
+      the last whole reading is #2, of 2027-01-06T05:10:00Z
+      other slots that are damaged: 1
+      writing resumes at #3
+
+      """,
+  }
+
+  warning = "hut: other slots that are damaged: 1"
+  expect hut("export --to 2027-01-06T05:25:00Z") == Outcome { out: sound_export, errors: [warning] }
+  expect hut("export --after 4") == Outcome { code: 2, errors: [warning, too_high(3)] }
+  expect hut("rebuild") == Outcome {
+    out: "rebuilt weather.journal: 8 slots, 36864 bytes, a reading every 600s\n{sound_report}",
+    errors: [warning, "hut: the old file is kept as weather.journal.1"],
+  }
+}
+
+test "export and rebuild warn of other slots that can't be read too" {
+  _ = hut("init --slots 3")
+  write_in_journal(3 * 4096, "snow")
+  fail_next_load_of_slot_two()
+  outcome = hut(each("export", "rebuild --accept-loss"))
+  expect outcome.code == 0 and not outcome.out.contains("other slots")
+  expect outcome.errors.first_items(2)
+    == ["hut: other slots that are damaged: 1", "hut: other slots that can't be read: 1"]
 }
