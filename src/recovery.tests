@@ -128,3 +128,39 @@ test "a carried loss keeps its number and its cause for a lap" {
     == Recovery { first: 2, entries: [:lost(loss), :kept(reading_at(30))] }
   expect recovered([whole(5), :carried(2, loss)]).entries[0] == :lost(:stale)
 }
+
+type Few = Int where 0 <= it <= 2
+
+// A slot is unused, has a record of this lap of the file, or is damaged.
+type Page = unused | record(Few) | damaged(layout.Damage)
+type Pages = List<Page> where 2 <= it.size <= 8
+
+test "the report accounts for each damaged slot once, in a lost line or an other slots line" (
+  pages: Pages,
+  replaced: Few,
+) {
+  slots: List<Slot> = List.filled_by(pages.size, slot => match pages[slot] {
+    :unused => Slot.unused
+    :record(lap) => whole(replaced + 1 + (slot - replaced).floor_mod(pages.size) + lap * pages.size)
+    :damaged(damage) => :damaged(damage)
+  })
+
+  found = recovered_after(replaced, slots)
+  lines = found.report()
+  var others = copy slots
+  for run in found.lost_runs() {
+    expect lines.has(run.text())
+    for number in run.first..=run.last { others[(number - 1) % slots.size] = :unused }
+  }
+
+  counts = [
+    ("are damaged", others.count(slot => slot is :damaged(:torn | :stray))),
+    ("can't be read", others.count(slot => slot == unreadable)),
+  ]
+
+  expected = counts
+    .filter(((_, count)) => count > 0)
+    .map(((how, count)) => "other slots that {how}: {count}")
+  expect lines.filter(line => line.starts_with("other")) == expected
+  expect lines[..lines.size - 1].last_items(expected.size) == expected
+}
