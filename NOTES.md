@@ -23,6 +23,7 @@
 11. Without `--accept-loss`, a rebuild loses no reading, changes no number and hides no gap.
 12. `export --after N` prints each reading above N that the journal holds for the stretch, once, and no
     other reading.
+13. The report accounts for every damaged slot, in a `lost` line or an `other slots` line.
 
 ## Other rules
 - A damaged slot just after the newest whole record may have held the oldest reading or a newer one.
@@ -71,8 +72,12 @@
   over counts toward neither limit.
 - Unreadable slots elsewhere don't stop `record`, even if they could hide a whole lap. If they do, a new
   reading can get a number that's already a lap old, and is a stale gap once the others can be read.
-- If there are unreadable slots that no `lost` line covers, the report says `other slots that can't be
-  read: N`, just before its last line. An export has no row for them.
+- If there are torn or misplaced blocks that no `lost` line covers, the report says `other slots that
+  are damaged: N`, and for unreadable slots `other slots that can't be read: N`. Those come in that
+  order, just before its last line.
+- An export has no row for such slots, but warns with those lines on standard error, even if it goes on
+  to refuse `--after` or `--every`. A rebuild warns with the old file's, only if it succeeds. The
+  warnings change no exit code, and other damaged slots don't call for `--accept-loss`.
 - Each save first reads its slot. If that holds a reading that couldn't be read at startup and isn't
   a lap old, the save moves on past it.
 - `record` passes over any slot that it can't read, and its number, even if that's a gap in every lap.
@@ -96,7 +101,7 @@
 - A file is refused if its size is wrong, or it has neither a header nor such a majority. So is
   a weather.journal that's a symbolic link. Each is left as it is.
 - Any command creates FOLDER if it's missing.
-- After a rebuild, `check` and `export` print what they did before, but for the `other slots` line.
+- After a rebuild, `check` and `export` print what they did before, but for the `other slots` lines.
   That's still so after another rebuild, or if the new header is damaged.
 - Numbers that were replaced stay replaced in a bigger ring, and no more are until it's full.
 - `rebuild` refuses with exit 3 if any slot can't be read, and then with exit 2 if the report's first

@@ -30,7 +30,7 @@ The export prints:
 |-|-|
 | `init` | Creates weather.journal at its full size. The defaults are 10,000 slots and a reading every 10 minutes. Each slot takes 4 KiB, so that a torn write can't reach another reading. |
 | `record` | Reports what was recovered on standard error, and then saves each line of standard input. It prints `saved #N TIME` once that reading is synced. It skips a bad line, passes over a slot that it can't read, and stops if the disk fails or the journal is removed or replaced. |
-| `check` | Prints the same report: what's whole, what's lost and why, and where writing resumes. |
+| `check` | Prints the same report: what's whole, what's lost and why, and where writing resumes. It also counts any other slots that are damaged or can't be read, and `export` and `rebuild` warn of those on standard error. |
 | `export` | Prints CSV in time order, from `--from` until just before `--to`. Both are optional. A `GAP` row shows lost records, or a time with no readings. With `--after N`, it prints only what's new since #N. See below. If the header is damaged, it needs the interval, as `--every TIME`. |
 | `rebuild` | Puts a fresh file in the journal's place, with the same history, and keeps the old one. It gives the ring another size, mends a header and gets away from bad sectors. See below. |
 | `drill` | Plays ten faults on a scratch journal, such as cut writes, a failed sync and a rebuild that's cut short, and checks each recovery. |
@@ -82,7 +82,7 @@ Stop the recorder, and run `rebuild [--slots N] [--every TIME] [--accept-loss]` 
 records, since the new file gets its owner and permissions as in `init`. The disk needs room for the
 new file beside the old one, and has to support hard links, which FAT and exFAT don't.
 
-Afterwards `check` and `export` print what they did before, but for the `other slots` line, and the
+Afterwards `check` and `export` print what they did before, but for the `other slots` lines, and the
 numbers carry on. A bigger ring fills up before any more is replaced. At a reading every 10 minutes,
 the default ring holds 69 days, and `--slots 30000` holds 208.
 
@@ -162,6 +162,10 @@ overwritten. `$hut data export` has what's left, and after a plain `rebuild` you
   isn't written over early, but once the others can be read, it's shown as a stale gap, and a rebuild
   carries over that gap. One bad slot can do that in a ring of 2 or 3, but it takes about a hundred in
   a ring of 10,000.
+- **Nothing tells which number a damaged slot held.** Say that a read fault made `record` pass over a
+  slot, and the newest reading, just beyond it, is then damaged. Until the ring is full, the report only
+  says `other slots that are damaged: 1`, and an export has a warning but no `lost` row. A full ring may
+  blame the number that the slot held a lap earlier, as in `lost #4` for #14 in a ring of 10.
 - **Another journal's header counts as whole,** if its checksum is right and it's for a file of this
   size. Nothing tells whether the header or the slots are the strangers. So the slots are reported as
   lost, and `record` refuses to start. Unless you wipe the header first, as above, a rebuild carries
@@ -196,10 +200,11 @@ Below, a *lap* is as many numbers as the ring has slots.
   holds a number that's at least a lap newer. Writing resumes above every reading that could be read.
 - **Torn and stale records aren't readings.** A reading has to have the right CRC-32 and journal id, be
   in its own slot, and have a number in the last lap. The kernel is asked to drop its cache first.
-- **Each lost number is named.** Every number of the last lap is recovered or counted as lost, and so is
-  damage just after the newest reading. The report names each loss, and counts any other slots that
-  can't be read. The lap is worked out from what can be read, and Limits and NOTES.md say when
-  that misleads.
+- **The report accounts for every damaged slot.** Every number of the last lap is recovered or counted
+  as lost, and so is damage just after the newest reading. The report names each of those losses, and
+  counts any other slots that are damaged or can't be read. An export or a rebuild that succeeds warns
+  with those counts. The lap is worked out from what can be read, so a lost reading's own number may go
+  unnamed. Limits and NOTES.md say when.
 - **If the header is damaged or can't be read, the journal is the one that more than half of the slots
   belong to.** The rules for recovering and exporting still hold, and an export takes its interval from
   `--every`. `record` never starts or writes without the header.
@@ -263,8 +268,8 @@ Below, a *lap* is as many numbers as the ring has slots.
   which cause a loss is given.
 - That no `GAP` row is repeated or is about another stretch, where `GAP` rows fall among the readings,
   and that a stretch which starts after the last reading says so.
-- Splitting the input into lines, the options, the exit codes, the warnings, the CSV heading, the
-  report's other lines, and the drill's verdicts.
+- Splitting the input into lines, the options, the exit codes, the other warnings, the CSV heading,
+  the report's other lines, and the drill's verdicts.
 
 It relies on the disk keeping what `fdatasync` says it kept, on the kernel dropping its cache when
 asked, and on a power cut harming only the 4 KiB page that's being written. Random damage passes a

@@ -111,11 +111,19 @@ fn rebuild_journal(folder: Folder, options: Rebuild) {
     }
   }
 
+  // The new file has no trace of damage that no lost number accounts for, so it warns of that.
+  claim if succeeds {
+    any rebuild.open(_, _) returned opened {
+      warn_of(opened.contents.recovery.other_slot_lines()) returned _
+    }
+  }
+
   source = rebuild.open(folder, journal_name)
   warn_if_headless(source.contents)
   interval = interval_of(source.contents, options.interval).seconds()
   capacity = options.slots else source.contents.ring.capacity
   rebuilt = rebuild.run(source, capacity, interval, options.accept_loss)
+  warn_of(source.contents.recovery.other_slot_lines())
   io.print_error("hut: the old file is kept as {rebuilt.kept_name}")
   io.write_stdout("rebuilt {described(rebuilt.header)}\n{rebuilt.recovery.report().join("\n")}\n")
 }
@@ -225,7 +233,11 @@ fn print_stretch(folder: Folder, stretch: Stretch, after: Fetched, given: Interv
     any export.rows(_, _, _, _, _) returned rows { io.printed() == csv_of(rows) }
   }
 
+  // Damage that no row can show gets a warning.
+  claim before export.rows(found, _, _, _, _) { warn_of(found.other_slot_lines()) returned _ }
+
   contents = load(folder)
+  warn_of(contents.recovery.other_slot_lines())
   interval = interval_of(contents, given)
   resumes_at = contents.recovery.next()
   if after >= resumes_at { fail WrongJournal { resumes_at } }

@@ -432,7 +432,7 @@ test "with only the header damaged, check and export print what they did before"
   write_in_journal(at, [~journal_bytes()[at]])
   expect hut("check") == Outcome { code: 3, out: checked.out, errors: [header_warning] }
   expect hut("export --every 90s")
-    == Outcome { code: 3, out: exported.out, errors: [header_warning] }
+    == Outcome { code: 3, out: exported.out, errors: [Text(header_warning)] + exported.errors }
 }
 
 test "export takes --every just when the header is damaged, and judges gaps by it" {

@@ -215,7 +215,7 @@ test "whatever the harm, the history carries over, and is only cut when that's a
     var model = Recovery { first: 1, entries: [] }
     kept_name = with Posix = BadSectors { file: folder.identity_of("j"), pages } {
       source = open(folder, "j")
-      model = Recovery { ..source.contents.recovery, other_unreadable: 0 }
+      model = Recovery { ..source.contents.recovery, other_damaged: 0, other_unreadable: 0 }
       if pages.size > 0 {
         expect run(source, round.capacity, 600, false) fails CannotRebuild.unreadable(count)
           and count == pages.size

@@ -8,6 +8,7 @@ pub type Entry = kept(Reading) | lost(Loss)
 pub data Recovery {
   first: Int,
   entries: List<Entry>,
+  other_damaged: Size = 0,     // Torn or misplaced blocks, in slots that no entry has reached yet.
   other_unreadable: Size = 0,  // Slots that can't be read, and that no entry has reached yet.
 }
 
@@ -47,13 +48,18 @@ pub fn recover(ring: Ring, slots: [Slot]) -> Recovery {
     }
   }
 
-  // A slot that can't be read is a lost number's, or else it's counted.
+  // Every damaged slot is a lost number's, or else it's counted.
   claim every index, slot in slots {
-    if slot == :damaged(:unreadable)
+    if slot is :damaged(damage)
         and result.entries.get((index + 1 - result.first).floor_mod(ring.capacity)) is some(entry) {
-      entry == :lost(:unreadable)
+      entry == :lost(damage.loss())
     }
   }
+
+  claim result.other_damaged
+    == range_list(result.next(), result.first + ring.capacity).count(number => {
+      slots[(number - 1) % ring.capacity] is :damaged(:torn | :stray)
+    })
 
   claim result.other_unreadable
     == range_list(result.next(), result.first + ring.capacity)
@@ -66,12 +72,14 @@ pub fn recover(ring: Ring, slots: [Slot]) -> Recovery {
     index => entry_for(first + index, slots[(first + index - 1) % ring.capacity]),
   )
 
-  var other_unreadable = 0
+  var other_damaged = 0, other_unreadable = 0
   for number in next..first + ring.capacity {
-    if slots[(number - 1) % ring.capacity] == :damaged(:unreadable) { other_unreadable += 1 }
+    slot = slots[(number - 1) % ring.capacity]
+    if slot is :damaged(:torn | :stray) { other_damaged += 1 }
+    if slot == :damaged(:unreadable) { other_unreadable += 1 }
   }
 
-  Recovery { first, entries, other_unreadable }
+  Recovery { first, entries, other_damaged, other_unreadable }
 }
 
 pub spec fn number_in(slot: Slot) -> Int {
@@ -211,6 +219,23 @@ fn numbers_text(first: Int, last: Int) -> Text {
   if first == last { "#{first}" } else { "#{first} to #{last}" }
 }
 
+// The report's lines for damage that no lost number accounts for. Such a slot may have held a saved
+// reading, if the one before it was passed over.
+pub fn Recovery.other_slot_lines(self) -> List<Text> {
+  claim if @other_damaged > 0 { result.has("other slots that are damaged: {@other_damaged}") }
+  claim if @other_unreadable > 0 {
+    result.has("other slots that can't be read: {@other_unreadable}")
+  }
+
+  var lines = List<Text>()
+  if @other_damaged > 0 { lines.push("other slots that are damaged: {@other_damaged}") }
+  if @other_unreadable > 0 {
+    lines.push("other slots that can't be read: {@other_unreadable}")
+  }
+
+  lines
+}
+
 // The lines that tell the operator what was recovered.
 pub fn Recovery.report(self) -> List<Text> {
   // Every lost number is named in a line, with its cause.
@@ -220,6 +245,7 @@ pub fn Recovery.report(self) -> List<Text> {
     }
   }
 
+  claim if @other_damaged > 0 { result.has("other slots that are damaged: {@other_damaged}") }
   claim if @other_unreadable > 0 {
     result.size >= 2
       and result[result.size - 2] == "other slots that can't be read: {@other_unreadable}"
@@ -241,10 +267,7 @@ pub fn Recovery.report(self) -> List<Text> {
     break
   }
 
-  if @other_unreadable > 0 {
-    lines.push("other slots that can't be read: {@other_unreadable}")
-  }
-
+  lines.append(@other_slot_lines())
   lines.push("writing resumes at #{@next()}")
   lines
 }

@@ -78,6 +78,7 @@ test "slots that can't be read are counted, if no lost line covers them" {
     "recovered 1 whole reading out of #1 to #2",
     "lost #2: the disk can't read it",
     "the last whole reading is #1, of 2027-01-06T00:10:00Z",
+    "other slots that are damaged: 1",
     "other slots that can't be read: 2",
     "writing resumes at #3",
   ]
