@@ -428,3 +428,23 @@ test "two laps heal any damage, unless most blocks belong elsewhere and nothing 
   expect journal.load().recovery.entries
     == List.filled_by(capacity, index => recovery.Entry.kept(reading_at(capacity + index)))
 }
+
+test "a running recorder doesn't give a reading a number that's been reported as lost" {
+  var recorder = new_journal(10)
+  spoil(recorder.header.ring, 2, each(Harm.all))
+  recorder = Recorder.start().0
+  for minute in 1..=2 { _ = recorder.save(reading_at(minute)) }
+  lost = journal.load().recovery.lost_runs()
+  expect lost is [recovery.LostRun { first: 3, last: 3, .. }]
+  for number in 4..=13 {
+    expect journal.load().recovery.lost_runs() == lost
+    expect recorder.save(reading_at(number)).number == number
+  }
+}
+
+test "a running recorder passes over damage in a full ring too" {
+  var recorder = new_journal(10)
+  for minute in 1..=12 { _ = recorder.save(reading_at(minute)) }
+  for slot in 2..5 { spoil(recorder.header.ring, slot, :torn) }
+  for number in 16..=26 { expect recorder.save(reading_at(number)).number == number }
+}
