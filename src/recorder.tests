@@ -448,3 +448,41 @@ test "a running recorder passes over damage in a full ring too" {
   for slot in 2..5 { spoil(recorder.header.ring, slot, :torn) }
   for number in 16..=26 { expect recorder.save(reading_at(number)).number == number }
 }
+
+// These slots are harmed, and then one reading is saved.
+type Turn = List<(Slot, Harm)> where it.size <= 2
+type Turns = List<Turn> where it.size <= 8
+
+// Returns what's recovered after each save, with two laps of quiet turns at the end. With restarts,
+// it stops at a refusal, or once no block is left to say which lap the ring has reached.
+fn history_of(capacity: Slots, turns: Turns, restarts: Bool) -> List<Recovery> {
+  Storage.cache = []
+  Storage.durable = []
+  var recorder = new_journal(capacity), history = List<Recovery>(), newest = 0
+  for minute, turn in turns + List.filled(2 * capacity, []) {
+    for (slot, harm) in turn { spoil(recorder.header.ring, slot % capacity, harm) }
+    reported = journal.load()
+    is_lap_unknown = reported.to_mark.size == capacity and newest > capacity
+    if restarts {
+      if is_lap_unknown { break }
+      recorder = Recorder.start().0 catch CannotRecord(:mostly_stray) { break }
+    }
+
+    number = recorder.save(reading_at(minute)).number
+    expect number == if is_lap_unknown { newest + capacity + 1 } else { reported.recovery.next() }
+    newest = number
+    found = journal.load().recovery
+    expect found.entries.get(number - found.first) == some(:kept(reading_at(minute)))
+    history.push(found)
+  }
+
+  history
+}
+
+test "damage costs the same numbers, whether a recorder keeps running or starts for each reading" (
+  capacity: Slots,
+  turns: Turns,
+) {
+  restarted = history_of(capacity, turns, restarts: true)
+  expect history_of(capacity, turns, restarts: false)[..restarted.size] == restarted
+}
