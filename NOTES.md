@@ -5,6 +5,10 @@
   say. We say yes, by rule 4, since those readings leave a hole between two fetches. It prints today's
   row, `no readings before TIME (the ring has replaced older records)`, even with no `--from`. A first
   fetch has nothing before it, so `--after 0` prints just what a plain export does.
+- **Should rule 14 hold if every slot is damaged after the ring has come around?** No block then says
+  which lap it had reached, so a restart's numbers go back: after #8 in 3 slots, it loses #1 to #3 and
+  saves #4. We say no, since a fetch would skip the numbers that are used again. A running recorder
+  loses the next lap, #9 to #11, and saves #12.
 
 ## Rules that must always hold
 1. A reading that I was told is saved survives a power cut, until the ring comes around to it.
@@ -24,6 +28,8 @@
 12. `export --after N` prints each reading above N that the journal holds for the stretch, once, and no
     other reading.
 13. The report accounts for every damaged slot, in a `lost` line or an `other slots` line.
+14. A torn or misplaced block costs the same numbers, whether `record` keeps running or starts for each
+    reading, unless it refuses to start. See the open question.
 
 ## Other rules
 - A damaged slot just after the newest whole record may have held the oldest reading or a newer one.
@@ -32,7 +38,10 @@
 - Each torn slot after the newest reading keeps its place, though that shortens the lap. If 990 unused
   slots of 1,000 are wiped, 990 losses are reported, and the next reading replaces #1.
 - A lost record keeps its number and its slot for a lap. `record` replaces a torn or misplaced block at
-  the end of the journal with a marker, which is still reported with that cause.
+  the end of the journal with a marker, which is still reported with that cause. It does so at startup
+  and before each save, and that includes the newest reading's own block.
+- A running recorder reads through the kernel's cache, so it may miss damage that only the disk has,
+  until another command reads the ring. It prints nothing when it passes over a slot.
 - A write that left no trace at the end of the journal isn't reported, and its number is used again.
 - A reading that wasn't called saved may still be recovered, if all of it reached the disk. If it's
   sent again, it's kept twice: readings with the same time are never merged.
@@ -70,6 +79,7 @@
   whole reading can't be read: more than two and more than a hundredth of the ring, or any at all
   if every slot is lost. It changes nothing then, and can be tried again. A loss that a rebuild carried
   over counts toward neither limit.
+- If a read fault hides the newest reading, a lower number may be given out, even one reported as lost.
 - Unreadable slots elsewhere don't stop `record`, even if they could hide a whole lap. If they do, a new
   reading can get a number that's already a lap old, and is a stale gap once the others can be read.
 - If there are torn or misplaced blocks that no `lost` line covers, the report says `other slots that

@@ -29,7 +29,7 @@ The export prints:
 | Command | What it does |
 |-|-|
 | `init` | Creates weather.journal at its full size. The defaults are 10,000 slots and a reading every 10 minutes. Each slot takes 4 KiB, so that a torn write can't reach another reading. |
-| `record` | Reports what was recovered on standard error, and then saves each line of standard input. It prints `saved #N TIME` once that reading is synced. It skips a bad line, passes over a slot that it can't read, and stops if the disk fails or the journal is removed or replaced. |
+| `record` | Reports what was recovered on standard error, and then saves each line of standard input. It prints `saved #N TIME` once that reading is synced. It skips a bad line, passes over a slot that's damaged or can't be read, and stops if the disk fails or the journal is removed or replaced. |
 | `check` | Prints the same report: what's whole, what's lost and why, and where writing resumes. It also counts any other slots that are damaged or can't be read, and `export` and `rebuild` warn of those on standard error. |
 | `export` | Prints CSV in time order, from `--from` until just before `--to`. Both are optional. A `GAP` row shows lost records, or a time with no readings. With `--after N`, it prints only what's new since #N. See below. If the header is damaged, it needs the interval, as `--every TIME`. |
 | `rebuild` | Puts a fresh file in the journal's place, with the same history, and keeps the old one. It gives the ring another size, mends a header and gets away from bad sectors. See below. |
@@ -162,6 +162,11 @@ overwritten. `$hut data export` has what's left, and after a plain `rebuild` you
   isn't written over early, but once the others can be read, it's shown as a stale gap, and a rebuild
   carries over that gap. One bad slot can do that in a ring of 2 or 3, but it takes about a hundred in
   a ring of 10,000.
+- **If a read fault hides the newest reading, a lower number may still be given out.** Say that #3 was
+  passed over and #4 was saved, and `record` then starts while #4 can't be read. The next reading gets
+  #3, which `--after 4` never brings. So after read faults, fetch again from below the lost numbers.
+- **If every slot is damaged, the numbers can go back,** since nothing says which lap the ring had
+  reached. Only a recorder that's still running knows. Otherwise, fetch from 0.
 - **Nothing tells which number a damaged slot held.** Say that a read fault made `record` pass over a
   slot, and the newest reading, just beyond it, is then damaged. Until the ring is full, the report only
   says `other slots that are damaged: 1`, and an export has a warning but no `lost` row. A full ring may
@@ -178,8 +183,8 @@ power cut leaves a synced slot as it is, and all of a rename or none, and that t
 while it's read.
 
 Each proof is about one run of one command. **That a number is never given out again, or out of order,
-isn't proved, and isn't always so.** One fetch after another can therefore miss a reading. REVIEWS.md
-has the cases.
+isn't proved, and isn't always so.** One fetch after another can therefore miss a reading. Limits and
+REVIEWS.md have the cases.
 
 Below, a *lap* is as many numbers as the ring has slots.
 
@@ -193,6 +198,8 @@ Below, a *lap* is as many numbers as the ring has slots.
 - **Whichever reads fail, a save only replaces a reading whose number is at least a lap older.** It
   writes to just that one slot. The only other slots that `record` writes to are torn or misplaced
   ones, to mark them.
+- **A save doesn't take the number of a torn or misplaced block,** unless it has just passed over a
+  whole lap of them.
 - **A line of more than 1,000 bytes is never parsed,** and no more than 1,002 are gathered to find its end.
 
 ### Recovering
@@ -254,6 +261,7 @@ Below, a *lap* is as many numbers as the ring has slots.
   No real power cut has been tried.
 - That the ring doesn't come around early. The proofs count a lap in record numbers, which damaged
   slots use up too. Random runs check that a read outage at startup costs only a few readings.
+- That a torn or misplaced block costs the same numbers, whether `record` keeps running or restarts.
 - How many unreadable slots in a row stop `record`, at startup and at a save.
 - That a rebuild that fails or is killed at any of those calls can be run again, that a failure gives
   back its space, which number the old file gets, and that earlier ones are left alone.
@@ -264,8 +272,8 @@ Below, a *lap* is as many numbers as the ring has slots.
   from torn and misplaced blocks within two laps.
 - That `record` stops when its journal is removed, replaced or cut short, and not when it's copied.
 - That `init` syncs the folder's own name.
-- What a new journal holds, that every torn or misplaced block at the end is marked at startup, and
-  which cause a loss is given.
+- What a new journal holds, that every torn or misplaced block at the end is marked, and which
+  cause a loss is given.
 - That no `GAP` row is repeated or is about another stretch, where `GAP` rows fall among the readings,
   and that a stretch which starts after the last reading says so.
 - Splitting the input into lines, the options, the exit codes, the other warnings, the CSV heading,

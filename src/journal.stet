@@ -114,9 +114,7 @@ pub fn load(needs_header: Bool = true) -> Contents {
   // A marker only ever replaces a torn or misplaced block.
   claim every disk: List<u8> {
     if succeeds and storage.holds(disk) {
-      every marker in result.to_mark {
-        on_page(result.ring, marker.number, disk) is some(:damaged(:torn | :stray))
-      }
+      every marker in result.to_mark { is_spoiled(marker.number, result.ring, disk) }
     }
   }
 
@@ -199,44 +197,110 @@ spec fn is_lapped(number: Int, ring: Ring, disk: [u8]) -> Bool {
 // price for the few pages that power cuts ruin, but not for a disk that's stopped answering.
 pub fn max_passed(ring: Ring) -> Int { min(max(2, ring.capacity / 100), ring.capacity - 1) }
 
+// Where the next reading goes, and the markers that have to be written first.
+pub data Place { number: Int, to_mark: List<Marker> }
+
 // The first number, counting up from this one, whose slot may be written. A load can miss the
 // newest records, if they couldn't be read and lie beyond a slot that was once passed over, so any
 // slot that can't be read may hold one. Returns none if there are too many of those in a row,
-// counting the ones that were `passed` on the way to `start`.
-pub fn first_free(ring: Ring, start: Int, passed: Size) -> Int? {
+// counting the ones that were `passed` on the way to `start`. It passes over torn and misplaced
+// blocks as a load does, since a report may already have called their numbers lost.
+pub fn first_free(ring: Ring, start: Int, passed: Size) -> Place? {
   require start >= 1
 
-  // It only moves on to follow a record or a marker that's on the disk, or past a failed read.
-  claim if succeeds and result is some(free) { free >= start }
+  // It only moves on to follow a record or a marker that's on the disk, or past damage.
+  claim if succeeds and result is some(free) { free.number >= start }
   claim every disk: List<u8> {
-    if succeeds and storage.holds(disk) and result is some(free) and free > start {
-      storage.is_unreadable(page_of(ring, free - 1), 4096) or has_number(free - 1, ring, disk)
+    if succeeds and storage.holds(disk) and result is some(free) and free.number > start {
+      storage.is_unreadable(page_of(ring, free.number - 1), 4096)
+        or has_number(free.number - 1, ring, disk)
+        or is_spoiled(free.number - 1, ring, disk)
     }
   }
 
   // Whichever reads fail, any record that the slot holds is from an older lap.
   claim every disk: List<u8> {
     if succeeds and storage.holds(disk) and result is some(free) {
-      on_page(ring, free, disk) is some(found) and recovery.number_in(found) < free
+      on_page(ring, free.number, disk) is some(found) and recovery.number_in(found) < free.number
     }
   }
 
-  var number = start, unreadable = Int(passed)
+  // A reading never gets a damaged slot's number, unless a whole lap of them has been passed over.
+  claim every disk: List<u8> {
+    if succeeds and storage.holds(disk) and result is some(free) {
+      not is_spoiled(free.number, ring, disk)
+        or free.to_mark.size >= ring.capacity
+        or free.number > max_number
+    }
+  }
+
+  // A marker only ever replaces a torn or misplaced block.
+  claim every disk: List<u8> {
+    if succeeds and storage.holds(disk) and result is some(free) {
+      every marker in free.to_mark {
+        is_spoiled(marker.number, ring, disk) and marker.number < free.number
+      }
+    }
+  }
+
+  var number = start, unreadable = Int(passed), to_mark = markers_before(ring, start)
   loop {
-    match read_alone(ring, (number - 1) % ring.capacity) {
+    slot = read_alone(ring, (number - 1) % ring.capacity)
+    match slot {
       :whole(record) if record.number >= number => {
         number = record.number + 1
         unreadable = 0
+        to_mark.clear()  // As at startup, only damage after the newest record or marker is marked.
       }
-      :marker(marked, _) | :carried(marked, _) if marked >= number => number = marked + 1
+      :marker(marked, _) | :carried(marked, _) if marked >= number => {
+        number = marked + 1
+        to_mark.clear()
+      }
       :damaged(:unreadable) => {
         number += 1
         unreadable += 1
         if unreadable > max_passed(ring) { return none }
       }
-      else => return number
+      :damaged(_) if to_mark.first() is some(first) and number - first.number >= ring.capacity => {
+        // Every slot is lost. As at startup, even one that can't be read is then too many.
+        if to_mark.size < ring.capacity { return none }
+        break
+      }
+      else => {
+        to_mark.push(recovery.marker_for(number, slot) else break)
+        number += 1
+      }
     }
   }
+
+  Place { number, to_mark }
+}
+
+// The markers for any damage just before this number. A restart would find that at the end of the
+// journal, and mark it, so that it costs no second number a lap later.
+fn markers_before(ring: Ring, next: Int) -> List<Marker> {
+  claim every disk: List<u8> {
+    if succeeds and storage.holds(disk) {
+      every marker in result {
+        is_spoiled(marker.number, ring, disk) and marker.number < next
+      }
+    }
+  }
+
+  var markers = List<Marker>()
+  for number in reverse ring.replaced + 1..next {
+    // If it goes all the way around, it costs the newer numbers, which may have been reported lost.
+    if next - number > ring.capacity { return [] }
+    slot = read_alone(ring, (number - 1) % ring.capacity)
+    if slot is not :damaged(_) { break }
+    if recovery.marker_for(number, slot) is some(marker) { markers.push(marker) }
+  }
+
+  markers.reversed()
+}
+
+spec fn is_spoiled(number: Int, ring: Ring, disk: [u8]) -> Bool {
+  on_page(ring, number, disk) is some(:damaged(:torn | :stray))
 }
 
 spec fn has_number(number: Int, ring: Ring, disk: [u8]) -> Bool {

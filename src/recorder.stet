@@ -3,7 +3,7 @@ import ./journal
 import ./layout { Header, Number, Record, Ring, page_of }
 import ./posix { SystemError }
 import ./readings { Reading }
-import ./recovery { Recovery }
+import ./recovery { Marker, Recovery }
 import ./storage { Storage, contents_lock_is }
 
 pub unique type Recorder {
@@ -71,14 +71,7 @@ pub fn Recorder.start() -> (Recorder, Recovery) {
   // them.
   if contents.stray_count > header.ring.capacity / 2 { fail CannotRecord.mostly_stray }
   passed = passed_at_start(contents)
-  for marker in contents.to_mark {
-    write_and_sync(
-      header.ring,
-      marker.number,
-      header.ring.encode_marker(marker.number, marker.loss),
-    )
-  }
-
+  mark(header.ring, contents.to_mark)
   (Recorder { header, next: contents.recovery.next(), passed }, contents.recovery)
 }
 
@@ -122,26 +115,29 @@ pub fn Recorder.save(edit self, reading: Reading) -> Record {
   // It succeeds only if all of this reading's block was written, and then synced without a failure.
   claim if succeeds {
     result.reading == reading
-      and journal.first_free(old @header.ring, old @next, _) returned some(result.number)
+      and (any journal.first_free(ring, start, _) returned some(free) {
+        ring == old @header.ring and start == old @next and free.number == result.number
+      })
       and @next == result.number + 1
       and Storage.sync returned _
       and Storage.sync never failed
       and Storage.write never failed
   }
 
-  claim before Storage.sync() {
-    any storage.write_all(at, block) returned _ {
-      any Ring.encode_record(ring, record) returned encoded {
-        block == encoded
-          and ring == old @header.ring
-          and record.reading == reading
-          and journal.first_free(old @header.ring, old @next, _) returned some(record.number)
-          and at == page_of(old @header.ring, record.number)
+  claim if succeeds {
+    last write_and_sync(ring, number, block) returned _
+      and ring == old @header.ring
+      and number == result.number
+      and any Ring.encode_record(of, record) returned encoded {
+        of == ring and record == result and block == encoded
       }
-    }
   }
 
-  claim before Storage.write(_, _) { Storage.sync never called }
+  claim if succeeds {
+    after Storage.write(_, _) returned _ { Storage.sync returned _ }
+  }
+
+  claim never uses Storage.write except [write_and_sync]
   claim @header == old @header
 
   // It only writes to the journal that it loaded, and only succeeds if that's still in place after.
@@ -156,10 +152,12 @@ pub fn Recorder.save(edit self, reading: Reading) -> Record {
   claim Storage.lock(:recorder, _) never called
   claim if succeeds { contents_lock_is(:release) }
 
-  // Whatever happens, it touches only one page, which it found free.
+  // Whatever happens, it touches only one page that it found free, and those that it found to mark.
   claim before Storage.write(at, bytes) {
-    any journal.first_free(ring, _, _) returned some(number) {
-      ring == old @header.ring and is_in_page(at, bytes.size, ring, number)
+    any journal.first_free(ring, _, _) returned some(free) {
+      ring == old @header.ring
+        and (is_in_page(at, bytes.size, ring, free.number)
+          or any marker in free.to_mark { is_in_page(at, bytes.size, ring, marker.number) })
     }
   }
 
@@ -170,7 +168,9 @@ pub fn Recorder.save(edit self, reading: Reading) -> Record {
   if @has_failed { fail CannotRecord.failed_before }
   @has_failed = true
   if not journal.is_in_place(@header) { fail CannotRecord.displaced }
-  @next = journal.first_free(@header.ring, @next, @passed) else fail CannotRecord.blind
+  free = journal.first_free(@header.ring, @next, @passed) else fail CannotRecord.blind
+  mark(@header.ring, free.to_mark)
+  @next = free.number
   record = Record { number: Number.of(@next) else fail CannotRecord.out_of_numbers, reading }
   write_and_sync(@header.ring, record.number, @header.ring.encode_record(record))
   if not journal.is_in_place(@header) { fail CannotRecord.displaced }
@@ -180,7 +180,21 @@ pub fn Recorder.save(edit self, reading: Reading) -> Record {
   record
 }
 
+fn mark(ring: Ring, markers: [Marker]) {
+  for marker in markers {
+    write_and_sync(ring, marker.number, ring.encode_marker(marker.number, marker.loss))
+  }
+}
+
 fn write_and_sync(ring: Ring, number: Number, block: [u8]) {
+  // All of the block is written to this number's page, and only then synced.
+  claim before Storage.sync() {
+    any storage.write_all(at, bytes) returned _ { at == page_of(ring, number) and bytes == block }
+  }
+
+  claim before Storage.write(_, _) { Storage.sync never called }
+  claim if succeeds { Storage.sync returned _ }
+
   Storage.lock(:contents, :own)
   storage.write_all(ring.offset_of(ring.slot_of(number)), block)
   Storage.sync()

@@ -9,9 +9,10 @@ fn new_journal(capacity: Int) -> Recorder {
 }
 
 // Lets a save make its checks, and this many more calls, before every call fails.
-fn fail_save_after(calls: Int) {
+fn Recorder.fail_save_after(self, calls: Int) {
+  pages = if @next == 1 { 2 } else { 3 }  // the header, any slot before its own, and its own
   reads_per_page = 4096.ceil_div(Storage.max_transfer)
-  Storage.calls_left = 2 + 2 * reads_per_page + calls
+  Storage.calls_left = 2 + pages * reads_per_page + calls
 }
 
 test "saved readings survive a power cut, and the ring keeps the newest" {
@@ -168,7 +169,7 @@ test "a whole reading ends a row of slots that can't be read, even one that was 
 
 test "a torn write isn't reported again as a new loss, a lap later" {
   var recorder = new_journal(2)
-  fail_save_after(2)
+  recorder.fail_save_after(2)
   expect recorder.save(reading_at(1)) fails SystemError { call: "fdatasync", .. }
   Storage.cut_power(:cut_at(100))
   recorder = Recorder.start().0
@@ -235,8 +236,8 @@ test "whatever fails, what was called saved is kept for a lap, and nothing else 
     if has_short_writes { Storage.max_transfer = 1500 }
     match step {
       :save => {}
-      :power_cut(calls, _) | :kill(calls) => fail_save_after(calls)
-      :two_cuts(_, _) => fail_save_after(2)
+      :power_cut(calls, _) | :kill(calls) => recorder.fail_save_after(calls)
+      :two_cuts(_, _) => recorder.fail_save_after(2)
       :failed_sync => Storage.loses_next_sync = true
     }
 
@@ -447,6 +448,33 @@ test "a running recorder passes over damage in a full ring too" {
   for minute in 1..=12 { _ = recorder.save(reading_at(minute)) }
   for slot in 2..5 { spoil(recorder.header.ring, slot, :torn) }
   for number in 16..=26 { expect recorder.save(reading_at(number)).number == number }
+}
+
+test "a running recorder whose newest reading is damaged loses only that number" {
+  var recorder = new_journal(3)
+  for minute in 1..=4 { _ = recorder.save(reading_at(minute)) }
+  spoil(recorder.header.ring, 0, each(Harm.all))
+  for number in 5..=8 { expect recorder.save(reading_at(number)).number == number }
+}
+
+test "torn slots don't end a row that can't be read, and a save that stops there marks none" {
+  var recorder = new_journal(each(3, 8))
+  spoil(recorder.header.ring, 1, :torn)
+  Storage.bad_pages = [1, 3, 4]
+  before = copy Storage.cache
+  expect recorder.save(reading_at(1)) fails CannotRecord.blind
+  expect Recorder.start() fails CannotRecord.blind
+  expect Storage.cache == before
+}
+
+test "wherever the power fails as a save passes a torn slot, that number stays lost" {
+  var recorder = new_journal(5)
+  _ = recorder.save(reading_at(1))
+  spoil(recorder.header.ring, 1, :torn)
+  recorder.fail_save_after(each(0..=9))
+  expect recorder.save(reading_at(2)) fails SystemError { .. }
+  Storage.cut_power(each(Fate.dropped, Fate.landed, Fate.cut_at(100)))
+  expect Recorder.start().1.entries[..2] == [:kept(reading_at(1)), :lost(:torn)]
 }
 
 // These slots are harmed, and then one reading is saved.

@@ -117,6 +117,13 @@ fn resume_at(ring: Ring, slots: [Slot]) -> Int {
 // like new damage a lap later. An unreadable slot gets none, in case the disk can read it again.
 pub data Marker { number: Number, loss: Loss }
 
+pub fn marker_for(number: Int, slot: Slot) -> Marker? {
+  :damaged(damage) = slot else return none
+  if damage == :unreadable { return none }
+  Marker { number: try Number.of(number), loss: damage.loss() }
+}
+
+// The markers for the damage that follows the newest record or marker.
 pub fn markers_for(ring: Ring, slots: [Slot]) -> List<Marker> {
   require slots.size == ring.capacity
 
@@ -126,10 +133,8 @@ pub fn markers_for(ring: Ring, slots: [Slot]) -> List<Marker> {
 
   var markers = List<Marker>()
   for passed in newest_number(ring, slots) + 1..resume_at(ring, slots) {
-    if Number.of(passed) is some(number)
-        and slots[ring.slot_of(number)] is :damaged(damage)
-        and damage != :unreadable {
-      markers.push(Marker { number, loss: damage.loss() })
+    if marker_for(passed, slots[(passed - 1) % ring.capacity]) is some(marker) {
+      markers.push(marker)
     }
   }
 

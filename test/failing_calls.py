@@ -37,12 +37,14 @@ RECORD = [("fdatasync", JOURNAL)] + LOAD + [
     ("fdatasync", JOURNAL),
     ("fsync", "hut"),
     READ_HEADER,
+    ("pread", JOURNAL, PAGE, PAGE),  # the slot before, in case that's been damaged since
     ("pread", JOURNAL, 2 * PAGE, PAGE),
     ("pwrite", JOURNAL, 2 * PAGE, PAGE),
     ("fdatasync", JOURNAL),
     READ_HEADER,
     ("print", "saved #2 2027-01-06T05:30:00Z"),
     READ_HEADER,
+    ("pread", JOURNAL, 2 * PAGE, PAGE),
     ("pread", JOURNAL, 3 * PAGE, PAGE),
     ("pwrite", JOURNAL, 3 * PAGE, PAGE),
     ("fdatasync", JOURNAL),
