@@ -99,6 +99,15 @@ test "a fetch with nothing new still says that the hut has gone quiet" {
   expect outline([kept(0)], now: 16, fetched: 1) == ["no readings after 00:00:00Z"]
 }
 
+test "a reading dated in the future doesn't hide from a fetch that the hut has gone quiet" {
+  entries = [kept(0), kept(900), kept(20)]
+  wait = "no readings between 00:20:00Z and 15:00:00Z"
+  for now in [36, 899] { expect outline(entries, now: now, fetched: 3) == [wait] }
+  for now in [35, 900] { expect outline(entries, now: now, fetched: 3).is_empty() }
+  expect outline(entries, to: 21, now: 36, fetched: 3) == [wait]
+  expect outline(entries, to: 20, now: 36, fetched: 3).is_empty()
+}
+
 test "a fetch says so if the ring has replaced numbers since the last one" {
   entries = [kept(60), kept(70)]
   replaced = "no readings before 01:00:00Z (the ring has replaced older records)"
