@@ -3,7 +3,7 @@ part export_csv
 
 import ./gaps {
   are_neighbors, has_no_readings, has_time, is_earliest, is_latest, is_long_wait, is_old_wait,
-  is_overtaken, may_be_from, may_have_had, was_fetched,
+  is_overtaken, is_quiet_since, may_be_from, may_have_had, was_fetched,
 }
 import ./readings { Reading, Value, time_text }
 import ./recovery { LostRun, Recovery }
@@ -110,6 +110,15 @@ pub fn rows(
   }
 
   claim if has_no_readings(found) { result.has(:nothing_at_all) }
+
+  // If the hut has gone quiet, a row says since when, whatever the journal holds and was fetched.
+  claim every since: Moment {
+    if is_quiet_since(found, since, now)
+        and is_long_wait(since, now, interval)
+        and stretch.has(now) {
+      result.has(:nothing_after(since)) or any until: Moment { result.has(:silence(since, until)) }
+    }
+  }
 
   // Readings that were replaced between two fetches don't go missing in silence.
   claim every first: Moment {

@@ -74,6 +74,13 @@ pub spec fn are_neighbors(found: Recovery, after: Moment, before: Moment) -> Boo
   }
 }
 
+// There's a reading of this time, and no later one up to now.
+pub spec fn is_quiet_since(found: Recovery, time: Moment, now: Moment) -> Bool {
+  has_time(found, time) and every entry in found.entries {
+    if entry is :kept(reading) { reading.time <= time or now < reading.time }
+  }
+}
+
 // It's more than one and a half intervals.
 pub spec fn is_long_wait(from: Moment, to: Moment, interval: Duration) -> Bool {
   2 * (to.micros() - from.micros()) > 3 * interval.micros()
