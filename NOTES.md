@@ -64,6 +64,8 @@
   both numbered N or less has no row. That's so even if a newer reading has the same time as either.
   Gaps are still judged by all of the readings, so leaving one out makes no gap. The rows for the time
   before the first reading and after the last stay, whatever those readings' numbers.
+- A wait that's still going on isn't old news. While now is before its end, and more than one and a half
+  intervals past its start, a fetch has its row whenever a plain export of that stretch would.
 - If the ring has replaced #N and nothing above it, a fetch has no row for a wait just after #N, whose
   time is no longer known.
 - `--after` takes a whole number from 0 up. Anything else is refused with exit 2, and so is the number

@@ -68,9 +68,11 @@ The next fetch is `--after 5`. Rows are in time order, so **the highest number m
 For the same reason, keep your old N if the link dropped partway, or if `--from` or `--to` may have
 left out a lower number that you still want.
 
-- A `lost` row names only numbers above N, and a wait between two readings that you've had gets no row.
-  A number that's lost because `the disk can't read it` may come back, so ask again later from below it.
+- A `lost` row names only numbers above N, and a wait between two readings that you've had gets no row,
+  unless it's still going on. A number that's lost because `the disk can't read it` may come back, so
+  ask again later from below it.
 - Having nothing new isn't an error. If the hut has gone quiet, each fetch says `no readings after TIME`.
+  If a reading is dated in the future, it says `no readings between` that time and the future one.
 - If the ring has replaced numbers above N since your last fetch, a row says `no readings before TIME
   (the ring has replaced older records)`. A `--from` at or after that time leaves it out.
 - If N is the number at which writing resumes, or higher, you may have the wrong journal. It's refused
@@ -226,7 +228,9 @@ Below, a *lap* is as many numbers as the ring has slots.
   out of time order, its real stretch may have none.
 - **A fetch has every recovered reading above N in the stretch, once, and no other.** It has the gaps
   above too, except for lost numbers up to N, and waits between two readings numbered N or less.
-  Those never get a row.
+  Those never get a row, but for a wait that's still going on, and has already been long.
+- **If the hut has gone quiet, a row says since when,** provided that the stretch includes now. That's so
+  whatever has been fetched, and even if some readings are dated in the future.
 - **A fetch says if the ring has replaced a number above N,** provided that N isn't 0, there's no
   `--from`, and the journal has a reading.
 - **N is too high just if it's the number at which writing resumes, or above.** Then no row is printed.

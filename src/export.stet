@@ -91,7 +91,7 @@ pub fn rows(
         and is_long_wait(after, before, interval)
         and after < time < before
         and stretch.has(time)
-        and not is_old_wait(found, fetched, after, before) {
+        and not is_old_wait(found, fetched, after, before, now, interval) {
       result.has(:silence(after, before))
     }
   }
@@ -131,7 +131,7 @@ pub fn rows(
   claim every row in result { is_true(row, found, interval) }
 
   // Nor is it old news.
-  claim every row in result { not is_old_gap(row, found, fetched) }
+  claim every row in result { not is_old_gap(row, found, fetched, now, interval) }
 
   kept = kept_readings(found)
 
@@ -141,8 +141,21 @@ pub fn rows(
     .map(each => (each.reading.time.micros(), Row.reading(each)))
   timeline.append(losses(found, kept, stretch, fetched))
   times = kept.map(each => each.reading.time).sorted()
-  timeline.append(silences(found, times, interval, stretch, fetched))
+  timeline.append(silences(found, times, interval, stretch, now, fetched))
   timeline.append(ends(found, times, interval, stretch, now, fetched))
+
+  // If the hut is quiet, the wait either has no end, or ends with the first reading after now.
+  prove every since: Moment {
+    if is_quiet_since(found, since, now)
+        and is_long_wait(since, now, interval)
+        and stretch.has(now) {
+      match times.find_where(time => now < time) {
+        some(index) => any (_, row) in timeline { row == :silence(since, times[index]) }
+        none => is_latest(found, since)
+      }
+    }
+  }
+
   in_time_order(timeline)
 }
 
@@ -197,9 +210,16 @@ spec fn is_true(row: Row, found: Recovery, interval: Duration) -> Bool {
   }
 }
 
-spec fn is_old_gap(row: Row, found: Recovery, fetched: Int) -> Bool {
+spec fn is_old_gap(
+  row: Row,
+  found: Recovery,
+  fetched: Int,
+  now: Moment,
+  interval: Duration,
+) -> Bool {
   (row is :lost(run) and run.first <= fetched)
-    or (row is :silence(after, before) and is_old_wait(found, fetched, after, before))
+    or (row is :silence(after, before)
+      and is_old_wait(found, fetched, after, before, now, interval))
 }
 
 // These are the times of all the recovered readings, in order.
@@ -318,12 +338,15 @@ fn silences(
   times: [Moment],
   interval: Duration,
   stretch: Stretch,
+  now: Moment,
   fetched: Int,
 ) -> List<(Int, Row)> {
   proved require are_times(found, times), interval > 0s
 
   claim every (_, row) in result {
-    row is :silence(_, _) and is_true(row, found, interval) and not is_old_gap(row, found, fetched)
+    row is :silence(_, _)
+      and is_true(row, found, interval)
+      and not is_old_gap(row, found, fetched, now, interval)
   }
 
   claim every after: Moment, before: Moment, time: Moment {
@@ -331,7 +354,7 @@ fn silences(
         and is_long_wait(after, before, interval)
         and after < time < before
         and stretch.has(time)
-        and not is_old_wait(found, fetched, after, before) {
+        and not is_old_wait(found, fetched, after, before, now, interval) {
       any (_, row) in result { row == :silence(after, before) }
     }
   }
@@ -345,7 +368,7 @@ fn silences(
         if is_long_wait(times[done - 1], times[done], interval)
             and times[done - 1] < time < times[done]
             and stretch.has(time)
-            and not is_old_wait(found, fetched, times[done - 1], times[done]) {
+            and not is_old_wait(found, fetched, times[done - 1], times[done], now, interval) {
           any (_, row) in gaps { row == :silence(times[done - 1], times[done]) }
         }
       }
@@ -353,10 +376,13 @@ fn silences(
 
     after = times[index - 1]
     before = times[index]
+
+    // A wait that ends with a reading dated in the future may still be going on.
+    is_going_on = now < before and is_overdue(now - after, interval)
     if is_overdue(before - after, interval)
         and stretch.ends_after(after)
         and (stretch.from else after) < before
-        and not (old_times.has(after) and old_times.has(before)) {
+        and (is_going_on or not (old_times.has(after) and old_times.has(before))) {
       gaps.push((after.micros(), :silence(after, before)))
     }
   }

@@ -198,6 +198,7 @@ test "a fetch is the plain export, less the old news" (
   for row in rows(found, 10m, stretch, at(100)) {
     match row {
       :reading(shown) if shown.number <= fetched => {}
+      :silence(after, before) if after + 15m < at(100) < before => expected.push(row)
       :silence(after, before) if old_times.has(after) and old_times.has(before) => {}
       :lost(run) if run.last <= fetched => {}
       :lost(run) if run.first <= fetched =>

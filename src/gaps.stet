@@ -41,9 +41,19 @@ pub spec fn was_fetched(found: Recovery, fetched: Int, time: Moment) -> Bool {
   }
 }
 
-// The operator has already had the readings on both sides of this wait.
-pub spec fn is_old_wait(found: Recovery, fetched: Int, after: Moment, before: Moment) -> Bool {
-  was_fetched(found, fetched, after) and was_fetched(found, fetched, before)
+// The operator has already had the readings on both sides of this wait, and it isn't keeping a
+// reading overdue now.
+pub spec fn is_old_wait(
+  found: Recovery,
+  fetched: Int,
+  after: Moment,
+  before: Moment,
+  now: Moment,
+  interval: Duration,
+) -> Bool {
+  was_fetched(found, fetched, after)
+    and was_fetched(found, fetched, before)
+    and not (is_long_wait(after, now, interval) and now < before)
 }
 
 // Since an earlier fetch, the ring has replaced a number that the operator never had.
