@@ -4,6 +4,7 @@ import tasks
 import time
 import unix { FakeStderr }
 import ./readings { Reading, Value }
+import ./samples
 
 // The runtime makes the folder before main starts.
 fn disk_with_folder() -> FakeDisk {
@@ -743,4 +744,40 @@ test "export and rebuild warn of other slots that can't be read too" {
   expect outcome.code == 0 and not outcome.out.contains("other slots")
   expect outcome.errors.first_items(2)
     == ["hut: other slots that are damaged: 1", "hut: other slots that can't be read: 1"]
+}
+
+test "a fetch says if the ring has replaced #N or a higher number, and if the hut has gone quiet" {
+  _ = hut("init --slots 3")
+  _ = hut(
+    "record",
+    """
+      2027-01-06T05:00:00Z -12.5 81 742.3 14.2
+      2027-01-06T08:20:00Z -9.5 74 743.1 6
+      2027-01-06T08:30:00Z -9.25 73 743.2 -
+      2027-01-06T08:40:00Z -9 70 744 2
+
+      """,
+  )
+  replaced =
+    "GAP,,,,,,,no readings before 2027-01-06T08:20:00Z (the ring has replaced older records)\n"
+  oldest = "reading,2,2027-01-06T08:20:00Z,-9.50,74.00,743.10,6.00,\n"
+  rest = """
+    reading,3,2027-01-06T08:30:00Z,-9.25,73.00,743.20,,
+    reading,4,2027-01-06T08:40:00Z,-9.00,70.00,744.00,2.00,
+
+    """
+  command = "export --to 2027-01-06T08:45:00Z"
+  for after in [0, 1] {
+    expect hut("{command} --after {after}")
+      == Outcome { out: "{export.heading}{replaced}{oldest}{rest}" }
+  }
+
+  expect hut("{command} --after 2") == Outcome { out: "{export.heading}{rest}" }
+  expect hut(command) == Outcome { out: "{export.heading}{oldest}{rest}" }
+
+  _ = hut("record", "2072-01-06T08:45:00Z -8.9 70 744 2\n2027-01-06T08:50:00Z -8.75 69 744.1 3\n")
+  Clock.now.answer_next(samples.midnight + 12h)
+  expect hut("export --after 6") == Outcome {
+    out: "{export.heading}GAP,,,,,,,no readings between 2027-01-06T08:50:00Z and 2072-01-06T08:45:00Z\n",
+  }
 }
