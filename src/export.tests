@@ -228,3 +228,24 @@ test "fetches that follow one another bring each reading once, and every long wa
     if row is :reading(_) | :silence(_, _) { expect received.count(each => each == row) == 1 }
   }
 }
+
+test "a fetch has all that it would if the ring had replaced nothing, or else says what's missing" (
+  steps: List<Few>,
+  replaced: Few,
+  fetched: Few,
+) {
+  if replaced >= steps.size or fetched > steps.size { return }
+  entries = steps.sorted().map(step => kept(10 * step))
+  whole = Stretch { from: none, to: none }
+  in_full = rows(Recovery { first: 1, entries }, 10m, whole, at(200), fetched)
+  ring = Recovery { first: replaced + 1, entries: entries[replaced..] }
+  shown = rows(ring, 10m, whole, at(200), fetched)
+  for row in in_full {
+    if shown.has(row) { continue }
+    expect shown.first() is some(:nothing_before(first, true)) and match row {
+      :reading(missing) => missing.reading.time <= first
+      :silence(_, before) => before <= first
+      else => false
+    }
+  }
+}
