@@ -1,10 +1,6 @@
 # Notes
 
 ## Open questions
-- **Should `export --after N` say so if the ring has replaced numbers above N?** The ticket doesn't
-  say. We say yes, by rule 4, since those readings leave a hole between two fetches. It prints today's
-  row, `no readings before TIME (the ring has replaced older records)`, even with no `--from`. A first
-  fetch has nothing before it, so `--after 0` prints just what a plain export does.
 - **Should rule 14 hold if every slot is damaged after the ring has come around?** No block then says
   which lap it had reached, so a restart's numbers go back: after #8 in 3 slots, it loses #1 to #3 and
   saves #4. We say no, since a fetch would skip the numbers that are used again. A running recorder
@@ -66,8 +62,9 @@
   before the first reading and after the last stay, whatever those readings' numbers.
 - A wait that's still going on isn't old news. While now is before its end, and more than one and a half
   intervals past its start, a fetch has its row whenever a plain export of that stretch would.
-- If the ring has replaced #N and nothing above it, a fetch has no row for a wait just after #N, whose
-  time is no longer known.
+- If the ring has replaced #N or a higher number, a fetch says `no readings before TIME (the ring has
+  replaced older records)`, even for `--after 0`, unless `--from` is at or after that time. With no whole
+  readings, its row says that instead. A plain export has it only if `--from` or `--to` reaches back there.
 - `--after` takes a whole number from 0 up. Anything else is refused with exit 2, and so is the number
   at which writing resumes or a higher one. That refusal prints nothing on standard output, says where
   writing resumes, and comes after those for `--every`. Having nothing new isn't an error.

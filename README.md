@@ -73,8 +73,8 @@ left out a lower number that you still want.
   ask again later from below it.
 - Having nothing new isn't an error. If the hut has gone quiet, each fetch says `no readings after TIME`.
   If a reading is dated in the future, it says `no readings between` that time and the future one.
-- If the ring has replaced numbers above N since your last fetch, a row says `no readings before TIME
-  (the ring has replaced older records)`. A `--from` at or after that time leaves it out.
+- If the ring has replaced #N or a higher number, a row says `no readings before TIME (the ring has
+  replaced older records)`, even for `--after 0`. A `--from` at or after that time leaves it out.
 - If N is the number at which writing resumes, or higher, you may have the wrong journal. It's refused
   with exit 2, and the message gives that number. A rebuild keeps the numbers, but after starting
   afresh, fetch from 0.
@@ -231,8 +231,8 @@ Below, a *lap* is as many numbers as the ring has slots.
   Those never get a row, but for a wait that's still going on, and has already been long.
 - **If the hut has gone quiet, a row says since when,** provided that the stretch includes now. That's so
   whatever has been fetched, and even if some readings are dated in the future.
-- **A fetch says if the ring has replaced a number above N,** provided that N isn't 0, there's no
-  `--from`, and the journal has a reading.
+- **A fetch says if the ring has replaced #N or a higher number,** provided that there's no `--from`,
+  and the journal has a reading.
 - **N is too high just if it's the number at which writing resumes, or above.** Then no row is printed.
 
 ### Files

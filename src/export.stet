@@ -36,28 +36,31 @@ fn Stretch.ends_after(self, time: Moment) -> Bool {
 }
 
 // The rows are in time order. `interval` is how often a reading is expected. `fetched` is the
-// highest number that the operator has already had, or 0 if there's none.
+// highest number that the operator has already had, or 0 for a first fetch. A plain export has
+// none.
 pub fn rows(
   found: Recovery,
   interval: Duration,
   stretch: Stretch,
   now: Moment,
-  fetched: Int = 0,
+  fetched: Int? = none,
 ) -> List<Row> {
   require interval > 0s
+
+  spec old_up_to = fetched else 0
 
   // Each reading that's shown was recovered, with that number, is in the stretch and is new.
   claim every row in result {
     if row is :reading(shown) {
       found.entries.get(shown.number - found.first) == some(:kept(shown.reading))
         and stretch.has(shown.reading.time)
-        and shown.number > fetched
+        and shown.number > old_up_to
     }
   }
 
   // And no such reading is left out.
   claim every index, entry in found.entries {
-    if entry is :kept(reading) and stretch.has(reading.time) and found.first + index > fetched {
+    if entry is :kept(reading) and stretch.has(reading.time) and found.first + index > old_up_to {
       any row in result {
         row is :reading(shown) and shown.number == found.first + index and shown.reading == reading
       }
@@ -77,7 +80,7 @@ pub fn rows(
   claim every index, entry in found.entries {
     every time: Moment {
       if entry is :lost(loss)
-          and found.first + index > fetched
+          and found.first + index > old_up_to
           and stretch.has(time)
           and may_be_from(found, index, time) {
         any row in result { row is :lost(run) and run.names(found.first + index, loss) }
@@ -91,7 +94,7 @@ pub fn rows(
         and is_long_wait(after, before, interval)
         and after < time < before
         and stretch.has(time)
-        and not is_old_wait(found, fetched, after, before, now, interval) {
+        and not is_old_wait(found, old_up_to, after, before, now, interval) {
       result.has(:silence(after, before))
     }
   }
@@ -120,10 +123,12 @@ pub fn rows(
     }
   }
 
-  // Readings that were replaced between two fetches don't go missing in silence.
+  // A fetch says if the ring has replaced what it would have started from. Otherwise, only a
+  // stretch that reaches back that far does.
   claim every first: Moment {
-    if is_earliest(found, first) and is_overtaken(found, fetched) and stretch.from is none {
+    if is_earliest(found, first) and not stretch.opens_before(first) {
       result.has(:nothing_before(first, true))
+        == (is_overtaken(found, fetched) and stretch.from is none)
     }
   }
 
@@ -131,17 +136,18 @@ pub fn rows(
   claim every row in result { is_true(row, found, interval) }
 
   // Nor is it old news.
-  claim every row in result { not is_old_gap(row, found, fetched, now, interval) }
+  claim every row in result { not is_old_gap(row, found, old_up_to, now, interval) }
 
+  highest = fetched else 0
   kept = kept_readings(found)
 
   // Each row has the time that it sorts by. A gap has that of the reading that it follows.
   var timeline = kept
-    .filter(each => each.number > fetched and stretch.has(each.reading.time))
+    .filter(each => each.number > highest and stretch.has(each.reading.time))
     .map(each => (each.reading.time.micros(), Row.reading(each)))
-  timeline.append(losses(found, kept, stretch, fetched))
+  timeline.append(losses(found, kept, stretch, highest))
   times = kept.map(each => each.reading.time).sorted()
-  timeline.append(silences(found, times, interval, stretch, now, fetched))
+  timeline.append(silences(found, times, interval, stretch, now, highest))
   timeline.append(ends(found, times, interval, stretch, now, fetched))
 
   // If the hut is quiet, the wait either has no end, or ends with the first reading after now.
@@ -403,13 +409,19 @@ fn ends(
   interval: Duration,
   stretch: Stretch,
   now: Moment,
-  fetched: Int,
+  fetched: Int?,
 ) -> List<(Int, Row)> {
   proved require are_times(found, times), interval > 0s
 
   claim every (_, row) in result {
     row is :nothing_before(_, _) | :nothing_after(_) | :nothing_at_all
       and is_true(row, found, interval)
+  }
+
+  claim every (_, row) in result {
+    if row is :nothing_before(first, _) {
+      stretch.opens_before(first) or (is_overtaken(found, fetched) and stretch.from is none)
+    }
   }
 
   claim every first: Moment {
@@ -439,7 +451,7 @@ fn ends(
   starts_earlier = if stretch.from is some(from) {
     from < first
   } else {
-    0 < fetched < found.first - 1
+    found.first > 1 and fetched is some(highest) and highest < found.first
   }
 
   if starts_earlier or not stretch.ends_after(first) {

@@ -13,7 +13,7 @@ fn outline(
   to: Int? = none,
   first: Int = 1,
   now: Int = 0,
-  fetched: Int = 0,
+  fetched: Int? = none,
 ) -> List<Text> {
   stretch = Stretch { from: from.map(minute => at(minute)), to: to.map(minute => at(minute)) }
   rows(Recovery { first, entries }, 10m, stretch, at(now), fetched).map(row => {
@@ -108,13 +108,15 @@ test "a reading dated in the future doesn't hide from a fetch that the hut has g
   expect outline(entries, to: 20, now: 36, fetched: 3).is_empty()
 }
 
-test "a fetch says so if the ring has replaced numbers since the last one" {
+test "a fetch says so if the ring has replaced the number that it names, or a higher one" {
   entries = [kept(60), kept(70)]
   replaced = "no readings before 01:00:00Z (the ring has replaced older records)"
-  expect outline(entries, first: 9, fetched: each(1, 7)) == [replaced, "9", "10"]
+  expect outline(entries, first: 9, fetched: each(0, 1, 7, 8)) == [replaced, "9", "10"]
   expect outline(entries, from: 0, first: 9, fetched: 7) == [replaced, "9", "10"]
-  expect outline(entries, from: 60, first: 9, fetched: 7) == ["9", "10"]
-  expect outline(entries, first: 9, fetched: each(0, 8)) == ["9", "10"]
+  expect outline(entries, from: 60, first: 9, fetched: each(0, 7, 8)) == ["9", "10"]
+  expect outline(entries, first: 9, fetched: 9) == ["10"]
+  expect outline(entries, first: 9) == ["9", "10"]
+  expect outline(entries, fetched: 0) == ["1", "2"]
 }
 
 type Minute = Int where 0 <= it <= 90
@@ -207,7 +209,18 @@ test "a fetch is the plain export, less the old news" (
     }
   }
 
-  expect rows(found, 10m, stretch, at(100), fetched) == expected
+  var shown = rows(found, 10m, stretch, at(100), fetched)
+
+  // If the ring has replaced the number that was fetched, that has a row as well.
+  earliest = records.filter(((_, is_lost)) => not is_lost).min()
+  if 1 <= fetched <= replaced and from is none and earliest is some((step, _)) {
+    added = Row.nothing_before(at(10 * step), true)
+    if not expected.has(added) {
+      _ = shown.remove(shown.find(added) else panic("it has no row"))
+    }
+  }
+
+  expect shown == expected
 }
 
 test "fetches that follow one another bring each reading once, and every long wait" (

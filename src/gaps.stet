@@ -56,9 +56,10 @@ pub spec fn is_old_wait(
     and not (is_long_wait(after, now, interval) and now < before)
 }
 
-// Since an earlier fetch, the ring has replaced a number that the operator never had.
-pub spec fn is_overtaken(found: Recovery, fetched: Int) -> Bool {
-  fetched >= 1 and fetched + 1 < found.first
+// It's a fetch, and the ring has replaced the number that it names, or a higher one.
+pub spec fn is_overtaken(found: Recovery, fetched: Int?) -> Bool {
+  last_replaced = found.first - 1
+  last_replaced >= 1 and fetched is some(named) and last_replaced >= named
 }
 
 pub spec fn has_no_readings(found: Recovery) -> Bool {

@@ -36,7 +36,7 @@ data Init {
 data Export {
   from: Moment?,        // start at this time, such as 2027-01-06T00:00:00Z
   to: Moment?,          // stop just before this time
-  after: Fetched = 0,   // the highest number that you've had so far, to print only what's new
+  after: Fetched?,      // the highest number that you've had so far, to print only what's new
   interval: Interval?,  // how often a reading was expected, only if the header is damaged
 }
   where from is none or to is none or (from is some(start) and to is some(end) and start < end),
@@ -205,7 +205,7 @@ fn check(folder: Folder) -> u8 {
   if contents.interval is none { failed } else { 0 }
 }
 
-fn print_stretch(folder: Folder, stretch: Stretch, after: Fetched, given: Interval?) -> u8 {
+fn print_stretch(folder: Folder, stretch: Stretch, after: Fetched?, given: Interval?) -> u8 {
   claim posix.Posix.pwrite never called
 
   // It prints the heading and then every row, for this stretch of what's in the journal. The
@@ -224,9 +224,10 @@ fn print_stretch(folder: Folder, stretch: Stretch, after: Fetched, given: Interv
 
   // With no `--after`, every number is new. One that the journal hasn't reached is refused, before
   // anything is printed, and no other is.
-  claim before export.rows(found, _, _, _, _) { found.first >= 1 and after < found.next() }
+  claim before export.rows(found, _, _, _, _) { found.first >= 1 and (after else 0) < found.next() }
   claim if fails WrongJournal(_) {
-    io.printed() == "".bytes and any load(_) returned contents { after >= contents.recovery.next() }
+    io.printed() == "".bytes
+      and any load(_) returned contents { (after else 0) >= contents.recovery.next() }
   }
 
   claim if succeeds {
@@ -240,7 +241,7 @@ fn print_stretch(folder: Folder, stretch: Stretch, after: Fetched, given: Interv
   warn_of(contents.recovery.other_slot_lines())
   interval = interval_of(contents, given)
   resumes_at = contents.recovery.next()
-  if after >= resumes_at { fail WrongJournal { resumes_at } }
+  if after is some(number) and number >= resumes_at { fail WrongJournal { resumes_at } }
   print_rows(export.rows(contents.recovery, interval, stretch, Clock.now(), after))
   if contents.interval is none { failed } else { 0 }
 }

@@ -12,7 +12,7 @@ expect_exit 0 "$PROGRAM" hut export --to 2027-01-08T07:01:00Z
 readings 501 10500 | awk '{ print "reading," NR + 500 "," $1 ",-5.00,80.00,742.00," $5 ".00," }' > expected
 tail -n +2 out | cmp - expected
 
-# A fetch has just the rows that are new, and a gap if the ring has replaced any of those.
+# A fetch has just the rows that are new, and a gap if the ring has replaced #N or a higher number.
 expect_exit 0 "$PROGRAM" hut export --after 5500 --to 2027-01-08T07:01:00Z
 tail -n 5000 expected > new
 tail -n +2 out | cmp - new
