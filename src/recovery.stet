@@ -265,7 +265,9 @@ pub fn Recovery.report(self) -> List<Text> {
     lines.push("the ring has replaced {numbers_text(1, @first - 1)}")
   }
 
-  for run in @lost_runs() { lines.push(run.text()) }
+  runs = @lost_runs()
+  spec runs_at = lines.size
+  for run in runs { lines.push(run.text()) }
   for index, entry in reverse @entries {
     :kept(reading) = entry else continue
     lines.push("the last whole reading is #{@first + index}, of {readings.time_text(reading.time)}")
@@ -274,5 +276,6 @@ pub fn Recovery.report(self) -> List<Text> {
 
   lines.append(@other_slot_lines())
   lines.push("writing resumes at #{@next()}")
+  prove every index, run in runs { lines.get(runs_at + index) == some(run.text()) }
   lines
 }
