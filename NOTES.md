@@ -87,8 +87,8 @@
 - An export has no row for such slots, but warns with those lines on standard error, even if it goes on
   to refuse `--after` or `--every`. A rebuild warns with the old file's, only if it succeeds. The
   warnings change no exit code, and other damaged slots don't call for `--accept-loss`.
-- Each save first reads its slot. If that holds a reading that couldn't be read at startup and isn't
-  a lap old, the save moves on past it.
+- Each save first reads its slot, and the one before. If its own holds a reading that couldn't be read at
+  startup and isn't a lap old, the save moves on past it.
 - `record` passes over any slot that it can't read, and its number, even if that's a gap in every lap.
   It stops with exit 3 if it would pass more since the last whole reading than it allows at startup,
   or the whole ring. Those that it passed at startup count too.

@@ -1,4 +1,7 @@
 # Reviews
+These describe the program as it was. Bugs 1, 3 and 4 have since been fixed, and so have "A fetch can
+hide an outage" and the export's missing warning. Bug 5's slot is now reported. README.md gives what's
+left of it, and bug 2, under Limits.
 
 ## 2027-01-06, of 2450167
 All of this was run on the built program. Times are on 2027-01-06 unless a year is given, and slots
