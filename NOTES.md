@@ -1,31 +1,24 @@
 # Notes
 
-## Open questions
-- **Should rule 14 hold if every slot is damaged after the ring has come around?** No block then says
-  which lap it had reached, so a restart's numbers go back: after #8 in 3 slots, it loses #1 to #3 and
-  saves #4. We say no, since a fetch would skip the numbers that are used again. A running recorder
-  loses the next lap, #9 to #11, and saves #12.
-
 ## Rules that must always hold
-1. A reading that I was told is saved survives a power cut, until the ring comes around to it.
+1. A reading that I was told is saved survives a power cut, and is never written over before the ring
+   comes around to it, whichever reads fail.
 2. If a write or a sync fails, I'm never told that the reading was saved.
 3. A torn or stale record never turns up as good weather.
-4. Every gap is shown plainly.
-5. An export has every reading that the journal holds for that stretch, just as I gave it, but for
-   those that `--after` leaves out.
-6. Only `rebuild` gives the journal another size, and neither a drill nor a second `init` touches it.
-7. A reading that I was told is saved is never written over before the ring comes around, whichever
-   reads fail.
-8. With only the header damaged, I can export every reading and gap, and rule 3 still holds.
-9. Each value in an export is the one I gave, and the `saved` line tells me of any that was left out.
-10. Wherever a rebuild is cut short, the journal is the old one or the whole new one, with no repair
-    by hand.
-11. Without `--accept-loss`, a rebuild loses no reading, changes no number and hides no gap.
-12. `export --after N` prints each reading above N that the journal holds for the stretch, once, and no
-    other reading.
-13. The report accounts for every damaged slot, in a `lost` line or an `other slots` line.
-14. A torn or misplaced block costs the same numbers, whether `record` keeps running or starts for each
-    reading, unless it refuses to start. See the open question.
+4. Every gap is shown plainly, and the report accounts for every slot that's damaged or unreadable, in
+   a `lost` line or an `other slots` line.
+5. An export has each reading that the journal holds for that stretch, once, and no other. With
+   `--after N`, that's each one above N.
+6. Each value in an export is the one I gave, and the `saved` line tells me of any that was left out.
+7. With only the header damaged, I can export every reading and gap, and rule 3 still holds.
+8. Only `rebuild` gives the journal another size, and neither a drill nor a second `init` touches it.
+9. Wherever a rebuild is cut short, the journal is the old one or the whole new one, with no repair
+   by hand.
+10. Without `--accept-loss`, a rebuild loses no reading, changes no number and hides no gap.
+11. A torn or misplaced block costs the same numbers, whether `record` keeps running or starts for each
+    reading, unless it refuses to start or every slot is damaged. If every slot is, a restart's numbers
+    may go back, and a running recorder's don't. After #8 in 3 slots, a restart loses #1 to #3 and
+    saves #4, while a running recorder loses #9 to #11 and saves #12.
 
 ## Other rules
 - A damaged slot just after the newest whole record may have held the oldest reading or a newer one.
