@@ -781,3 +781,90 @@ test "a fetch says if the ring has replaced #N or a higher number, and if the hu
     out: "{export.heading}GAP,,,,,,,no readings between 2027-01-06T08:50:00Z and 2072-01-06T08:45:00Z\n",
   }
 }
+
+test "a block from the file that a rebuild replaced doesn't pass as one of the new file's" {
+  _ = hut("init --slots 4")
+  _ = hut("record", first_line + second_line)
+  _ = hut("rebuild")
+  kept = Folder.open(grants.writable("hut")).open_file("weather.journal.1", :read)
+  write_in_journal(4096, kept.pread(4096, 4096))
+  expect hut("check") == Outcome {
+    out: """
+      recovered 1 whole reading out of #1 to #2
+      lost #1: overwritten by a block that belongs elsewhere
+      the last whole reading is #2, of 2027-01-06T05:40:00Z
+      writing resumes at #3
+
+      """,
+  }
+}
+
+test "record asks for init if there's no journal" {
+  expect hut("record", first_line)
+    == Outcome { code: 2, errors: ["hut: hut: there's no journal here yet, so run init first"] }
+}
+
+// These have an offset, tabs, CR LF, a blank line, no measurements, nanoseconds and a repeat.
+fn record_odd_lines() -> Outcome {
+  expect hut("init --slots 4 --every 1h").out
+    == "created weather.journal: 4 slots, 20480 bytes, a reading every 3600s\n"
+  hut(
+    "record",
+    [
+      "2027-01-06T04:00:00Z -13 80 742 3\n",
+      "2027-01-06T06:00:00+01:00\t-12.5  81 742.3 14.2\r\n",
+      "\n",
+      "2027-01-06T06:30:00Z - - - -\n",
+      "2027-01-06T08:00:00.123456789Z -0.5 100 1100 0\n",
+      "2027-01-06T06:30:00Z - - - -\n",
+    ].join(""),
+  )
+}
+
+test "odd lines are saved, with their times in UTC to the microsecond, and a repeat is kept twice" {
+  recorded = record_odd_lines()
+  expect recorded.code == 0 and recorded.out == """
+    saved #1 2027-01-06T04:00:00Z
+    saved #2 2027-01-06T05:00:00Z
+    saved #3 2027-01-06T06:30:00Z
+    saved #4 2027-01-06T08:00:00.123456Z
+    saved #5 2027-01-06T06:30:00Z
+
+    """
+  expect hut("init --slots 8").code == 2
+  expect hut("check") == Outcome {
+    out: """
+      recovered 4 whole readings out of #2 to #5
+      the ring has replaced #1
+      the last whole reading is #5, of 2027-01-06T06:30:00Z
+      writing resumes at #6
+
+      """,
+  }
+}
+
+test "an export keeps ties in the order of their numbers, and shows the gaps at both ends" {
+  _ = record_odd_lines()
+  expect hut("export --from 2027-01-06T04:00:00Z --to 2027-01-06T10:00:00Z") == Outcome {
+    out: """
+      kind,number,time,temperature_c,humidity_percent,pressure_hpa,wind_m_s,note
+      GAP,,,,,,,no readings before 2027-01-06T05:00:00Z (the ring has replaced older records)
+      reading,2,2027-01-06T05:00:00Z,-12.50,81.00,742.30,14.20,
+      reading,3,2027-01-06T06:30:00Z,,,,,
+      reading,5,2027-01-06T06:30:00Z,,,,,
+      GAP,,,,,,,no readings between 2027-01-06T06:30:00Z and 2027-01-06T08:00:00.123456Z
+      reading,4,2027-01-06T08:00:00.123456Z,-0.50,100.00,1100.00,0.00,
+      GAP,,,,,,,no readings after 2027-01-06T08:00:00.123456Z
+
+      """,
+  }
+
+  expect hut("export --from 2027-01-06T08:30:00Z --to 2027-01-06T08:45:00Z")
+    == Outcome { out: "{export.heading}GAP,,,,,,,no readings after 2027-01-06T08:00:00.123456Z\n" }
+}
+
+const drill_output: [u8] = embed "golden/drill.txt"
+
+test "the drill shows each fault, and what a restart makes of it" {
+  expect hut("drill") == Outcome { out: drill_output.utf8_lossy() }
+}
