@@ -25,7 +25,7 @@ pub data Contents {
   recovery: Recovery,
   to_mark: List<Marker>,
   unreadable: List<Size> = [],     // The slots that can't be read just now.
-  stray_count: Size = 0,           // How many slots hold a block that belongs elsewhere.
+  misplaced_count: Size = 0,       // How many slots hold a misplaced block.
   has_carried_loss: Bool = false,  // Whether a rebuild carried over any of the recovery's losses.
 }
 
@@ -111,10 +111,10 @@ pub fn load(needs_header: Bool = true) -> Contents {
     }
   }
 
-  // A marker only ever replaces a torn or misplaced block.
+  // A marker only ever replaces a damaged block.
   claim every disk: List<u8> {
     if succeeds and storage.holds(disk) {
-      every marker in result.to_mark { is_spoiled(marker.number, result.ring, disk) }
+      every marker in result.to_mark { is_damaged(marker.number, result.ring, disk) }
     }
   }
 
@@ -147,17 +147,17 @@ pub fn load(needs_header: Bool = true) -> Contents {
     recovery: found,
     to_mark: recovery.markers_for(ring, slots),
     unreadable,
-    stray_count: slots.count(slot => slot == :damaged(:stray)),
+    misplaced_count: slots.count(slot => slot == :damaged(:misplaced)),
     has_carried_loss: slots.any(slot => slot is :carried(number, _) and number >= found.first),
   }
 }
 
 fn unreadable_among(slots: [Slot]) -> List<Size> {
-  claim every index, slot in slots { result.has(index) == (slot == :damaged(:unreadable)) }
+  claim every index, slot in slots { result.has(index) == (slot == :unreadable) }
 
   var unreadable = List<Size>()
   for index, slot in slots {
-    if slot == :damaged(:unreadable) { unreadable.push(index) }
+    if slot == :unreadable { unreadable.push(index) }
   }
 
   unreadable
@@ -173,7 +173,7 @@ proof fn saved_record_is_on_its_page(ring: Ring, record: Record, disk: List<u8>)
 
 // The slot is what its own page of the disk decodes to, unless a read of that page alone failed.
 spec fn is_from_disk(found: Slot, ring: Ring, slot: Size, disk: [u8]) -> Bool {
-  (found == :damaged(:unreadable) and storage.is_unreadable(4096 * (slot + 1), 4096))
+  (found == :unreadable and storage.is_unreadable(4096 * (slot + 1), 4096))
     or in_slot(ring, slot, disk) == found
 }
 
@@ -214,7 +214,7 @@ pub fn first_free(ring: Ring, start: Int, passed: Size) -> Place? {
     if succeeds and storage.holds(disk) and result is some(free) and free.number > start {
       storage.is_unreadable(page_of(ring, free.number - 1), 4096)
         or has_number(free.number - 1, ring, disk)
-        or is_spoiled(free.number - 1, ring, disk)
+        or is_damaged(free.number - 1, ring, disk)
     }
   }
 
@@ -228,17 +228,17 @@ pub fn first_free(ring: Ring, start: Int, passed: Size) -> Place? {
   // A reading never gets a damaged slot's number, unless a whole lap of them has been passed over.
   claim every disk: List<u8> {
     if succeeds and storage.holds(disk) and result is some(free) {
-      not is_spoiled(free.number, ring, disk)
+      not is_damaged(free.number, ring, disk)
         or free.to_mark.size >= ring.capacity
         or free.number > max_number
     }
   }
 
-  // A marker only ever replaces a torn or misplaced block.
+  // A marker only ever replaces a damaged block.
   claim every disk: List<u8> {
     if succeeds and storage.holds(disk) and result is some(free) {
       every marker in free.to_mark {
-        is_spoiled(marker.number, ring, disk) and marker.number < free.number
+        is_damaged(marker.number, ring, disk) and marker.number < free.number
       }
     }
   }
@@ -256,7 +256,7 @@ pub fn first_free(ring: Ring, start: Int, passed: Size) -> Place? {
         number = marked + 1
         to_mark.clear()
       }
-      :damaged(:unreadable) => {
+      :unreadable => {
         number += 1
         unreadable += 1
         if unreadable > max_passed(ring) { return none }
@@ -282,7 +282,7 @@ fn markers_before(ring: Ring, next: Int) -> List<Marker> {
   claim every disk: List<u8> {
     if succeeds and storage.holds(disk) {
       every marker in result {
-        is_spoiled(marker.number, ring, disk) and marker.number < next
+        is_damaged(marker.number, ring, disk) and marker.number < next
       }
     }
   }
@@ -292,15 +292,15 @@ fn markers_before(ring: Ring, next: Int) -> List<Marker> {
     // If it goes all the way around, it costs the newer numbers, which may have been reported lost.
     if next - number > ring.capacity { return [] }
     slot = read_alone(ring, (number - 1) % ring.capacity)
-    if slot is not :damaged(_) { break }
+    if slot is not :damaged(_) | :unreadable { break }
     if recovery.marker_for(number, slot) is some(marker) { markers.push(marker) }
   }
 
   markers.reversed()
 }
 
-spec fn is_spoiled(number: Int, ring: Ring, disk: [u8]) -> Bool {
-  on_page(ring, number, disk) is some(:damaged(:torn | :stray))
+spec fn is_damaged(number: Int, ring: Ring, disk: [u8]) -> Bool {
+  on_page(ring, number, disk) is some(:damaged(_))
 }
 
 spec fn has_number(number: Int, ring: Ring, disk: [u8]) -> Bool {
@@ -330,9 +330,9 @@ fn identify(needs_header: Bool) -> (Ring, Seconds?) {
 
   size = Storage.size()
   header = read_header(size) catch problem {
-    is_damaged =
+    is_lost =
       problem is BadJournal(:no_header) | SystemError(SystemError { cause: :bad_sector, .. })
-    if is_damaged and not needs_header and elect_ring(size) is some(ring) { return (ring, none) }
+    if is_lost and not needs_header and elect_ring(size) is some(ring) { return (ring, none) }
     fail problem
   }
 
@@ -429,7 +429,7 @@ fn read_alone(ring: Ring, slot: Size) -> Slot {
     if succeeds and storage.holds(disk) { is_from_disk(result, ring, slot, disk) }
   }
 
-  if read_run(ring, slot, 1) is some(run) { run[0] } else { :damaged(:unreadable) }
+  if read_run(ring, slot, 1) is some(run) { run[0] } else { :unreadable }
 }
 
 // Returns none if there's a bad sector among these slots.

@@ -47,7 +47,7 @@ test "a bad sector costs only its own record" {
 }
 
 // Nothing tells whether the slot held #1 or a newer #4, so #4 is never given to another reading.
-test "damage just after the newest record counts as the loss of a newer one" {
+test "an unreadable slot just after the newest record counts as the loss of a newer one" {
   with_records(3, 3)
   Storage.bad_pages = [1]
   expect load().recovery == Recovery {
@@ -56,7 +56,7 @@ test "damage just after the newest record counts as the loss of a newer one" {
   }
 }
 
-test "any other failure stops the load, and isn't taken for damage" {
+test "any other failure stops the load, and isn't taken for a bad sector" {
   with_records(3, 2)
   Storage.calls_left = each(0..6)
   expect load() fails SystemError { cause: :other, .. }
@@ -114,7 +114,7 @@ test "a whole header is believed, even if the size is wrong and the slots agree"
   expect load(needs_header: false) fails BadJournal.wrong_size(20480, 16384)
 }
 
-test "only a bad sector is taken for damage, when there's no header" {
+test "only a bad sector is got past, when there's no header" {
   with_records(3, 2)
   put(0, "x")
   if each(false, true) {

@@ -12,6 +12,9 @@
 // The interval is in seconds, the time is in microseconds since 1970, and the measurements are in
 // hundredths. Every block has field 8, so that it's still known if the header is damaged. Unless
 // it's 0, the header's tag is HUTHEAD2, so that a program from before that field refuses to record.
+//
+// A misplaced block's marker is tagged HUTTORN1 too, and only its loss code differs. Markers were
+// first written for torn blocks alone, and an older program would take a new tag for fresh damage.
 must not panic
 
 import crc
@@ -54,7 +57,7 @@ pub table Loss | code: Int | explanation: Str {
   torn         | 1         | "torn by a cut write or damaged since"
   stale        | 2         | "stale (the slot still holds an older lap's record)"
   unwritten    | 3         | "never reached the disk"
-  stray        | 4         | "overwritten by a block that belongs elsewhere"
+  misplaced    | 4         | "overwritten by a block that belongs elsewhere"
   unreadable   | 5         | "the disk can't read it"
 }
 
@@ -64,18 +67,17 @@ pub type Slot =
   // A recorder found this number's slot damaged, and left this in its place.
   | marker(Number, Loss)
   | carried(Number, Loss)  // This number had been lost, in this way, before a rebuild.
-  | damaged(Damage)
+  | damaged(Damage)        // It can be read, but what it holds is no good.
+  | unreadable             // The disk reported an error, so it may hold anything.
 
 pub type Damage =
-  | torn        // Its checksum is wrong.
-  | stray       // Its checksum is right, but it doesn't belong in this slot of this journal.
-  | unreadable  // The disk reported an error.
+  | torn       // Its checksum is wrong.
+  | misplaced  // Its checksum is right, but it doesn't belong in this slot of this journal.
 
 pub fn Damage.loss(self) -> Loss {
   match self {
     :torn => :torn
-    :stray => :stray
-    :unreadable => :unreadable
+    :misplaced => :misplaced
   }
 }
 
@@ -155,7 +157,7 @@ pub fn Ring.decode_slot(self, slot: Size, block: [u8]) -> Slot {
   }
 
   fields = unseal(block) else return :damaged(:torn)
-  if fields[1] != @id or fields[8] != @replaced { return :damaged(:stray) }
+  if fields[1] != @id or fields[8] != @replaced { return :damaged(:misplaced) }
   if fields[0] == unused_tag { return :unused }
   if Number.of(fields[2]) is some(number) and @slot_of(number) == slot {
     // Markers used to have no loss code, and were only for torn slots.
@@ -172,7 +174,7 @@ pub fn Ring.decode_slot(self, slot: Size, block: [u8]) -> Slot {
     return :whole(record)
   }
 
-  :damaged(:stray)
+  :damaged(:misplaced)
 }
 
 pub proof fn record_reads_back(ring: Ring, record: Record) {

@@ -35,7 +35,7 @@ test "the layout doesn't change" {
     == "485554524541443107000000000000000200000000000000808ab30360640600"
       + "1efbffffffffffff0000000000000080fb210100000000000000000000000000"
   expect block[64..4092].all(byte => byte == 0) and codec.hex(block[4092..]) == "d23bebc8"
-  marker = ring.encode_marker(2, :stray)
+  marker = ring.encode_marker(2, :misplaced)
   expect marker.starts_with("HUTTORN1") and marker.le64(16) == 2 and marker.le64(24) == 4
   expect header.encode().starts_with("HUTHEAD1") and header.encode().le32(4092) == 0xb6b4a307
   expect ring.encode_unused().starts_with("HUTFREE1")
@@ -64,27 +64,27 @@ test "a wiped or short block is torn" {
   expect ring.decode_slot(0, ring.encode_record(sample(1))[..4095]) == :damaged(:torn)
 }
 
-test "a block from another journal or another slot is stray" {
+test "a block from another journal or another slot is misplaced" {
   other = each(Ring { ..ring, id: 8 }, Ring { ..ring, replaced: 3 })
-  expect ring.decode_slot(0, other.encode_record(sample(1))) == :damaged(:stray)
-  expect ring.decode_slot(0, other.encode_unused()) == :damaged(:stray)
-  expect ring.decode_slot(0, ring.encode_record(sample(2))) == :damaged(:stray)
-  expect ring.decode_slot(0, ring.encode_marker(2, :torn)) == :damaged(:stray)
-  expect ring.decode_slot(0, ring.encode_carried(2, :torn)) == :damaged(:stray)
-  expect ring.decode_slot(0, header.encode()) == :damaged(:stray)
+  expect ring.decode_slot(0, other.encode_record(sample(1))) == :damaged(:misplaced)
+  expect ring.decode_slot(0, other.encode_unused()) == :damaged(:misplaced)
+  expect ring.decode_slot(0, ring.encode_record(sample(2))) == :damaged(:misplaced)
+  expect ring.decode_slot(0, ring.encode_marker(2, :torn)) == :damaged(:misplaced)
+  expect ring.decode_slot(0, ring.encode_carried(2, :torn)) == :damaged(:misplaced)
+  expect ring.decode_slot(0, header.encode()) == :damaged(:misplaced)
 }
 
 test "a right checksum doesn't excuse an impossible field" {
   var fields = [record_tag, 7, 1, 0, 0, 0, 70_000, 0, 0]
   expect ring.decode_slot(0, seal(fields)) is :whole(_)
   fields[each(2..9)] = Int.max_value()
-  expect ring.decode_slot(0, seal(fields)) == :damaged(:stray)
+  expect ring.decode_slot(0, seal(fields)) == :damaged(:misplaced)
 }
 
-test "a record whose time can't be shown is stray" {
+test "a record whose time can't be shown is misplaced" {
   micros = each(time.min_millis * 1000 - 1, (time.max_millis + 1) * 1000)
   expect ring.decode_slot(0, seal([record_tag, 7, 1, micros, 0, 0, 70_000, 0, 0]))
-    == :damaged(:stray)
+    == :damaged(:misplaced)
 }
 
 test "only a sound header is accepted" {
@@ -112,12 +112,12 @@ test "a marker from before they had loss codes is a torn slot's" {
   expect ring.decode_slot(1, seal([marker_tag, 7, 2, 0, 0, 0, 0, 0, 0])) == :marker(2, :torn)
 }
 
-test "a carried loss keeps its code, and an unknown code is stray" {
-  for index, loss in [Loss.torn, :stale, :unwritten, :stray, :unreadable] {
+test "a carried loss keeps its code, and an unknown code is misplaced" {
+  for index, loss in [Loss.torn, :stale, :unwritten, :misplaced, :unreadable] {
     block = ring.encode_carried(2, loss)
     expect block.starts_with("HUTLOST1") and block.le64(16) == 2 and block.le_i64(24) == index + 1
   }
 
   expect ring.decode_slot(0, seal([carried_tag, 7, 1, each(0, 6), 0, 0, 0, 0, 0]))
-    == :damaged(:stray)
+    == :damaged(:misplaced)
 }

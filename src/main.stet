@@ -111,7 +111,7 @@ fn rebuild_journal(folder: Folder, options: Rebuild) {
     }
   }
 
-  // The new file has no trace of damage that no lost number accounts for, so it warns of that.
+  // The new file has no trace of the slots that no lost number accounts for, so it warns of them.
   claim if succeeds {
     any rebuild.open(_, _) returned opened {
       warn_of(opened.contents.recovery.other_slot_lines()) returned _
@@ -234,7 +234,7 @@ fn print_stretch(folder: Folder, stretch: Stretch, after: Fetched?, given: Inter
     any export.rows(_, _, _, _, _) returned rows { io.printed() == csv_of(rows) }
   }
 
-  // Damage that no row can show gets a warning.
+  // The damaged and unreadable slots that no row can show get a warning.
   claim before export.rows(found, _, _, _, _) { warn_of(found.other_slot_lines()) returned _ }
 
   contents = load(folder)

@@ -167,7 +167,7 @@ BadSectors is Posix {
 
 type Slots = Int where 2 <= it <= 7
 type Few = Int where 0 <= it <= 9
-type Harm = torn | stale | unwritten | stray | unreadable
+type Harm = torn | stale | unwritten | misplaced | unreadable
 type Harms = List<(Few, Harm)> where it.size <= 3
 
 // Slots and perhaps the header are harmed, the journal is rebuilt, and more readings are saved.
@@ -186,7 +186,7 @@ fn harm(ring: Ring, round: Round) -> List<Int> {
       :torn => write_in_journal(at + 100, "x")
       :stale => write_in_journal(at, ring.encode_marker(first_lap, :torn))
       :unwritten => write_in_journal(at, ring.encode_unused())
-      :stray => write_in_journal(at, Ring { ..ring, id: -1 }.encode_unused())
+      :misplaced => write_in_journal(at, Ring { ..ring, id: -1 }.encode_unused())
       :unreadable => _ = bad_pages.push_unique(slot + 1)
     }
   }

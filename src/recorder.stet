@@ -1,4 +1,5 @@
-// Saves readings, one at a time, each in the next slot of the ring.
+// Saves readings, one at a time. Each goes in the next slot of the ring, unless that has to be
+// passed over.
 import ./journal
 import ./layout { Header, Number, Record, Ring, page_of }
 import ./posix { SystemError }
@@ -15,7 +16,7 @@ pub unique type Recorder {
 
 pub table CannotRecord | message: Str {
   in_use               | "another recorder is running, or a rebuild"
-  mostly_stray         | "most slots hold blocks that belong elsewhere, so the header may be another journal's"
+  mostly_misplaced     | "most slots hold blocks that belong elsewhere, so the header may be another journal's"
   blind                | "too many slots after the last whole reading can't be read to resume safely"
   displaced            | "the journal was removed, replaced or damaged while in use"
   failed_before        | "an earlier write or sync failed"
@@ -27,7 +28,7 @@ pub CannotRecord is Shown {
 }
 
 pub fn Recorder.start() -> (Recorder, Recovery) {
-  // It writes only to the pages of slots that it found torn or misplaced.
+  // It writes only to the pages of slots that it found damaged.
   claim before Storage.write(at, bytes) {
     any journal.load() returned found {
       any marker in found.to_mark { is_in_page(at, bytes.size, found.ring, marker.number) }
@@ -37,7 +38,7 @@ pub fn Recorder.start() -> (Recorder, Recovery) {
   // It never writes to a journal without its header, or with one that most of its slots contradict.
   claim before Storage.write(_, _) {
     any journal.load() returned found {
-      found.interval is not none and 2 * found.stray_count <= found.ring.capacity
+      found.interval is not none and 2 * found.misplaced_count <= found.ring.capacity
     }
   }
 
@@ -47,7 +48,7 @@ pub fn Recorder.start() -> (Recorder, Recovery) {
       result.0.header.ring == found.ring
         and result.0.header.interval == found.interval
         and result.1 == found.recovery
-        and 2 * found.stray_count <= found.ring.capacity
+        and 2 * found.misplaced_count <= found.ring.capacity
     }
   }
 
@@ -69,7 +70,7 @@ pub fn Recorder.start() -> (Recorder, Recovery) {
 
   // If it's the header that's the stranger, these are good readings, and markers would destroy
   // them.
-  if contents.stray_count > header.ring.capacity / 2 { fail CannotRecord.mostly_stray }
+  if contents.misplaced_count > header.ring.capacity / 2 { fail CannotRecord.mostly_misplaced }
   passed = passed_at_start(contents)
   mark(header.ring, contents.to_mark)
   (Recorder { header, next: contents.recovery.next(), passed }, contents.recovery)

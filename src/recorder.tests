@@ -60,7 +60,7 @@ test "another journal's header is named before slots that can't be read" {
   _ = new_journal(3)
   storage.write_all(0, Header { ring: Ring { id: 2, capacity: 3 }, interval: 600 }.encode())
   Storage.bad_pages = [1]
-  expect Recorder.start() fails CannotRecord.mostly_stray
+  expect Recorder.start() fails CannotRecord.mostly_misplaced
 }
 
 test "a recorder passes over up to a hundredth of a large ring that it can't read" {
@@ -414,7 +414,7 @@ test "two laps heal any damage, unless most blocks belong elsewhere and nothing 
 
   if 2 * harms.count(harm => harm is some(:from_next_slot | :from_other_journal)) > capacity {
     before = copy Storage.cache
-    expect Recorder.start() fails CannotRecord.mostly_stray
+    expect Recorder.start() fails CannotRecord.mostly_misplaced
     expect Storage.cache == before
     return
   }
@@ -493,7 +493,7 @@ fn history_of(capacity: Slots, turns: Turns, restarts: Bool) -> List<Recovery> {
     is_lap_unknown = reported.to_mark.size == capacity and newest > capacity
     if restarts {
       if is_lap_unknown { break }
-      recorder = Recorder.start().0 catch CannotRecord(:mostly_stray) { break }
+      recorder = Recorder.start().0 catch CannotRecord(:mostly_misplaced) { break }
     }
 
     number = recorder.save(reading_at(minute)).number

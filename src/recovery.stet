@@ -8,8 +8,8 @@ pub type Entry = kept(Reading) | lost(Loss)
 pub data Recovery {
   first: Int,
   entries: List<Entry>,
-  other_damaged: Size = 0,     // Torn or misplaced blocks, in slots that no entry has reached yet.
-  other_unreadable: Size = 0,  // Slots that can't be read, and that no entry has reached yet.
+  other_damaged: Size = 0,     // Damaged slots that no entry has reached yet.
+  other_unreadable: Size = 0,  // Unreadable slots that no entry has reached yet.
 }
 
 // The number that the next reading gets.
@@ -25,8 +25,9 @@ pub fn recover(ring: Ring, slots: [Slot]) -> Recovery {
     if slot is :whole(record) { record.number < result.next() }
   }
 
-  // Damage at the end of the journal is counted as lost, and isn't quietly written over.
-  claim slots[(result.next() - 1) % ring.capacity] is not :damaged(_)
+  // A damaged or unreadable slot at the end of the journal is counted as lost, and isn't quietly
+  // written over.
+  claim slots[(result.next() - 1) % ring.capacity] is not :damaged(_) | :unreadable
     or (result.entries.size == ring.capacity
       and every entry in result.entries { entry is :lost(_) })
 
@@ -38,7 +39,7 @@ pub fn recover(ring: Ring, slots: [Slot]) -> Recovery {
     }
   }
 
-  // Passing over damage never costs a reading. A whole record is only left behind if the ring holds
+  // Passing over slots never costs a reading. A whole record is only left behind if the ring holds
   // something that's at least a lap newer.
   claim every index, slot in slots {
     if slot is :whole(record)
@@ -48,22 +49,24 @@ pub fn recover(ring: Ring, slots: [Slot]) -> Recovery {
     }
   }
 
-  // Every damaged slot is a lost number's, or else it's counted.
+  // Every damaged or unreadable slot is a lost number's, or else it's counted.
   claim every index, slot in slots {
-    if slot is :damaged(damage)
-        and result.entries.get((index + 1 - result.first).floor_mod(ring.capacity)) is some(entry) {
-      entry == :lost(damage.loss())
+    if result.entries.get((index + 1 - result.first).floor_mod(ring.capacity)) is some(entry) {
+      match slot {
+        :damaged(damage) => entry == :lost(damage.loss())
+        :unreadable => entry == :lost(:unreadable)
+        else => true
+      }
     }
   }
 
   claim result.other_damaged
-    == range_list(result.next(), result.first + ring.capacity).count(number => {
-      slots[(number - 1) % ring.capacity] is :damaged(:torn | :stray)
-    })
+    == range_list(result.next(), result.first + ring.capacity)
+      .count(number => { slots[(number - 1) % ring.capacity] is :damaged(_) })
 
   claim result.other_unreadable
     == range_list(result.next(), result.first + ring.capacity)
-      .count(number => { slots[(number - 1) % ring.capacity] == :damaged(:unreadable) })
+      .count(number => { slots[(number - 1) % ring.capacity] == :unreadable })
 
   next = resume_at(ring, slots)
   first = max(ring.replaced + 1, next - ring.capacity)
@@ -75,8 +78,8 @@ pub fn recover(ring: Ring, slots: [Slot]) -> Recovery {
   var other_damaged = 0, other_unreadable = 0
   for number in next..first + ring.capacity {
     slot = slots[(number - 1) % ring.capacity]
-    if slot is :damaged(:torn | :stray) { other_damaged += 1 }
-    if slot == :damaged(:unreadable) { other_unreadable += 1 }
+    if slot is :damaged(_) { other_damaged += 1 }
+    if slot == :unreadable { other_unreadable += 1 }
   }
 
   Recovery { first, entries, other_damaged, other_unreadable }
@@ -86,40 +89,40 @@ pub spec fn number_in(slot: Slot) -> Int {
   match slot {
     :whole(record) => record.number
     :marker(number, _) | :carried(number, _) => number
-    :unused | :damaged(_) => 0
+    :unused | :damaged(_) | :unreadable => 0
   }
 }
 
-// Writing resumes after the newest record or marker, and after any damaged slots that follow it.
-// One of those may have held a reading that was called saved. Passing over it keeps the gap in
-// view, and never gives its number to another reading.
+// Writing resumes after the newest record or marker, and after any damaged or unreadable slots that
+// follow it. One of those may have held a reading that was called saved. Passing over it keeps the
+// gap in view, and never gives its number to another reading.
 fn resume_at(ring: Ring, slots: [Slot]) -> Int {
   require slots.size == ring.capacity
 
   claim newest_number(ring, slots) < result <= newest_number(ring, slots) + ring.capacity + 1
   claim every passed in newest_number(ring, slots) + 1..result {
-    slots[(passed - 1) % ring.capacity] is :damaged(_)
+    slots[(passed - 1) % ring.capacity] is :damaged(_) | :unreadable
   }
 
-  claim slots[(result - 1) % ring.capacity] is not :damaged(_)
+  claim slots[(result - 1) % ring.capacity] is not :damaged(_) | :unreadable
     or result == newest_number(ring, slots) + ring.capacity + 1
 
   newest = newest_number(ring, slots)
   var next = newest + 1
-  while next <= newest + ring.capacity and slots[(next - 1) % ring.capacity] is :damaged(_) {
+  while next <= newest + ring.capacity
+      and slots[(next - 1) % ring.capacity] is :damaged(_) | :unreadable {
     next += 1
   }
 
   next
 }
 
-// What takes the place of a torn or misplaced block that writing passes over, since that would look
+// What takes the place of a damaged block that writing passes over, since that would look
 // like new damage a lap later. An unreadable slot gets none, in case the disk can read it again.
 pub data Marker { number: Number, loss: Loss }
 
 pub fn marker_for(number: Int, slot: Slot) -> Marker? {
   :damaged(damage) = slot else return none
-  if damage == :unreadable { return none }
   Marker { number: try Number.of(number), loss: damage.loss() }
 }
 
@@ -127,9 +130,7 @@ pub fn marker_for(number: Int, slot: Slot) -> Marker? {
 pub fn markers_for(ring: Ring, slots: [Slot]) -> List<Marker> {
   require slots.size == ring.capacity
 
-  claim every marker in result {
-    slots[(marker.number - 1) % ring.capacity] is :damaged(:torn | :stray)
-  }
+  claim every marker in result { slots[(marker.number - 1) % ring.capacity] is :damaged(_) }
 
   var markers = List<Marker>()
   for passed in newest_number(ring, slots) + 1..resume_at(ring, slots) {
@@ -162,6 +163,7 @@ fn entry_for(number: Int, slot: Slot) -> Entry {
     :whole(_) | :marker(_, _) | :carried(_, _) => :lost(:stale)
     :unused => :lost(:unwritten)
     :damaged(damage) => :lost(damage.loss())
+    :unreadable => :lost(:unreadable)
   }
 }
 
@@ -224,8 +226,8 @@ fn numbers_text(first: Int, last: Int) -> Text {
   if first == last { "#{first}" } else { "#{first} to #{last}" }
 }
 
-// The report's lines for damage that no lost number accounts for. Such a slot may have held a saved
-// reading, if the one before it was passed over.
+// The report's lines for damaged and unreadable slots that no lost number accounts for. One may
+// have held a saved reading, if the one before it was passed over.
 pub fn Recovery.other_slot_lines(self) -> List<Text> {
   claim if @other_damaged > 0 { result.has("other slots that are damaged: {@other_damaged}") }
   claim if @other_unreadable > 0 {

@@ -29,8 +29,8 @@ test "writing resumes past a torn write, which stays in view" {
     == [LostRun { first: 6, last: 6, loss: :torn }]
 }
 
-test "damage is passed over across the end of the file" {
-  recovery = recovered([:damaged(:unreadable), whole(2), torn])
+test "slots are passed over across the end of the file" {
+  recovery = recovered([:unreadable, whole(2), torn])
   expect recovery
     == Recovery { first: 2, entries: [:kept(reading_at(20)), :lost(:torn), :lost(:unreadable)] }
 }
@@ -41,26 +41,26 @@ test "a record from an older lap is a gap, and not a reading" {
 }
 
 test "losses are grouped by their cause" {
-  expect recovered([torn, torn, :unused, :damaged(:stray), whole(5), :unused]).lost_runs() == [
+  expect recovered([torn, torn, :unused, :damaged(:misplaced), whole(5), :unused]).lost_runs() == [
     LostRun { first: 1, last: 2, loss: :torn },
     LostRun { first: 3, last: 3, loss: :unwritten },
-    LostRun { first: 4, last: 4, loss: :stray },
+    LostRun { first: 4, last: 4, loss: :misplaced },
   ]
 }
 
 test "a marker keeps a gap in view, and isn't a new loss when the ring comes around" {
-  loss = each(Loss.torn, Loss.stray)
+  loss = each(Loss.torn, Loss.misplaced)
   expect recovered([:marker(1, loss), :unused]) == Recovery { first: 1, entries: [:lost(loss)] }
   expect recovered([:marker(1, loss), whole(2)])
     == Recovery { first: 1, entries: [:lost(loss), :kept(reading_at(20))] }
 }
 
 test "only the torn and misplaced blocks after the newest record get markers" {
-  slots: List<Slot> = [torn, whole(2), torn, :damaged(:unreadable), torn, :damaged(:stray), :unused]
+  slots: List<Slot> = [torn, whole(2), torn, :unreadable, torn, :damaged(:misplaced), :unused]
   expect markers_for(Ring { id: 1, capacity: 7 }, slots) == [
     Marker { number: 3, loss: :torn },
     Marker { number: 5, loss: :torn },
-    Marker { number: 6, loss: :stray },
+    Marker { number: 6, loss: :misplaced },
   ]
 }
 
@@ -68,13 +68,11 @@ test "a ring with nothing whole loses one lap" {
   expect recovered([torn, torn]) == Recovery { first: 1, entries: [:lost(:torn), :lost(:torn)] }
 }
 
-const unreadable: Slot = :damaged(:unreadable)
-
 test "slots that can't be read are counted, if no lost line covers them" {
-  expect recovered([:unused, unreadable, :unused]).report()
+  expect recovered([:unused, :unreadable, :unused]).report()
     == ["recovered 0 whole readings", "other slots that can't be read: 1", "writing resumes at #1"]
 
-  expect recovered([whole(1), unreadable, :unused, unreadable, torn, unreadable]).report() == [
+  expect recovered([whole(1), :unreadable, :unused, :unreadable, torn, :unreadable]).report() == [
     "recovered 1 whole reading out of #1 to #2",
     "lost #2: the disk can't read it",
     "the last whole reading is #1, of 2027-01-06T00:10:00Z",
@@ -83,7 +81,7 @@ test "slots that can't be read are counted, if no lost line covers them" {
     "writing resumes at #3",
   ]
 
-  expect recovered([whole(4), whole(2), unreadable]).report() == [
+  expect recovered([whole(4), whole(2), :unreadable]).report() == [
     "recovered 2 whole readings out of #2 to #4",
     "the ring has replaced #1",
     "lost #3: the disk can't read it",
@@ -109,12 +107,12 @@ test "numbers that were replaced before the file was made aren't called lost" {
 }
 
 test "the numbers don't start again if all that a later file held is damaged" {
-  expect recovered_after(5, [:unused, torn, unreadable, :unused])
+  expect recovered_after(5, [:unused, torn, :unreadable, :unused])
     == Recovery { first: 6, entries: [:lost(:torn), :lost(:unreadable)] }
 }
 
 test "in a later file, the other slots that can't be read may come before the readings" {
-  expect recovered_after(5, [unreadable, unreadable, whole(7), :unused]) == Recovery {
+  expect recovered_after(5, [:unreadable, :unreadable, whole(7), :unused]) == Recovery {
     first: 6,
     entries: [:lost(:unreadable), :kept(reading_at(70))],
     other_unreadable: 1,
@@ -132,11 +130,11 @@ test "a carried loss keeps its number and its cause for a lap" {
 
 type Few = Int where 0 <= it <= 2
 
-// A slot is unused, has a record of this lap of the file, or is damaged.
-type Page = unused | record(Few) | damaged(layout.Damage)
+// A slot is unused, has a record of this lap of the file, is damaged or can't be read.
+type Page = unused | record(Few) | damaged(layout.Damage) | unreadable
 type Pages = List<Page> where 2 <= it.size <= 8
 
-test "the report accounts for each damaged slot once, in a lost line or an other slots line" (
+test "the report accounts for each damaged or unreadable slot once, as a loss or an other slot" (
   pages: Pages,
   replaced: Few,
 ) {
@@ -144,6 +142,7 @@ test "the report accounts for each damaged slot once, in a lost line or an other
     :unused => Slot.unused
     :record(lap) => whole(replaced + 1 + (slot - replaced).floor_mod(pages.size) + lap * pages.size)
     :damaged(damage) => :damaged(damage)
+    :unreadable => :unreadable
   })
 
   found = recovered_after(replaced, slots)
@@ -155,8 +154,8 @@ test "the report accounts for each damaged slot once, in a lost line or an other
   }
 
   counts = [
-    ("are damaged", others.count(slot => slot is :damaged(:torn | :stray))),
-    ("can't be read", others.count(slot => slot == unreadable)),
+    ("are damaged", others.count(slot => slot is :damaged(_))),
+    ("can't be read", others.count(slot => slot == :unreadable)),
   ]
 
   expected = counts
