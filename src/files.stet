@@ -1,5 +1,5 @@
 // Creates and opens journals by name, in the folder that the operator gave.
-import ./journal
+import ./formatting
 import ./layout { Capacity, Header, Ring, Seconds }
 import ./posix { Access, Folder, Posix, SystemError }
 import ./storage { OpenFile, Storage, is_all_synced }
@@ -15,7 +15,7 @@ pub table Refusal | message: Str {
 pub fn create(folder: Folder, name: Str, capacity: Capacity, interval: Seconds) -> Header {
   // The name is only given to a complete journal, whose writes have all been synced.
   claim before Posix.rename(_, _, _) {
-    journal.format returned _
+    formatting.format returned _
       and Posix.pwrite never failed
       and Posix.fdatasync never failed
       and is_all_synced()
@@ -44,7 +44,7 @@ pub fn create(folder: Folder, name: Str, capacity: Capacity, interval: Seconds) 
   remove(folder, draft)
   header = Header { ring: Ring { id: Random.below(Int.max_value()), capacity }, interval }
   file = OpenFile { folder, name: draft, file: folder.open_file(draft, :create) }
-  with Storage = file { journal.format(header) } catch e {
+  with Storage = file { formatting.format(header) } catch e {
     remove(folder, draft)  // The disk may be full, so give its space back.
     fail e
   }

@@ -1,12 +1,10 @@
-// Lays out a new journal in Storage, and reads one back.
-import ./layout {
-  Capacity, Header, Number, Record, Ring, Seconds, Slot, block_size, max_number, page_of,
-}
+// Loads the journal that's in Storage.
+import ./election { elect_ring, has_majority }
+import ./layout { Header, Record, Ring, Seconds, Slot, block_size, max_number, page_of }
 import ./posix { SystemError }
-import ./recovery { Entry, Marker, Recovery }
+import ./reader { in_slot, on_page, read_alone, read_slots }
+import ./recovery { Marker, Recovery }
 import ./storage { Storage, contents_lock_is }
-
-const blocks_per_call = 64
 
 pub type BadJournal = no_header | wrong_size(actual: Size, expected: Size)
 
@@ -27,33 +25,6 @@ pub data Contents {
   unreadable: List<Size> = [],     // The slots that can't be read just now.
   misplaced_count: Size = 0,       // How many slots hold a misplaced block.
   has_carried_loss: Bool = false,  // Whether a rebuild carried over any of the recovery's losses.
-}
-
-// Writes every block, so that the file has all of its space from the start. The entries are for the
-// numbers that follow those that the ring has replaced.
-pub fn format(header: Header, entries: [Entry] = []) {
-  require entries.size <= header.ring.capacity, header.ring.replaced + entries.size <= max_number
-
-  storage.write_all(0, header.encode())
-  ring = header.ring
-  unused = ring.encode_unused()
-  var blocks = List<u8>()
-  for first in 0..ring.capacity by blocks_per_call {
-    blocks.clear()
-    for slot in first..min(first + blocks_per_call, ring.capacity) {
-      index = (slot - ring.replaced).floor_mod(ring.capacity)
-      number = ring.replaced + 1 + index
-      match entries.get(index) {
-        some(:kept(reading)) => blocks.extend(ring.encode_record(Record { number, reading }))
-        some(:lost(loss)) => blocks.extend(ring.encode_carried(number, loss))
-        none => blocks.extend(unused)
-      }
-    }
-
-    storage.write_all(ring.offset_of(first), blocks)
-  }
-
-  Storage.sync()
 }
 
 pub fn load(needs_header: Bool = true) -> Contents {
@@ -169,21 +140,6 @@ proof fn saved_record_is_on_its_page(ring: Ring, record: Record, disk: List<u8>)
   claim on_page(ring, record.number, disk) == some(:whole(record))
 
   layout.record_reads_back(ring, record)
-}
-
-// The slot is what its own page of the disk decodes to, unless a read of that page alone failed.
-spec fn is_from_disk(found: Slot, ring: Ring, slot: Size, disk: [u8]) -> Bool {
-  (found == :unreadable and storage.is_unreadable(4096 * (slot + 1), 4096))
-    or in_slot(ring, slot, disk) == found
-}
-
-spec fn in_slot(ring: Ring, slot: Int, disk: [u8]) -> Slot? {
-  if slot < 0 or slot >= ring.capacity or disk.size < 4096 * (slot + 2) { return none }
-  ring.decode_slot(slot, disk[4096 * (slot + 1)..4096 * (slot + 2)])
-}
-
-spec fn on_page(ring: Ring, number: Int, disk: [u8]) -> Slot? {
-  in_slot(ring, (number - 1) % ring.capacity, disk)
 }
 
 // The disk has a record or a marker that's at least a lap newer.
@@ -339,52 +295,6 @@ fn identify(needs_header: Bool) -> (Ring, Seconds?) {
   (header.ring, header.interval)
 }
 
-// The ring that more than half of the slots belong to, in a file of this size.
-fn elect_ring(size: Size) -> Ring? {
-  claim if succeeds and result is some(ring) { size == 4096 * (ring.capacity + 1) }
-  claim every disk: List<u8> {
-    if succeeds and result is some(ring) and storage.holds(disk) { has_majority(ring, disk) }
-  }
-
-  if size % block_size != 0 { return none }
-  capacity = try Capacity.of(size / block_size - 1)
-  var votes = Map<Ring, Int>()
-  for slot in 0..capacity {
-    invariant every disk: List<u8>, ring: Ring {
-      if storage.holds(disk) { (votes.get(ring) else 0) <= members_among(slot, ring, disk) }
-    }
-
-    block = storage.read_exact(
-      (slot + 1) * block_size,
-      block_size,
-    ) catch SystemError { cause: :bad_sector, .. } {
-      continue
-    }
-
-    ring = layout.claimed_ring(block, capacity) else continue
-    if ring.decode_slot(slot, block) is :damaged(_) { continue }
-    votes.increment(ring)
-    if votes[ring] > capacity / 2 { return ring }
-  }
-
-  none
-}
-
-spec fn has_majority(ring: Ring, disk: [u8]) -> Bool {
-  2 * members_among(ring.capacity, ring, disk) > ring.capacity
-}
-
-// How many of the first `count` slots hold a sound block of this ring, in its right place.
-spec fn members_among(count: Int, ring: Ring, disk: [u8]) -> Int {
-  claim result >= 0
-  claim every fewer in 0..count { members_among(fewer, ring, disk) <= result }
-
-  if count <= 0 { return 0 }
-  is_member =
-    in_slot(ring, count - 1, disk) is some(:unused | :whole(_) | :marker(_, _) | :carried(_, _))
-  members_among(count - 1, ring, disk) + if is_member { 1 } else { 0 }
-}
-
 fn read_header(size: Size) -> Header {
   claim every disk: List<u8> {
     if succeeds and storage.holds(disk) {
@@ -398,60 +308,4 @@ fn read_header(size: Size) -> Header {
   header = Header.decode(storage.read_exact(0, block_size)) else fail BadJournal.no_header
   if size != header.ring.file_size() { fail BadJournal.wrong_size(size, header.ring.file_size()) }
   header
-}
-
-fn read_slots(ring: Ring) -> List<Slot> {
-  claim if succeeds { result.size == ring.capacity }
-  claim every disk: List<u8> {
-    if succeeds and storage.holds(disk) {
-      every slot, found in result { is_from_disk(found, ring, slot, disk) }
-    }
-  }
-
-  var slots = List<Slot>()
-  for first in 0..ring.capacity by blocks_per_call {
-    invariant slots.size == min(first, ring.capacity)
-
-    count = min(blocks_per_call, ring.capacity - first)
-
-    // A power cut can leave a sector unreadable, and that mustn't hide the records around it.
-    slots.append(
-      read_run(ring, first, count)
-        else List.filled_by(count, index => read_alone(ring, first + index))
-    )
-  }
-
-  slots
-}
-
-fn read_alone(ring: Ring, slot: Size) -> Slot {
-  claim every disk: List<u8> {
-    if succeeds and storage.holds(disk) { is_from_disk(result, ring, slot, disk) }
-  }
-
-  if read_run(ring, slot, 1) is some(run) { run[0] } else { :unreadable }
-}
-
-// Returns none if there's a bad sector among these slots.
-fn read_run(ring: Ring, first: Size, count: Size) -> List<Slot>? {
-  require first + count <= ring.capacity
-
-  claim if succeeds and result is none { storage.is_unreadable(4096 * (first + 1), 4096 * count) }
-  claim if succeeds and result is some(run) { run.size == count }
-  claim every disk: List<u8> {
-    if succeeds and result is some(run) and storage.holds(disk) {
-      every index, found in run { in_slot(ring, first + index, disk) == found }
-    }
-  }
-
-  bytes = storage.read_exact(
-    ring.offset_of(first),
-    count * block_size,
-  ) catch SystemError { cause: :bad_sector, .. } {
-    return none
-  }
-
-  List.filled_by(count, index => {
-    ring.decode_slot(first + index, bytes[index * block_size..(index + 1) * block_size])
-  })
 }

@@ -1,5 +1,7 @@
 import ./fake_disk { FakeDisk }
+import ./formatting { format }
 import ./layout { Record }
+import ./recovery { Entry }
 import ./samples { reading_at }
 
 with Storage = FakeDisk {}

@@ -1,5 +1,6 @@
 // Puts a fresh file in a journal's place, with the same history.
 import ./files
+import ./formatting
 import ./journal { BadJournal, Contents }
 import ./layout { Capacity, Header, Ring, Seconds, max_number }
 import ./posix { Folder, Identity, Posix, SystemError }
@@ -207,7 +208,7 @@ fn fill(draft: OpenFile, header: Header, entries: [Entry]) -> Recovery {
   found = with Storage = draft {
     // The file is about to be the journal, and no recorder may use it until its name is synced.
     recorder.become_only_writer()
-    journal.format(header, entries)
+    formatting.format(header, entries)
     journal.load() catch BadJournal(_) { fail CannotRebuild.not_as_written }
   }
 

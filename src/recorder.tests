@@ -1,10 +1,11 @@
 import ./fake_disk { FakeDisk, Fate }
+import ./formatting
 import ./samples { reading_at }
 
 with Storage = FakeDisk {}
 
 fn new_journal(capacity: Int) -> Recorder {
-  journal.format(Header { ring: Ring { id: 1, capacity }, interval: 600 })
+  formatting.format(Header { ring: Ring { id: 1, capacity }, interval: 600 })
   Recorder.start().0
 }
 
@@ -179,7 +180,7 @@ test "a torn write isn't reported again as a new loss, a lap later" {
 
 fn with_carried_losses(capacity: Int, count: Int) {
   ring = Ring { id: 1, capacity }
-  journal.format(Header { ring, interval: 600 })
+  formatting.format(Header { ring, interval: 600 })
   for number in 1..=count {
     storage.write_all(4096 * number, ring.encode_carried(number, :unreadable))
   }

@@ -2,6 +2,9 @@
 // a failing disk in its place.
 import ./posix { File, Folder, LockAction, Posix, SystemError }
 
+// How many of a journal's blocks to read or write at once, when going through all of them.
+pub const blocks_per_call = 64
+
 pub port Storage {
   // Whether the name that it was opened by still leads to it.
   has_name() -> Bool fails SystemError
