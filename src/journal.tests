@@ -1,6 +1,6 @@
 import ./fake_disk { FakeDisk }
 import ./formatting { format }
-import ./layout { Record }
+import ./layout { max_number }
 import ./recovery { Entry }
 import ./samples { reading_at }
 
@@ -22,8 +22,12 @@ test "a new journal is empty, has its full size and survives a power cut" {
   format(Header { ring, interval: 600 })
   Storage.cut_power(:dropped)
   expect Storage.durable.size == 4096 * (ring.capacity + 1)
-  expect load()
-    == Contents { ring, interval: 600, recovery: Recovery { first: 1, entries: [] }, to_mark: [] }
+  expect load() == Contents {
+    ring,
+    interval: 600,
+    slots: List.filled(ring.capacity, Slot.unused),
+    recovery: Recovery { first: 1, entries: [] },
+  }
 }
 
 // The claims on load are conditional on `storage.holds`, so they'd be empty if no real load met it.
@@ -193,7 +197,7 @@ test "a journal that's made with a history gives just that back, with or without
   Storage.cut_power(:dropped)
   found = load()
   expect found.recovery == Recovery { first: ring.replaced + 1, entries }
-  expect found.to_mark.is_empty() and found.unreadable.is_empty()
+  expect not found.slots.any(slot => slot is :damaged(_) | :unreadable)
   put(0, "x")
   expect load(needs_header: false) == Contents { ..found, interval: none }
 }

@@ -70,6 +70,14 @@ pub type Slot =
   | damaged(Damage)        // It can be read, but what it holds is no good.
   | unreadable             // The disk reported an error, so it may hold anything.
 
+pub spec fn number_in(slot: Slot) -> Int {
+  match slot {
+    :whole(record) => record.number
+    :marker(number, _) | :carried(number, _) => number
+    :unused | :damaged(_) | :unreadable => 0
+  }
+}
+
 pub type Damage =
   | torn       // Its checksum is wrong.
   | misplaced  // Its checksum is right, but it doesn't belong in this slot of this journal.

@@ -93,10 +93,8 @@ fn history_to_carry(contents: Contents, capacity: Capacity, accepts_loss: Bool) 
 
   entries = contents.recovery.entries
   if not accepts_loss {
-    if not contents.unreadable.is_empty() {
-      fail CannotRebuild.unreadable(contents.unreadable.size)
-    }
-
+    unreadable = contents.slots.count(slot => slot == :unreadable)
+    if unreadable > 0 { fail CannotRebuild.unreadable(unreadable) }
     if entries.size > capacity { fail CannotRebuild.too_small(entries.size, capacity) }
   }
 
@@ -105,7 +103,7 @@ fn history_to_carry(contents: Contents, capacity: Capacity, accepts_loss: Bool) 
 }
 
 spec fn loses_nothing(contents: Contents, capacity: Int) -> Bool {
-  contents.unreadable.is_empty() and contents.recovery.entries.size <= capacity
+  not contents.slots.has(:unreadable) and contents.recovery.entries.size <= capacity
 }
 
 // These are as many of the newest entries as fit, and each keeps its number.

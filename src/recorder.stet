@@ -1,16 +1,17 @@
 // Saves readings, one at a time. Each goes in the next slot of the ring, unless that has to be
 // passed over.
 import ./journal
-import ./layout { Header, Number, Record, Ring, page_of }
+import ./layout { Header, Number, Record, Ring, Slot, page_of }
+import ./passing { Marker }
 import ./posix { SystemError }
 import ./readings { Reading }
-import ./recovery { Marker, Recovery }
+import ./recovery { Recovery }
 import ./storage { Storage, contents_lock_is }
 
 pub unique type Recorder {
   header: Header,
   next: Int,
-  passed: Size,  // The slots between the last whole reading and `next` that couldn't be read.
+  unreadable: Size,  // How many slots between the last whole reading and `next` couldn't be read.
   has_failed: Bool = false,
 }
 
@@ -31,14 +32,16 @@ pub fn Recorder.start() -> (Recorder, Recovery) {
   // It writes only to the pages of slots that it found damaged.
   claim before Storage.write(at, bytes) {
     any journal.load() returned found {
-      any marker in found.to_mark { is_in_page(at, bytes.size, found.ring, marker.number) }
+      any index, slot in found.slots {
+        slot is :damaged(_) and is_in_page(at, bytes.size, found.ring, index + 1)
+      }
     }
   }
 
   // It never writes to a journal without its header, or with one that most of its slots contradict.
   claim before Storage.write(_, _) {
     any journal.load() returned found {
-      found.interval is not none and 2 * found.misplaced_count <= found.ring.capacity
+      found.interval is not none and not is_mostly_misplaced(found.slots)
     }
   }
 
@@ -48,11 +51,14 @@ pub fn Recorder.start() -> (Recorder, Recovery) {
       result.0.header.ring == found.ring
         and result.0.header.interval == found.interval
         and result.1 == found.recovery
-        and 2 * found.misplaced_count <= found.ring.capacity
+        and not is_mostly_misplaced(found.slots)
     }
   }
 
   claim if succeeds { Storage.write never failed and Storage.sync never failed }
+  claim if succeeds {
+    after Storage.write(_, _) returned _ { Storage.sync returned _ }
+  }
 
   // It decides where to resume only once it's the sole recorder, and nothing is left in the cache.
   claim before Storage.sync() { is_only_writer() }
@@ -70,10 +76,15 @@ pub fn Recorder.start() -> (Recorder, Recovery) {
 
   // If it's the header that's the stranger, these are good readings, and markers would destroy
   // them.
-  if contents.misplaced_count > header.ring.capacity / 2 { fail CannotRecord.mostly_misplaced }
-  passed = passed_at_start(contents)
-  mark(header.ring, contents.to_mark)
-  (Recorder { header, next: contents.recovery.next(), passed }, contents.recovery)
+  misplaced = contents.slots.count(slot => slot == :damaged(:misplaced))
+  if misplaced > header.ring.capacity / 2 { fail CannotRecord.mostly_misplaced }
+  place = passing.at_start(header.ring, contents.slots) else fail CannotRecord.blind
+  mark(header.ring, place.to_mark)
+  (Recorder { header, next: place.number, unreadable: place.unreadable }, contents.recovery)
+}
+
+spec fn is_mostly_misplaced(slots: [Slot]) -> Bool {
+  2 * slots.count(slot => slot == :damaged(:misplaced)) > slots.size
 }
 
 // Keeps out every other recorder and rebuild, until the file is closed.
@@ -93,30 +104,12 @@ pub spec fn is_only_writer() -> Bool {
     }
 }
 
-// A slot after the last whole reading that can't be read just now may hold a newer one, so writing
-// has to pass over it. Returns how many there are, and fails if that's too many. A loss that a
-// rebuild carried over doesn't count, since its slot says for certain what became of its number.
-fn passed_at_start(contents: journal.Contents) -> Size {
-  entries = contents.recovery.entries
-  lost_from = (entries.find_last_where(entry => entry is :kept(_)) else -1) + 1
-  unreadable = contents.unreadable.count(slot => {
-    lost_from
-      <= (slot + 1 - contents.recovery.first).floor_mod(contents.ring.capacity)
-      < entries.size
-  })
-
-  is_all_lost = entries.size - lost_from == contents.ring.capacity and not contents.has_carried_loss
-  limit = if is_all_lost { 0 } else { journal.max_passed(contents.ring) }
-  if unreadable > limit { fail CannotRecord.blind }
-  unreadable
-}
-
 // Returns only once the reading is on the disk.
 pub fn Recorder.save(edit self, reading: Reading) -> Record {
   // It succeeds only if all of this reading's block was written, and then synced without a failure.
   claim if succeeds {
     result.reading == reading
-      and (any journal.first_free(ring, start, _) returned some(free) {
+      and (any passing.at_save(ring, start, _) returned some(free) {
         ring == old @header.ring and start == old @next and free.number == result.number
       })
       and @next == result.number + 1
@@ -155,7 +148,7 @@ pub fn Recorder.save(edit self, reading: Reading) -> Record {
 
   // Whatever happens, it touches only one page that it found free, and those that it found to mark.
   claim before Storage.write(at, bytes) {
-    any journal.first_free(ring, _, _) returned some(free) {
+    any passing.at_save(ring, _, _) returned some(free) {
       ring == old @header.ring
         and (is_in_page(at, bytes.size, ring, free.number)
           or any marker in free.to_mark { is_in_page(at, bytes.size, ring, marker.number) })
@@ -169,14 +162,14 @@ pub fn Recorder.save(edit self, reading: Reading) -> Record {
   if @has_failed { fail CannotRecord.failed_before }
   @has_failed = true
   if not journal.is_in_place(@header) { fail CannotRecord.displaced }
-  free = journal.first_free(@header.ring, @next, @passed) else fail CannotRecord.blind
+  free = passing.at_save(@header.ring, @next, @unreadable) else fail CannotRecord.blind
   mark(@header.ring, free.to_mark)
   @next = free.number
   record = Record { number: Number.of(@next) else fail CannotRecord.out_of_numbers, reading }
   write_and_sync(@header.ring, record.number, @header.ring.encode_record(record))
   if not journal.is_in_place(@header) { fail CannotRecord.displaced }
   @next += 1
-  @passed = 0
+  @unreadable = 0
   @has_failed = false
   record
 }

@@ -281,11 +281,11 @@ test "whatever fails, what was called saved is kept for a lap, and nothing else 
 
 const ring_size = 12
 
-type Slot = Int where 0 <= it < ring_size
+type Index = Int where 0 <= it < ring_size
 type Count = Int where 0 <= it <= ring_size
 
 // `size` slots in a row can't be read as a recorder starts. It's then offered `saves` readings.
-data Outage { first: Slot, size: Count, saves: Count }
+data Outage { first: Index, size: Count, saves: Count }
 
 fn record_through(outage: Outage, edit saved: List<Record>) {
   Storage.bad_pages = List.filled_by(outage.size, index => 1 + (outage.first + index) % ring_size)
@@ -479,7 +479,7 @@ test "wherever the power fails as a save passes a torn slot, that number stays l
 }
 
 // These slots are harmed, and then one reading is saved.
-type Turn = List<(Slot, Harm)> where it.size <= 2
+type Turn = List<(Index, Harm)> where it.size <= 2
 type Turns = List<Turn> where it.size <= 8
 
 // Returns what's recovered after each save, with two laps of quiet turns at the end. With restarts,
@@ -491,7 +491,7 @@ fn history_of(capacity: Slots, turns: Turns, restarts: Bool) -> List<Recovery> {
   for minute, turn in turns + List.filled(2 * capacity, []) {
     for (slot, harm) in turn { spoil(recorder.header.ring, slot % capacity, harm) }
     reported = journal.load()
-    is_lap_unknown = reported.to_mark.size == capacity and newest > capacity
+    is_lap_unknown = reported.slots.all(slot => slot is :damaged(_)) and newest > capacity
     if restarts {
       if is_lap_unknown { break }
       recorder = Recorder.start().0 catch CannotRecord(:mostly_misplaced) { break }

@@ -1,5 +1,6 @@
 // Decides, from what the slots hold, which readings are whole and where writing resumes.
-import ./layout { Loss, Number, Ring, Slot }
+import ./layout { Loss, Ring, Slot, number_in }
+import ./passing
 import ./readings { Reading }
 
 pub type Entry = kept(Reading) | lost(Loss)
@@ -21,6 +22,7 @@ pub fn recover(ring: Ring, slots: [Slot]) -> Recovery {
   // Every number in the ring's last lap is accounted for, and a whole record's is never reused.
   // What was replaced before the file was made stays replaced.
   claim result.first == max(ring.replaced + 1, result.next() - ring.capacity)
+  claim result.next() == passing.resume_at(ring, slots)
   claim every slot in slots {
     if slot is :whole(record) { record.number < result.next() }
   }
@@ -68,8 +70,8 @@ pub fn recover(ring: Ring, slots: [Slot]) -> Recovery {
     == range_list(result.next(), result.first + ring.capacity)
       .count(number => { slots[(number - 1) % ring.capacity] == :unreadable })
 
-  next = resume_at(ring, slots)
-  first = max(ring.replaced + 1, next - ring.capacity)
+  next = passing.resume_at(ring, slots)
+  first = passing.lap_start(ring, next)
   entries = List.filled_by(
     next - first,
     index => entry_for(first + index, slots[(first + index - 1) % ring.capacity]),
@@ -83,77 +85,6 @@ pub fn recover(ring: Ring, slots: [Slot]) -> Recovery {
   }
 
   Recovery { first, entries, other_damaged, other_unreadable }
-}
-
-pub spec fn number_in(slot: Slot) -> Int {
-  match slot {
-    :whole(record) => record.number
-    :marker(number, _) | :carried(number, _) => number
-    :unused | :damaged(_) | :unreadable => 0
-  }
-}
-
-// Writing resumes after the newest record or marker, and after any damaged or unreadable slots that
-// follow it. One of those may have held a reading that was called saved. Passing over it keeps the
-// gap in view, and never gives its number to another reading.
-fn resume_at(ring: Ring, slots: [Slot]) -> Int {
-  require slots.size == ring.capacity
-
-  claim newest_number(ring, slots) < result <= newest_number(ring, slots) + ring.capacity + 1
-  claim every passed in newest_number(ring, slots) + 1..result {
-    slots[(passed - 1) % ring.capacity] is :damaged(_) | :unreadable
-  }
-
-  claim slots[(result - 1) % ring.capacity] is not :damaged(_) | :unreadable
-    or result == newest_number(ring, slots) + ring.capacity + 1
-
-  newest = newest_number(ring, slots)
-  var next = newest + 1
-  while next <= newest + ring.capacity
-      and slots[(next - 1) % ring.capacity] is :damaged(_) | :unreadable {
-    next += 1
-  }
-
-  next
-}
-
-// What takes the place of a damaged block that writing passes over, since that would look
-// like new damage a lap later. An unreadable slot gets none, in case the disk can read it again.
-pub data Marker { number: Number, loss: Loss }
-
-pub fn marker_for(number: Int, slot: Slot) -> Marker? {
-  :damaged(damage) = slot else return none
-  Marker { number: try Number.of(number), loss: damage.loss() }
-}
-
-// The markers for the damage that follows the newest record or marker.
-pub fn markers_for(ring: Ring, slots: [Slot]) -> List<Marker> {
-  require slots.size == ring.capacity
-
-  claim every marker in result { slots[(marker.number - 1) % ring.capacity] is :damaged(_) }
-
-  var markers = List<Marker>()
-  for passed in newest_number(ring, slots) + 1..resume_at(ring, slots) {
-    if marker_for(passed, slots[(passed - 1) % ring.capacity]) is some(marker) {
-      markers.push(marker)
-    }
-  }
-
-  markers
-}
-
-// If there's no record or marker, it's the last that was replaced before the file was made, or 0.
-fn newest_number(ring: Ring, slots: [Slot]) -> Int {
-  claim result >= ring.replaced and every slot in slots { number_in(slot) <= result }
-  claim result == ring.replaced or any slot in slots { number_in(slot) == result }
-
-  var newest = Int(ring.replaced)
-  for slot in slots {
-    if slot is :whole(record) { newest = max(newest, record.number) }
-    if slot is :marker(number, _) | :carried(number, _) { newest = max(newest, number) }
-  }
-
-  newest
 }
 
 fn entry_for(number: Int, slot: Slot) -> Entry {

@@ -55,15 +55,6 @@ test "a marker keeps a gap in view, and isn't a new loss when the ring comes aro
     == Recovery { first: 1, entries: [:lost(loss), :kept(reading_at(20))] }
 }
 
-test "only the torn and misplaced blocks after the newest record get markers" {
-  slots: List<Slot> = [torn, whole(2), torn, :unreadable, torn, :damaged(:misplaced), :unused]
-  expect markers_for(Ring { id: 1, capacity: 7 }, slots) == [
-    Marker { number: 3, loss: :torn },
-    Marker { number: 5, loss: :torn },
-    Marker { number: 6, loss: :misplaced },
-  ]
-}
-
 test "a ring with nothing whole loses one lap" {
   expect recovered([torn, torn]) == Recovery { first: 1, entries: [:lost(:torn), :lost(:torn)] }
 }
