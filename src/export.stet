@@ -1,10 +1,6 @@
 // Picks out a stretch of time, with its gaps.
-part export_csv
+part export_csv, export_terms
 
-import ./gaps {
-  are_neighbors, has_no_readings, has_time, is_earliest, is_latest, is_long_wait, is_old_wait,
-  is_overtaken, is_quiet_since, may_be_from, may_have_had, was_fetched,
-}
 import ./readings { Reading, Value, time_text }
 import ./recovery { LostRun, Recovery }
 
@@ -189,71 +185,10 @@ fn in_time_order(take timeline: List<(Int, Row)>) -> List<Row> {
   timeline.map(((_, row)) => row)
 }
 
-spec fn has_no_repeats(timeline: [(Int, Row)]) -> Bool {
-  every later in 0..timeline.size {
-    every earlier in 0..later {
-      if timeline[earlier].1 is :reading(one) and timeline[later].1 is :reading(next) {
-        one.number != next.number
-      }
-    }
-  }
-}
-
-spec fn Stretch.opens_before(self, time: Moment) -> Bool {
-  (@from is some(from) and from < time) or (@to is some(to) and to <= time)
-}
-
-spec fn is_true(row: Row, found: Recovery, interval: Duration) -> Bool {
-  match row {
-    :reading(_) => true
-    :lost(run) => found.confirms(run)
-    :silence(after, before) =>
-      are_neighbors(found, after, before) and is_long_wait(after, before, interval)
-    :nothing_before(first, was_replaced) =>
-      is_earliest(found, first) and was_replaced == (found.first > 1)
-    :nothing_after(last) => is_latest(found, last)
-    :nothing_at_all => has_no_readings(found)
-  }
-}
-
-spec fn is_old_gap(
-  row: Row,
-  found: Recovery,
-  fetched: Int,
-  now: Moment,
-  interval: Duration,
-) -> Bool {
-  (row is :lost(run) and run.first <= fetched)
-    or (row is :silence(after, before)
-      and is_old_wait(found, fetched, after, before, now, interval))
-}
-
-// These are the times of all the recovered readings, in order.
-spec fn are_times(found: Recovery, times: [Moment]) -> Bool {
-  (every later in 0..times.size {
-    every earlier in 0..later { times[earlier] <= times[later] }
-  })
-    and (every time in times { has_time(found, time) })
-    and (every entry in found.entries {
-      if entry is :kept(reading) { times.has(reading.time) }
-    })
-}
-
 const before_all = Int.min_value()
 
 fn kept_readings(found: Recovery) -> List<Numbered> {
-  claim is_by_number(result)
-  claim every each in result {
-    found.entries.get(each.number - found.first) == some(:kept(each.reading))
-  }
-
-  claim every index, entry in found.entries {
-    if entry is :kept(reading) {
-      any each in result {
-        each.number == found.first + index and each.reading == reading
-      }
-    }
-  }
+  claim are_kept(found, result)
 
   var kept = List<Numbered>()
   for index, entry in found.entries {
@@ -261,27 +196,6 @@ fn kept_readings(found: Recovery) -> List<Numbered> {
   }
 
   kept
-}
-
-spec fn is_by_number(kept: [Numbered]) -> Bool {
-  every later in 0..kept.size {
-    every earlier in 0..later { kept[earlier].number < kept[later].number }
-  }
-}
-
-// These are all of the recovered readings, in the order of their numbers.
-spec fn are_kept(found: Recovery, kept: [Numbered]) -> Bool {
-  is_by_number(kept)
-    and (every each in kept {
-      found.entries.get(each.number - found.first) == some(:kept(each.reading))
-    })
-    and (every index, entry in found.entries {
-      if entry is :kept(reading) {
-        any each in kept {
-          each.number == found.first + index and each.reading == reading
-        }
-      }
-    })
 }
 
 // A lost record's time is lost with it, so go by the whole records on either side.
