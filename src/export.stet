@@ -7,12 +7,22 @@ import ./recovery { LostRun, Recovery }
 // It includes `from`, but not `to`, so that one day's export doesn't overlap the next.
 pub data Stretch { from: Moment?, to: Moment? }
 
+pub data Request {
+  stretch: Stretch,
+  interval: Duration,  // How often a reading is expected.
+  now: Moment,
+
+  // The highest number that the operator has already had, which is the N of `--after N`. It's 0 for
+  // a first fetch, and none for a plain export.
+  fetched: Int? = none,
+} where interval > 0s
+
 pub data Numbered { number: Int, reading: Reading }
 
 pub type Row =
   | reading(Numbered)
   | lost(LostRun)
-  | silence(after: Moment, before: Moment)
+  | silence(since: Moment, until: Moment)
   | nothing_before(Moment, was_replaced: Bool)
   | nothing_after(Moment)
   | nothing_at_all
@@ -31,32 +41,31 @@ fn Stretch.ends_after(self, time: Moment) -> Bool {
   if @to is some(to) { time < to } else { true }
 }
 
-// The rows are in time order. `interval` is how often a reading is expected. `fetched` is the
-// highest number that the operator has already had, or 0 for a first fetch. A plain export has
-// none.
-pub fn rows(
-  found: Recovery,
-  interval: Duration,
-  stretch: Stretch,
-  now: Moment,
-  fetched: Int? = none,
-) -> List<Row> {
-  require interval > 0s
+fn Request.first_new(self) -> Int { (@fetched else 0) + 1 }
 
-  spec old_up_to = fetched else 0
+// Half an interval is allowed for a reading that's merely late.
+fn Request.is_overdue(self, wait: Duration) -> Bool { wait > @interval + @interval / 2 }
+
+// The rows are in time order.
+pub fn rows(found: Recovery, request: Request) -> List<Row> {
+  spec stretch = request.stretch
+  spec interval = request.interval
+  spec now = request.now
 
   // Each reading that's shown was recovered, with that number, is in the stretch and is new.
   claim every row in result {
     if row is :reading(shown) {
       found.entries.get(shown.number - found.first) == some(:kept(shown.reading))
         and stretch.has(shown.reading.time)
-        and shown.number > old_up_to
+        and is_new(shown.number, request)
     }
   }
 
   // And no such reading is left out.
   claim every index, entry in found.entries {
-    if entry is :kept(reading) and stretch.has(reading.time) and found.first + index > old_up_to {
+    if entry is :kept(reading)
+        and stretch.has(reading.time)
+        and is_new(found.first + index, request) {
       any row in result {
         row is :reading(shown) and shown.number == found.first + index and shown.reading == reading
       }
@@ -76,7 +85,7 @@ pub fn rows(
   claim every index, entry in found.entries {
     every time: Moment {
       if entry is :lost(loss)
-          and found.first + index > old_up_to
+          and is_new(found.first + index, request)
           and stretch.has(time)
           and may_be_from(found, index, time) {
         any row in result { row is :lost(run) and run.names(found.first + index, loss) }
@@ -85,13 +94,13 @@ pub fn rows(
   }
 
   // Each long wait between readings has a row, if any of it is in the stretch and it's news.
-  claim every after: Moment, before: Moment, time: Moment {
-    if are_neighbors(found, after, before)
-        and is_long_wait(after, before, interval)
-        and after < time < before
+  claim every since: Moment, until: Moment, time: Moment {
+    if are_neighbors(found, since, until)
+        and is_long_wait(since, until, interval)
+        and since < time < until
         and stretch.has(time)
-        and not is_old_wait(found, old_up_to, after, before, now, interval) {
-      result.has(:silence(after, before))
+        and not is_old_wait(found, request, since, until) {
+      result.has(:silence(since, until))
     }
   }
 
@@ -124,7 +133,7 @@ pub fn rows(
   claim every first: Moment {
     if is_earliest(found, first) and not stretch.opens_before(first) {
       result.has(:nothing_before(first, true))
-        == (is_overtaken(found, fetched) and stretch.from is none)
+        == (is_overtaken(found, request) and stretch.from is none)
     }
   }
 
@@ -132,19 +141,18 @@ pub fn rows(
   claim every row in result { is_true(row, found, interval) }
 
   // Nor is it old news.
-  claim every row in result { not is_old_gap(row, found, old_up_to, now, interval) }
+  claim every row in result { not is_old_gap(row, found, request) }
 
-  highest = fetched else 0
   kept = kept_readings(found)
 
   // Each row has the time that it sorts by. A gap has that of the reading that it follows.
   var timeline = kept
-    .filter(each => each.number > highest and stretch.has(each.reading.time))
+    .filter(each => each.number >= request.first_new() and request.stretch.has(each.reading.time))
     .map(each => (each.reading.time.micros(), Row.reading(each)))
-  timeline.append(losses(found, kept, stretch, highest))
+  timeline.append(losses(found, kept, request))
   times = kept.map(each => each.reading.time).sorted()
-  timeline.append(silences(found, times, interval, stretch, now, highest))
-  timeline.append(ends(found, times, interval, stretch, now, fetched))
+  timeline.append(silences(found, times, request))
+  timeline.append(ends(found, times, request))
 
   // If the hut is quiet, the wait either has no end, or ends with the first reading after now.
   prove every since: Moment {
@@ -199,18 +207,18 @@ fn kept_readings(found: Recovery) -> List<Numbered> {
 }
 
 // A lost record's time is lost with it, so go by the whole records on either side.
-fn losses(found: Recovery, kept: [Numbered], stretch: Stretch, fetched: Int) -> List<(Int, Row)> {
+fn losses(found: Recovery, kept: [Numbered], request: Request) -> List<(Int, Row)> {
   proved require are_kept(found, kept)
 
   claim every (_, row) in result {
-    row is :lost(run) and found.confirms(run) and run.first > fetched
+    row is :lost(run) and found.confirms(run) and is_new(run.first, request)
   }
 
   claim every index, entry in found.entries {
     every time: Moment {
       if entry is :lost(loss)
-          and found.first + index > fetched
-          and stretch.has(time)
+          and is_new(found.first + index, request)
+          and request.stretch.has(time)
           and may_be_from(found, index, time) {
         any (_, row) in result { row is :lost(run) and run.names(found.first + index, loss) }
       }
@@ -219,97 +227,92 @@ fn losses(found: Recovery, kept: [Numbered], stretch: Stretch, fetched: Int) -> 
 
   found.lost_runs().filter_map(run => {
     index = kept.partition_point(each => each.number < run.first)
-    after = kept.get(index - 1)?.reading.time
-    before = kept.get(index)?.reading.time
-    if run.last <= fetched or not may_overlap(stretch, after, before) { return none }
-    new_part = LostRun { ..run, first: max(run.first, fetched + 1) }
-    (after?.micros() else before_all, Row.lost(new_part))
+    since = kept.get(index - 1)?.reading.time
+    until = kept.get(index)?.reading.time
+    if run.last < request.first_new() or not may_overlap(request.stretch, since, until) {
+      return none
+    }
+
+    new_part = LostRun { ..run, first: max(run.first, request.first_new()) }
+    (since?.micros() else before_all, Row.lost(new_part))
   })
 }
 
-fn may_overlap(stretch: Stretch, after: Moment?, before: Moment?) -> Bool {
+fn may_overlap(stretch: Stretch, since: Moment?, until: Moment?) -> Bool {
   claim every time: Moment {
-    if stretch.has(time) and may_have_had(time, after, before) { result }
+    if stretch.has(time) and may_have_had(time, since, until) { result }
   }
 
   // If the clock went back meanwhile, the lost reading could have had any time.
-  if after is some(start) and before is some(end) and end < start { return true }
-  if after is some(start) and not stretch.ends_after(start) { return false }
-  if before is some(end) and not stretch.starts_by(end) { return false }
+  if since is some(start) and until is some(end) and end < start { return true }
+  if since is some(start) and not stretch.ends_after(start) { return false }
+  if until is some(end) and not stretch.starts_by(end) { return false }
   true
 }
 
-// Half an interval is allowed for a reading that's merely late.
-fn is_overdue(wait: Duration, interval: Duration) -> Bool { wait > interval + interval / 2 }
-
-fn fetched_times(found: Recovery, fetched: Int) -> Set<Moment> {
-  claim every time: Moment { result.has(time) == was_fetched(found, fetched, time) }
+fn fetched_times(found: Recovery, request: Request) -> Set<Moment> {
+  claim every time: Moment { result.has(time) == was_fetched(found, request, time) }
 
   var times = Set<Moment>()
   for index, entry in found.entries {
-    if entry is :kept(reading) and found.first + index <= fetched { times.add(reading.time) }
+    if entry is :kept(reading) and found.first + index < request.first_new() {
+      times.add(reading.time)
+    }
   }
 
   times
 }
 
-fn silences(
-  found: Recovery,
-  times: [Moment],
-  interval: Duration,
-  stretch: Stretch,
-  now: Moment,
-  fetched: Int,
-) -> List<(Int, Row)> {
-  proved require are_times(found, times), interval > 0s
+fn silences(found: Recovery, times: [Moment], request: Request) -> List<(Int, Row)> {
+  proved require are_times(found, times)
 
   claim every (_, row) in result {
     row is :silence(_, _)
-      and is_true(row, found, interval)
-      and not is_old_gap(row, found, fetched, now, interval)
+      and is_true(row, found, request.interval)
+      and not is_old_gap(row, found, request)
   }
 
-  claim every after: Moment, before: Moment, time: Moment {
-    if are_neighbors(found, after, before)
-        and is_long_wait(after, before, interval)
-        and after < time < before
-        and stretch.has(time)
-        and not is_old_wait(found, fetched, after, before, now, interval) {
-      any (_, row) in result { row == :silence(after, before) }
+  claim every since: Moment, until: Moment, time: Moment {
+    if are_neighbors(found, since, until)
+        and is_long_wait(since, until, request.interval)
+        and since < time < until
+        and request.stretch.has(time)
+        and not is_old_wait(found, request, since, until) {
+      any (_, row) in result { row == :silence(since, until) }
     }
   }
 
   // Going by times, and not numbers, keeps a reading that was sent twice from reviving an old wait.
-  old_times = fetched_times(found, fetched)
+  old_times = fetched_times(found, request)
   var gaps = List<(Int, Row)>()
   for index in 1..times.size {
     invariant every done in 1..index {
       every time: Moment {
-        if is_long_wait(times[done - 1], times[done], interval)
+        if is_long_wait(times[done - 1], times[done], request.interval)
             and times[done - 1] < time < times[done]
-            and stretch.has(time)
-            and not is_old_wait(found, fetched, times[done - 1], times[done], now, interval) {
+            and request.stretch.has(time)
+            and not is_old_wait(found, request, times[done - 1], times[done]) {
           any (_, row) in gaps { row == :silence(times[done - 1], times[done]) }
         }
       }
     }
 
-    after = times[index - 1]
-    before = times[index]
+    since = times[index - 1]
+    until = times[index]
 
     // A wait that ends with a reading dated in the future may still be going on.
-    is_going_on = now < before and is_overdue(now - after, interval)
-    if is_overdue(before - after, interval)
-        and stretch.ends_after(after)
-        and (stretch.from else after) < before
-        and (is_going_on or not (old_times.has(after) and old_times.has(before))) {
-      gaps.push((after.micros(), :silence(after, before)))
+    is_going_on = request.now < until and request.is_overdue(request.now - since)
+    if request.is_overdue(until - since)
+        and request.stretch.ends_after(since)
+        and (request.stretch.from else since) < until
+        and (is_going_on or not (old_times.has(since) and old_times.has(until))) {
+      gaps.push((since.micros(), :silence(since, until)))
     }
   }
 
-  prove every after: Moment, before: Moment {
-    if after < before and are_neighbors(found, after, before) {
-      any index in 1..times.size { times[index - 1] == after and times[index] == before }
+  prove every since: Moment, until: Moment {
+    if since < until and are_neighbors(found, since, until) {
+      any index in 1..times.size { times[index - 1] == since and times[index] == until }
     }
   }
 
@@ -317,37 +320,32 @@ fn silences(
 }
 
 // The gaps where the stretch reaches past the first or the last reading.
-fn ends(
-  found: Recovery,
-  times: [Moment],
-  interval: Duration,
-  stretch: Stretch,
-  now: Moment,
-  fetched: Int?,
-) -> List<(Int, Row)> {
-  proved require are_times(found, times), interval > 0s
+fn ends(found: Recovery, times: [Moment], request: Request) -> List<(Int, Row)> {
+  proved require are_times(found, times)
 
   claim every (_, row) in result {
     row is :nothing_before(_, _) | :nothing_after(_) | :nothing_at_all
-      and is_true(row, found, interval)
+      and is_true(row, found, request.interval)
   }
 
   claim every (_, row) in result {
     if row is :nothing_before(first, _) {
-      stretch.opens_before(first) or (is_overtaken(found, fetched) and stretch.from is none)
+      request.stretch.opens_before(first)
+        or (is_overtaken(found, request) and request.stretch.from is none)
     }
   }
 
   claim every first: Moment {
     if is_earliest(found, first)
-        and (stretch.opens_before(first)
-          or (is_overtaken(found, fetched) and stretch.from is none)) {
+        and (request.stretch.opens_before(first)
+          or (is_overtaken(found, request) and request.stretch.from is none)) {
       any (_, row) in result { row == :nothing_before(first, found.first > 1) }
     }
   }
 
   claim every last: Moment {
-    if is_latest(found, last) and is_long_wait(last, stretch.to else now, interval) {
+    if is_latest(found, last)
+        and is_long_wait(last, request.stretch.to else request.now, request.interval) {
       any (_, row) in result { row == :nothing_after(last) }
     }
   }
@@ -362,17 +360,18 @@ fn ends(
   var gaps = List<(Int, Row)>()
 
   // With no `from`, a fetch starts where the last one ended, which the ring may have left behind.
-  starts_earlier = if stretch.from is some(from) {
+  starts_earlier = if request.stretch.from is some(from) {
     from < first
   } else {
-    found.first > 1 and fetched is some(highest) and highest < found.first
+    found.first > 1 and request.fetched is some(fetched) and fetched < found.first
   }
 
-  if starts_earlier or not stretch.ends_after(first) {
+  if starts_earlier or not request.stretch.ends_after(first) {
     gaps.push((before_all, :nothing_before(first, found.first > 1)))
   }
 
-  if is_overdue((stretch.to else now) - last, interval) or not stretch.starts_by(last) {
+  if request.is_overdue((request.stretch.to else request.now) - last)
+      or not request.stretch.starts_by(last) {
     gaps.push((last.micros(), :nothing_after(last)))
   }
 

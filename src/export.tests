@@ -6,7 +6,12 @@ fn at(minute: Int) -> Moment { midnight + 1m * minute }
 
 fn kept(minute: Int) -> Entry { :kept(reading_at(minute)) }
 
-// Each row as its number or its note, for a hut that expects a reading every ten minutes.
+// The rows for a hut that expects a reading every ten minutes.
+fn rows_of(found: Recovery, stretch: Stretch, now: Moment, fetched: Int? = none) -> List<Row> {
+  rows(found, Request { stretch, interval: 10m, now, fetched })
+}
+
+// Each row as its number or its note.
 fn outline(
   entries: List<Entry>,
   from: Int? = none,
@@ -16,7 +21,7 @@ fn outline(
   fetched: Int? = none,
 ) -> List<Text> {
   stretch = Stretch { from: from.map(minute => at(minute)), to: to.map(minute => at(minute)) }
-  rows(Recovery { first, entries }, 10m, stretch, at(now), fetched).map(row => {
+  rows_of(Recovery { first, entries }, stretch, at(now), fetched).map(row => {
     if row is :reading(each) {
       "{each.number}"
     } else {
@@ -130,7 +135,7 @@ test "a stretch has just its readings, and nothing is missing from it without a 
   to = from + length + 1
   entries =
     records.map(((minute, is_lost)) => if is_lost { Entry.lost(:torn) } else { kept(minute) })
-  shown = rows(Recovery { first: 1, entries }, 10m, Stretch { from: at(from), to: at(to) }, at(0))
+  shown = rows_of(Recovery { first: 1, entries }, Stretch { from: at(from), to: at(to) }, at(0))
 
   var expected = List<Row>(), quiet_minutes = 0
   for minute in from..to {
@@ -143,7 +148,7 @@ test "a stretch has just its readings, and nothing is missing from it without a 
 
     if quiet_minutes > 15 {
       expect shown.any(row => match row {
-        :silence(after, before) => after < at(minute) < before
+        :silence(since, until) => since < at(minute) < until
         :nothing_before(first, _) => at(minute) < first
         :nothing_after(last) => last < at(minute)
         :nothing_at_all => true
@@ -158,12 +163,8 @@ test "a stretch has just its readings, and nothing is missing from it without a 
   steady = records.sorted()
   in_order =
     steady.map(((minute, is_lost)) => if is_lost { Entry.lost(:torn) } else { kept(minute) })
-  named = rows(
-    Recovery { first: 1, entries: in_order },
-    10m,
-    Stretch { from: at(from), to: at(to) },
-    at(0),
-  )
+  named =
+    rows_of(Recovery { first: 1, entries: in_order }, Stretch { from: at(from), to: at(to) }, at(0))
   for index, (minute, is_lost) in steady {
     if is_lost and from <= minute < to {
       expect named.any(row => row is :lost(run) and run.first <= index + 1 <= run.last)
@@ -197,11 +198,11 @@ test "a fetch is the plain export, less the old news" (
   })
 
   var expected = List<Row>()
-  for row in rows(found, 10m, stretch, at(100)) {
+  for row in rows_of(found, stretch, at(100)) {
     match row {
       :reading(shown) if shown.number <= fetched => {}
-      :silence(after, before) if after + 15m < at(100) < before => expected.push(row)
-      :silence(after, before) if old_times.has(after) and old_times.has(before) => {}
+      :silence(since, until) if since + 15m < at(100) < until => expected.push(row)
+      :silence(since, until) if old_times.has(since) and old_times.has(until) => {}
       :lost(run) if run.last <= fetched => {}
       :lost(run) if run.first <= fetched =>
         expected.push(:lost(LostRun { ..run, first: fetched + 1 }))
@@ -209,7 +210,7 @@ test "a fetch is the plain export, less the old news" (
     }
   }
 
-  var shown = rows(found, 10m, stretch, at(100), fetched)
+  var shown = rows_of(found, stretch, at(100), fetched)
 
   // If the ring has replaced the number that was fetched, that has a row as well.
   earliest = records.filter(((_, is_lost)) => not is_lost).min()
@@ -230,14 +231,14 @@ test "fetches that follow one another bring each reading once, and every long wa
   whole = Stretch { from: none, to: none }
   for batch in batches {
     for step in batch { entries.push(kept(10 * step)) }
-    for row in rows(Recovery { first: 1, entries }, 10m, whole, at(0), highest) {
+    for row in rows_of(Recovery { first: 1, entries }, whole, at(0), highest) {
       if row is :reading(shown) { highest = max(highest, shown.number) }
       received.push(row)
     }
   }
 
   expect received.count(row => row is :reading(_)) == entries.size
-  for row in rows(Recovery { first: 1, entries }, 10m, whole, at(0)) {
+  for row in rows_of(Recovery { first: 1, entries }, whole, at(0)) {
     if row is :reading(_) | :silence(_, _) { expect received.count(each => each == row) == 1 }
   }
 }
@@ -250,14 +251,14 @@ test "a fetch has all that it would if the ring had replaced nothing, or else sa
   if replaced >= steps.size or fetched > steps.size { return }
   entries = steps.sorted().map(step => kept(10 * step))
   whole = Stretch { from: none, to: none }
-  in_full = rows(Recovery { first: 1, entries }, 10m, whole, at(200), fetched)
+  in_full = rows_of(Recovery { first: 1, entries }, whole, at(200), fetched)
   ring = Recovery { first: replaced + 1, entries: entries[replaced..] }
-  shown = rows(ring, 10m, whole, at(200), fetched)
+  shown = rows_of(ring, whole, at(200), fetched)
   for row in in_full {
     if shown.has(row) { continue }
     expect shown.first() is some(:nothing_before(first, true)) and match row {
       :reading(missing) => missing.reading.time <= first
-      :silence(_, before) => before <= first
+      :silence(_, until) => until <= first
       else => false
     }
   }

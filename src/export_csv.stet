@@ -11,7 +11,7 @@ pub fn Row.csv(self) -> Text {
   claim if self is not :reading(_) { result.starts_with("GAP,,,,,,,") and result.ends_with("\n") }
   claim match self {
     :lost(run) => result.contains(run.text())
-    :silence(after, before) => result.contains("between {time_text(after)} and {time_text(before)}")
+    :silence(since, until) => result.contains("between {time_text(since)} and {time_text(until)}")
     :nothing_before(first, _) => result.contains("before {time_text(first)}")
     :nothing_after(last) => result.contains("after {time_text(last)}")
     :reading(_) | :nothing_at_all => true
@@ -20,7 +20,7 @@ pub fn Row.csv(self) -> Text {
   match self {
     :reading(Numbered { number, reading }) => reading_line(number, reading)
     :lost(run) => gap(run.text())
-    :silence(after, before) => gap("no readings between {time_text(after)} and {time_text(before)}")
+    :silence(since, until) => gap("no readings between {time_text(since)} and {time_text(until)}")
     :nothing_before(first, false) => gap("no readings before {time_text(first)}")
     :nothing_before(first, true) =>
       gap("no readings before {time_text(first)} (the ring has replaced older records)")

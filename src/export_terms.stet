@@ -15,9 +15,9 @@ spec fn is_hole(found: Recovery, left: Int, right: Int) -> Bool {
 }
 
 // Whether a record that was lost between readings of these times may have had this one.
-spec fn may_have_had(time: Moment, after: Moment?, before: Moment?) -> Bool {
-  (after else time) <= time <= (before else time)
-    or (after is some(start) and before is some(end) and end < start)
+spec fn may_have_had(time: Moment, since: Moment?, until: Moment?) -> Bool {
+  (since else time) <= time <= (until else time)
+    or (since is some(start) and until is some(end) and end < start)
 }
 
 // The lost record at this index may have been a reading of this time.
@@ -34,32 +34,28 @@ spec fn has_time(found: Recovery, time: Moment) -> Bool {
   any entry in found.entries { entry is :kept(reading) and reading.time == time }
 }
 
-// A reading of this time is among those numbered `fetched` or less.
-spec fn was_fetched(found: Recovery, fetched: Int, time: Moment) -> Bool {
+// With no `--after`, every number is new.
+spec fn is_new(number: Int, request: Request) -> Bool { number > (request.fetched else 0) }
+
+// The operator has already had a reading of this time.
+spec fn was_fetched(found: Recovery, request: Request, time: Moment) -> Bool {
   any index, entry in found.entries {
-    entry is :kept(reading) and reading.time == time and found.first + index <= fetched
+    entry is :kept(reading) and reading.time == time and not is_new(found.first + index, request)
   }
 }
 
 // The operator has already had the readings on both sides of this wait, and it isn't keeping a
 // reading overdue now.
-spec fn is_old_wait(
-  found: Recovery,
-  fetched: Int,
-  after: Moment,
-  before: Moment,
-  now: Moment,
-  interval: Duration,
-) -> Bool {
-  was_fetched(found, fetched, after)
-    and was_fetched(found, fetched, before)
-    and not (is_long_wait(after, now, interval) and now < before)
+spec fn is_old_wait(found: Recovery, request: Request, since: Moment, until: Moment) -> Bool {
+  was_fetched(found, request, since)
+    and was_fetched(found, request, until)
+    and not (is_long_wait(since, request.now, request.interval) and request.now < until)
 }
 
 // It's a fetch, and the ring has replaced the number that it names, or a higher one.
-spec fn is_overtaken(found: Recovery, fetched: Int?) -> Bool {
+spec fn is_overtaken(found: Recovery, request: Request) -> Bool {
   last_replaced = found.first - 1
-  last_replaced >= 1 and fetched is some(named) and last_replaced >= named
+  last_replaced >= 1 and request.fetched is some(named) and last_replaced >= named
 }
 
 spec fn has_no_readings(found: Recovery) -> Bool {
@@ -79,9 +75,9 @@ spec fn is_latest(found: Recovery, time: Moment) -> Bool {
 }
 
 // There are readings of both these times, and none between them.
-spec fn are_neighbors(found: Recovery, after: Moment, before: Moment) -> Bool {
-  has_time(found, after) and has_time(found, before) and every entry in found.entries {
-    if entry is :kept(reading) { reading.time <= after or before <= reading.time }
+spec fn are_neighbors(found: Recovery, since: Moment, until: Moment) -> Bool {
+  has_time(found, since) and has_time(found, until) and every entry in found.entries {
+    if entry is :kept(reading) { reading.time <= since or until <= reading.time }
   }
 }
 
@@ -105,8 +101,8 @@ spec fn is_true(row: Row, found: Recovery, interval: Duration) -> Bool {
   match row {
     :reading(_) => true
     :lost(run) => found.confirms(run)
-    :silence(after, before) =>
-      are_neighbors(found, after, before) and is_long_wait(after, before, interval)
+    :silence(since, until) =>
+      are_neighbors(found, since, until) and is_long_wait(since, until, interval)
     :nothing_before(first, was_replaced) =>
       is_earliest(found, first) and was_replaced == (found.first > 1)
     :nothing_after(last) => is_latest(found, last)
@@ -114,16 +110,9 @@ spec fn is_true(row: Row, found: Recovery, interval: Duration) -> Bool {
   }
 }
 
-spec fn is_old_gap(
-  row: Row,
-  found: Recovery,
-  fetched: Int,
-  now: Moment,
-  interval: Duration,
-) -> Bool {
-  (row is :lost(run) and run.first <= fetched)
-    or (row is :silence(after, before)
-      and is_old_wait(found, fetched, after, before, now, interval))
+spec fn is_old_gap(row: Row, found: Recovery, request: Request) -> Bool {
+  (row is :lost(run) and not is_new(run.first, request))
+    or (row is :silence(since, until) and is_old_wait(found, request, since, until))
 }
 
 // These are the times of all the recovered readings, in order.

@@ -4,7 +4,7 @@ import grants
 import io
 import system
 import ./drill
-import ./export { Stretch }
+import ./export { Request, Stretch }
 import ./files { journal_name }
 import ./intake
 import ./journal
@@ -36,7 +36,7 @@ data Init {
 data Export {
   from: Moment?,        // start at this time, such as 2027-01-06T00:00:00Z
   to: Moment?,          // stop just before this time
-  after: Fetched?,      // the highest number that you've had so far, to print only what's new
+  fetched: Fetched?,    // the highest number that you've had so far, to print only what's new
   interval: Interval?,  // how often a reading was expected, only if the header is damaged
 }
   where from is none or to is none or (from is some(start) and to is some(end) and start < end),
@@ -59,7 +59,7 @@ Init is cli.Cli { slots as "--slots N", every as "--every TIME" }
 Rebuild is cli.Cli { slots as "--slots N", interval as "--every TIME" }
 
 Export is cli.Cli {
-  from as "--from TIME", to as "--to TIME", after as "--after N", interval as "--every TIME"
+  from as "--from TIME", to as "--to TIME", fetched as "--after N", interval as "--every TIME"
 }
 
 // The C code only writes, renames or removes for these functions, whose own claims say what and
@@ -205,44 +205,50 @@ fn check(folder: Folder) -> u8 {
   if contents.interval is none { failed } else { 0 }
 }
 
-fn print_stretch(folder: Folder, stretch: Stretch, after: Fetched?, given: Interval?) -> u8 {
+fn print_stretch(folder: Folder, stretch: Stretch, fetched: Fetched?, given: Interval?) -> u8 {
   claim posix.Posix.pwrite never called
 
   // It prints the heading and then every row, for this stretch of what's in the journal. The
   // interval is the header's, or the operator's if there's no header.
-  claim before export.rows(found, interval, asked, now, fetched) {
-    asked == stretch
-      and fetched == after
-      and Clock.now returned now
+  claim before export.rows(found, request) {
+    request.stretch == stretch
+      and request.fetched == fetched
+      and Clock.now returned request.now
       and any load(_) returned contents {
         found == contents.recovery and match contents.interval {
-          some(seconds) => given is none and interval == Duration.from_seconds(seconds)
-          none => given is some(stated) and interval == stated
+          some(seconds) => given is none and request.interval == Duration.from_seconds(seconds)
+          none => given is some(stated) and request.interval == stated
         }
       }
   }
 
   // With no `--after`, every number is new. One that the journal hasn't reached is refused, before
   // anything is printed, and no other is.
-  claim before export.rows(found, _, _, _, _) { found.first >= 1 and (after else 0) < found.next() }
+  claim before export.rows(found, _) { found.first >= 1 and (fetched else 0) < found.next() }
   claim if fails WrongJournal(_) {
     io.printed() == "".bytes
-      and any load(_) returned contents { (after else 0) >= contents.recovery.next() }
+      and any load(_) returned contents { (fetched else 0) >= contents.recovery.next() }
   }
 
   claim if succeeds {
-    any export.rows(_, _, _, _, _) returned rows { io.printed() == csv_of(rows) }
+    any export.rows(_, _) returned rows { io.printed() == csv_of(rows) }
   }
 
   // The damaged and unreadable slots that no row can show get a warning.
-  claim before export.rows(found, _, _, _, _) { warn_of(found.other_slot_lines()) returned _ }
+  claim before export.rows(found, _) { warn_of(found.other_slot_lines()) returned _ }
 
   contents = load(folder)
   warn_of(contents.recovery.other_slot_lines())
   interval = interval_of(contents, given)
   resumes_at = contents.recovery.next()
-  if after is some(number) and number >= resumes_at { fail WrongJournal { resumes_at } }
-  print_rows(export.rows(contents.recovery, interval, stretch, Clock.now(), after))
+  if fetched is some(number) and number >= resumes_at { fail WrongJournal { resumes_at } }
+  print_rows(export.rows(contents.recovery, Request {
+    stretch,
+    interval,
+    now: Clock.now(),
+    fetched,
+  }))
+
   if contents.interval is none { failed } else { 0 }
 }
 
@@ -271,8 +277,8 @@ fn run(options: Options) -> u8 {
     :rebuild(settings) => rebuild_journal(folder, settings)
     :drill => if not drill.run(folder) { return drill_went_wrong }
     :check => return check(folder)
-    :export(Export { from, to, after, interval }) =>
-      return print_stretch(folder, Stretch { from, to }, after, interval)
+    :export(Export { from, to, fetched, interval }) =>
+      return print_stretch(folder, Stretch { from, to }, fetched, interval)
   }
 
   0
