@@ -1,6 +1,6 @@
 // Loads the journal that's in Storage.
 import ./election { elect_ring, has_majority }
-import ./layout { Header, Record, Ring, Seconds, Slot, block_size, number_in, page_of }
+import ./layout { Header, Record, Ring, Slot, block_size, number_in, page_of }
 import ./passing
 import ./posix { SystemError }
 import ./reader { in_slot, is_from_disk, on_page, read_slots }
@@ -20,7 +20,7 @@ pub BadJournal is Shown {
 
 pub data Contents {
   ring: Ring,
-  interval: Seconds?,  // It's none if the header is damaged or can't be read.
+  header: Header?,  // It's none if it's damaged or unreadable, and then the slots elect the ring.
   slots: List<Slot>,
   recovery: Recovery,
 }
@@ -37,13 +37,14 @@ pub fn load(needs_header: Bool = true) -> Contents {
     last Storage.size returned size and size == 4096 * (result.ring.capacity + 1)
   }
 
-  // The ring and the interval are the header's. It only does without one that's damaged or can't be
-  // read, and then the ring is the one that most of the slots belong to.
-  claim if succeeds and needs_header { result.interval is not none }
+  // The ring is the header's. It only does without a header that's damaged or can't be read, and
+  // then the ring is the one that most of the slots belong to.
+  claim if succeeds and result.header is some(header) { header.ring == result.ring }
+  claim if succeeds and needs_header { result.header is not none }
   claim every disk: List<u8> {
     if succeeds and storage.holds(disk) {
-      disk.size >= 4096 and match result.interval {
-        some(interval) => Header.decode(disk[..4096]) == Header { ring: result.ring, interval }
+      disk.size >= 4096 and match result.header {
+        some(header) => Header.decode(disk[..4096]) == header
         none => has_majority(result.ring, disk)
           and (Header.decode(disk[..4096]) is none or storage.is_unreadable(0, 4096))
       }
@@ -98,7 +99,7 @@ pub fn load(needs_header: Bool = true) -> Contents {
 
   // After a failed sync, the cache may show a record that the disk never got.
   Storage.drop_cache()
-  (ring, interval) = identify(needs_header)
+  (ring, header) = identify(needs_header)
   slots = read_slots(ring)
   Storage.lock(:contents, :release)
   found = recovery.recover(ring, slots)
@@ -115,7 +116,7 @@ pub fn load(needs_header: Bool = true) -> Contents {
     saved_record_is_on_its_page(ring, record, disk)
   }
 
-  Contents { ring, interval, slots, recovery: found }
+  Contents { ring, header, slots, recovery: found }
 }
 
 proof fn saved_record_is_on_its_page(ring: Ring, record: Record, disk: List<u8>) {
@@ -144,8 +145,8 @@ pub fn is_in_place(header: Header) -> Bool {
     and (read_header(Storage.size()) catch BadJournal(_) { return false }) == header
 }
 
-// Works out which ring the file holds, and its interval if the header gives that.
-fn identify(needs_header: Bool) -> (Ring, Seconds?) {
+// Works out which ring the file holds, and returns its header too, unless it does without.
+fn identify(needs_header: Bool) -> (Ring, Header?) {
   claim every disk: List<u8> {
     if succeeds and result.1 is none and storage.holds(disk) {
       disk.size >= 4096 and (Header.decode(disk[..4096]) is none or storage.is_unreadable(0, 4096))
@@ -160,7 +161,7 @@ fn identify(needs_header: Bool) -> (Ring, Seconds?) {
     fail problem
   }
 
-  (header.ring, header.interval)
+  (header.ring, header)
 }
 
 fn read_header(size: Size) -> Header {

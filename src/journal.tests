@@ -24,7 +24,7 @@ test "a new journal is empty, has its full size and survives a power cut" {
   expect Storage.durable.size == 4096 * (ring.capacity + 1)
   expect load() == Contents {
     ring,
-    interval: 600,
+    header: Header { ring, interval: 600 },
     slots: List.filled(ring.capacity, Slot.unused),
     recovery: Recovery { first: 1, entries: [] },
   }
@@ -103,7 +103,7 @@ test "a damaged or unreadable header costs only the interval, unless it's needed
     expect load() fails BadJournal.no_header
   }
 
-  expect load(needs_header: false) == Contents { ..whole, interval: none }
+  expect load(needs_header: false) == Contents { ..whole, header: none }
 }
 
 test "without a header, a size that's no journal's is refused" {
@@ -166,7 +166,7 @@ test "without its header, a file is read as the journal that most slots belong t
 
   salvaged = load(needs_header: false)
   put(0, Header { ring: Ring { id, capacity }, interval: 600 }.encode())
-  expect salvaged == Contents { ..load(), interval: none }
+  expect salvaged == Contents { ..load(), header: none }
 }
 
 test "what was replaced before the file was made is known without its header" {
@@ -176,7 +176,7 @@ test "what was replaced before the file was made is known without its header" {
   whole = load()
   expect whole.recovery == Recovery { first: 13, entries: [:kept(reading_at(13))] }
   put(0, "x")
-  expect load(needs_header: false) == Contents { ..whole, interval: none }
+  expect load(needs_header: false) == Contents { ..whole, header: none }
 }
 
 type Entries = List<Entry> where it.size <= 8
@@ -199,5 +199,5 @@ test "a journal that's made with a history gives just that back, with or without
   expect found.recovery == Recovery { first: ring.replaced + 1, entries }
   expect not found.slots.any(slot => slot is :damaged(_) | :unreadable)
   put(0, "x")
-  expect load(needs_header: false) == Contents { ..found, interval: none }
+  expect load(needs_header: false) == Contents { ..found, header: none }
 }

@@ -165,7 +165,7 @@ fn load(folder: Folder) -> journal.Contents {
     any journal.load(needs_header) returned found { result == found and not needs_header }
   }
 
-  claim if succeeds and result.interval is none { io.print_error called }
+  claim if succeeds and result.header is none { io.print_error called }
 
   contents = with Storage = files.open(folder, journal_name, :read) {
     journal.load(needs_header: false)
@@ -175,8 +175,10 @@ fn load(folder: Folder) -> journal.Contents {
   contents
 }
 
+// A command that does without the header warns of that, and takes the interval from the operator.
+// If it only reads the journal, it then exits with 3, since the header is still to be mended.
 fn warn_if_headless(contents: journal.Contents) {
-  if contents.interval is none {
+  if contents.header is none {
     io.print_error(
       "hut: the header of {journal_name} is damaged or can't be read, so this goes by its slots alone"
     )
@@ -184,12 +186,16 @@ fn warn_if_headless(contents: journal.Contents) {
 }
 
 fn interval_of(contents: journal.Contents, given: Interval?) -> Duration {
-  match (contents.interval, given) {
-    (some(seconds), none) => Duration.from_seconds(seconds)
+  match (contents.header, given) {
+    (some(header), none) => Duration.from_seconds(header.interval)
     (none, some(stated)) => stated
     (some(_), some(_)) => fail IntervalProblem.needless
     (none, none) => fail IntervalProblem.unknown
   }
+}
+
+fn exit_code_after_reading(contents: journal.Contents) -> u8 {
+  if contents.header is none { failed } else { 0 }
 }
 
 fn check(folder: Folder) -> u8 {
@@ -202,7 +208,7 @@ fn check(folder: Folder) -> u8 {
 
   contents = load(folder)
   io.write_stdout("{contents.recovery.report().join("\n")}\n")
-  if contents.interval is none { failed } else { 0 }
+  exit_code_after_reading(contents)
 }
 
 fn print_stretch(folder: Folder, stretch: Stretch, fetched: Fetched?, given: Interval?) -> u8 {
@@ -215,8 +221,9 @@ fn print_stretch(folder: Folder, stretch: Stretch, fetched: Fetched?, given: Int
       and request.fetched == fetched
       and Clock.now returned request.now
       and any load(_) returned contents {
-        found == contents.recovery and match contents.interval {
-          some(seconds) => given is none and request.interval == Duration.from_seconds(seconds)
+        found == contents.recovery and match contents.header {
+          some(header) =>
+            given is none and request.interval == Duration.from_seconds(header.interval)
           none => given is some(stated) and request.interval == stated
         }
       }
@@ -249,7 +256,7 @@ fn print_stretch(folder: Folder, stretch: Stretch, fetched: Fetched?, given: Int
     fetched,
   }))
 
-  if contents.interval is none { failed } else { 0 }
+  exit_code_after_reading(contents)
 }
 
 spec fn csv_of(rows: [export.Row]) -> [u8] {

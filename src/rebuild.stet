@@ -199,7 +199,7 @@ fn fill(draft: OpenFile, header: Header, entries: [Entry]) -> Recovery {
   claim if succeeds {
     result == Recovery { first: header.ring.replaced + 1, entries }
       and any journal.load(_) returned found {
-        found.ring == header.ring and found.interval == header.interval and found.recovery == result
+        found.ring == header.ring and found.header == header and found.recovery == result
       }
   }
 
@@ -211,9 +211,7 @@ fn fill(draft: OpenFile, header: Header, entries: [Entry]) -> Recovery {
   }
 
   meant = Recovery { first: header.ring.replaced + 1, entries }
-  if found.ring != header.ring or found.interval != header.interval or found.recovery != meant {
-    fail CannotRebuild.not_as_written
-  }
+  if found.header != header or found.recovery != meant { fail CannotRebuild.not_as_written }
 
   found.recovery
 }

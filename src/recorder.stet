@@ -41,7 +41,7 @@ pub fn Recorder.start() -> (Recorder, Recovery) {
   // It never writes to a journal without its header, or with one that most of its slots contradict.
   claim before Storage.write(_, _) {
     any journal.load() returned found {
-      found.interval is not none and not is_mostly_misplaced(found.slots)
+      found.header is not none and not is_mostly_misplaced(found.slots)
     }
   }
 
@@ -49,7 +49,7 @@ pub fn Recorder.start() -> (Recorder, Recovery) {
   claim if succeeds {
     any journal.load() returned found {
       result.0.header.ring == found.ring
-        and result.0.header.interval == found.interval
+        and result.0.header == found.header
         and result.1 == found.recovery
         and not is_mostly_misplaced(found.slots)
     }
@@ -71,8 +71,7 @@ pub fn Recorder.start() -> (Recorder, Recovery) {
   // A recorder that was killed may have left a record in the cache, so settle that first.
   Storage.sync()
   contents = journal.load()
-  interval = contents.interval else fail journal.BadJournal.no_header
-  header = Header { ring: contents.ring, interval }
+  header = contents.header else panic("a load that needs the header fails without it")
 
   // If it's the header that's the stranger, these are good readings, and markers would destroy
   // them.
