@@ -1,6 +1,7 @@
 // Saves the readings on standard input, and tells the operator about each one.
 import io
 import ./layout { Record }
+import ./messages { warn }
 import ./readings { Sensor }
 import ./recorder { Recorder }
 import ./storage { Storage }
@@ -74,7 +75,7 @@ pub fn save_all(edit recorder: Recorder) -> Int {
     record = recorder.save(parsed.reading) catch e { fail NotSaved { line_number, why: "{e}" } }
     say_saved(record, parsed.left_out)
     if parsed.left_out is some(sensor) {
-      io.print_error("hut: line {line_number} was saved without {sensor.name}: {sensor.complaint}")
+      warn("line {line_number} was saved without {sensor.name}: {sensor.complaint}")
       bad_count += 1
     }
   }
@@ -102,9 +103,7 @@ fn skip_line(edit input: io.Reader) {
   }
 }
 
-fn say_refused(line_number: Int, why: Str) {
-  io.print_error("hut: line {line_number} was NOT saved: {why}")
-}
+fn say_refused(line_number: Int, why: Str) { warn("line {line_number} was NOT saved: {why}") }
 
 fn say_saved(record: Record, left_out: Sensor?) {
   claim before io.write_stdout(line) {

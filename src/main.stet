@@ -9,6 +9,7 @@ import ./files { journal_name }
 import ./intake
 import ./journal
 import ./layout { Capacity, Header }
+import ./messages { program_name, stop, warn, warn_of }
 import ./posix { Folder }
 import ./rebuild
 import ./recorder { Recorder }
@@ -124,7 +125,7 @@ fn rebuild_journal(folder: Folder, options: Rebuild) {
   capacity = options.slots else source.contents.ring.capacity
   rebuilt = rebuild.run(source, capacity, interval, options.accept_loss)
   warn_of(source.contents.recovery.other_slot_lines())
-  io.print_error("hut: the old file is kept as {rebuilt.kept_name}")
+  warn("the old file is kept as {rebuilt.kept_name}")
   io.write_stdout("rebuilt {described(rebuilt.header)}\n{rebuilt.recovery.report().join("\n")}\n")
 }
 
@@ -152,12 +153,6 @@ fn record(folder: Folder) -> u8 {
   }
 }
 
-fn warn_of(lines: [Text]) {
-  claim every line in lines { io.print_error("hut: {line}") called }
-
-  for line in lines { io.print_error("hut: {line}") }
-}
-
 // Loads the journal for a command that only reads it, and so can do without its header.
 fn load(folder: Folder) -> journal.Contents {
   claim before files.open(_, name, access) { name == journal_name and access == :read }
@@ -179,8 +174,8 @@ fn load(folder: Folder) -> journal.Contents {
 // If it only reads the journal, it then exits with 3, since the header is still to be mended.
 fn warn_if_headless(contents: journal.Contents) {
   if contents.header is none {
-    io.print_error(
-      "hut: the header of {journal_name} is damaged or can't be read, so this goes by its slots alone"
+    warn(
+      "the header of {journal_name} is damaged or can't be read, so this goes by its slots alone"
     )
   }
 }
@@ -291,12 +286,8 @@ fn run(options: Options) -> u8 {
   0
 }
 
-fn stop(exit_code: u8, message: Str) -> u8 {
-  io.report(exit_code, "hut: {system.unquoted_line(message)}")
-}
-
 fn main() -> u8 {
-  options = cli.read<Options>("hut") catch e { return cli.report(e) }
+  options = cli.read<Options>(program_name) catch e { return cli.report(e) }
   place = options.folder.text()
   run(options) catch e {
     match e {
