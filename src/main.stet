@@ -131,6 +131,7 @@ fn rebuild_journal(folder: Folder, options: Rebuild) {
 
 fn record(folder: Folder) -> u8 {
   // "Saved" is only said once the journal's name, and all that was written to it, have been synced.
+  // It's one rule, but the prover takes far longer over it if these three claims are joined.
   claim before intake.say_saved(_, _) { posix.Posix.fsync returned _ }
   claim before intake.say_saved(_, _) { posix.Posix.fdatasync never failed }
   claim before intake.say_saved(_, _) { storage.is_all_synced() }

@@ -199,6 +199,8 @@ pub fn Recovery.report(self) -> List<Text> {
   }
 
   runs = @lost_runs()
+
+  // This is only for the prover, which has to be told below where each run's line is.
   spec runs_at = lines.size
   for run in runs { lines.push(run.text()) }
   for index, entry in reverse @entries {
