@@ -14,6 +14,7 @@ import ./posix { Folder }
 import ./rebuild
 import ./recorder { Recorder }
 import ./storage { Storage }
+import ./writing { CannotWrite }
 
 // Keeps a weather hut's readings in a journal that survives power cuts.
 data Options {
@@ -293,7 +294,8 @@ fn main() -> u8 {
   run(options) catch e {
     match e {
       files.Refusal(refusal) => stop(refused, "{place}: {refusal.message}")
-      recorder.CannotRecord(:in_use) => stop(refused, "{place}: {recorder.CannotRecord.in_use}")
+      CannotWrite(problem) =>
+        stop(if problem is :in_use { refused } else { failed }, "{place}: {problem}")
       recorder.CannotRecord(problem) => stop(failed, "{place}: {problem}")
       rebuild.CannotRebuild(problem) =>
         stop(if problem is :too_small(_, _) { refused } else { failed }, "{place}: {problem}")

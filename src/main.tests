@@ -255,7 +255,7 @@ test "a recorder whose journal was removed and made again calls nothing saved" {
     var writer = Recorder.start().0
     files.remove(folder, journal_name)
     expect hut("init --slots 8").code == 0
-    expect writer.save(readings.parse(first_line).reading) fails recorder.CannotRecord.displaced
+    expect writer.save(readings.parse(first_line).reading) fails CannotWrite.displaced
   }
 }
 

@@ -4,9 +4,9 @@ import ./formatting
 import ./journal { BadJournal, Contents }
 import ./layout { Capacity, Header, Ring, Seconds, max_number }
 import ./posix { Folder, Identity, Posix, SystemError }
-import ./recorder { CannotRecord }
 import ./recovery { Entry, Recovery }
 import ./storage { OpenFile, Storage }
+import ./writing { CannotWrite, become_only_writer, is_only_writer }
 
 pub type CannotRebuild =
   | unreadable(slots: Size)
@@ -43,13 +43,13 @@ pub fn open(folder: Folder, name: Str) -> Source {
 }
 
 fn lock_and_load() -> Contents {
-  claim before journal.load(_) { recorder.is_only_writer() }
-  claim Storage.lock(:recorder, :release) never called
+  claim before journal.load(_) { is_only_writer() }
+  claim Storage.lock(:writer, :release) never called
   claim if succeeds {
     any journal.load(_) returned found { result == found }
   }
 
-  recorder.become_only_writer()
+  become_only_writer()
   journal.load(needs_header: false)
 }
 
@@ -74,7 +74,7 @@ pub fn run(source: Source, capacity: Capacity, interval: Seconds, accepts_loss: 
   }
 
   history = history_to_carry(source.contents, capacity, accepts_loss)
-  if history.next() > max_number { fail CannotRecord.out_of_numbers }
+  if history.next() > max_number { fail CannotWrite.out_of_numbers }
 
   // With a new id, the old file's blocks can never pass as the new one's.
   ring = Ring { id: Random.below(Int.max_value()), capacity, replaced: history.first - 1 }
@@ -169,7 +169,7 @@ fn replace_file(
     found = fill(draft, header, entries)
     new_file = draft.file.identity()
     if not (is_named(folder, name, old_file) and is_named(folder, draft_name, new_file)) {
-      fail CannotRecord.displaced
+      fail CannotWrite.displaced
     }
 
     kept_name = keep(folder, name, old_file)
@@ -205,7 +205,7 @@ fn fill(draft: OpenFile, header: Header, entries: [Entry]) -> Recovery {
 
   found = with Storage = draft {
     // The file is about to be the journal, and no recorder may use it until its name is synced.
-    recorder.become_only_writer()
+    become_only_writer()
     formatting.format(header, entries)
     journal.load() catch BadJournal(_) { fail CannotRebuild.not_as_written }
   }

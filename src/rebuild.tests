@@ -94,7 +94,7 @@ test "a journal that's been moved or replaced meanwhile is left as it is" {
   old_file = new_journal()
   hut().rename("j", "aside")
   other = if each(false, true) { some(new_journal()) } else { none }
-  expect replace_file(hut(), "j", old_file, header, []) fails CannotRecord.displaced
+  expect replace_file(hut(), "j", old_file, header, []) fails CannotWrite.displaced
   expect if other is some(file) { hut().identity_of("j") == file } else { is_missing("j") }
   expect is_missing("j.1") and is_missing("j.new")
 }
@@ -110,7 +110,7 @@ test "a journal that has used all of its numbers isn't rebuilt" {
   _ = new_journal()
   write_in_journal(2 * 4096, loaded().ring
     .encode_record(Record { number: max_number, reading: reading_at(1) }))
-  expect rebuilt(2) fails CannotRecord.out_of_numbers
+  expect rebuilt(2) fails CannotWrite.out_of_numbers
 }
 
 test "after two power cuts anywhere, the history is whole and the first file is still there" {

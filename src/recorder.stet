@@ -3,10 +3,10 @@
 import ./journal
 import ./layout { Header, Number, Record, Ring, Slot, page_of }
 import ./passing { Marker }
-import ./posix { SystemError }
 import ./readings { Reading }
 import ./recovery { Recovery }
 import ./storage { Storage, contents_lock_is }
+import ./writing { CannotWrite, become_only_writer, is_only_writer }
 
 pub unique type Recorder {
   header: Header,
@@ -16,12 +16,9 @@ pub unique type Recorder {
 }
 
 pub table CannotRecord | message: Str {
-  in_use               | "another recorder is running, or a rebuild"
   mostly_misplaced     | "most slots hold blocks that belong elsewhere, so the header may be another journal's"
   blind                | "too many slots after the last whole reading can't be read to resume safely"
-  displaced            | "the journal was removed, replaced or damaged while in use"
   failed_before        | "an earlier write or sync failed"
-  out_of_numbers       | "the journal has used all of its numbers"
 }
 
 pub CannotRecord is Shown {
@@ -60,10 +57,10 @@ pub fn Recorder.start() -> (Recorder, Recovery) {
     after Storage.write(_, _) returned _ { Storage.sync returned _ }
   }
 
-  // It decides where to resume only once it's the sole recorder, and nothing is left in the cache.
+  // It decides where to resume only once it's the only writer, and nothing is left in the cache.
   claim before Storage.sync() { is_only_writer() }
   claim before journal.load() { Storage.sync returned _ }
-  claim Storage.lock(:recorder, :release) never called
+  claim Storage.lock(:writer, :release) never called
   claim before Storage.write(_, _) { contents_lock_is(:own) }
 
   become_only_writer()
@@ -84,23 +81,6 @@ pub fn Recorder.start() -> (Recorder, Recovery) {
 
 spec fn is_mostly_misplaced(slots: [Slot]) -> Bool {
   2 * slots.count(slot => slot == :damaged(:misplaced)) > slots.size
-}
-
-// Keeps out every other recorder and rebuild, until the file is closed.
-pub fn become_only_writer() {
-  Storage.lock(:recorder, :own_now) catch SystemError { cause: :locked, .. } {
-    fail CannotRecord.in_use
-  }
-
-  // A rebuild may have finished since the file was opened, and then this is the one that it kept.
-  if not Storage.has_name() { fail CannotRecord.in_use }
-}
-
-pub spec fn is_only_writer() -> Bool {
-  Storage.lock(:recorder, :own_now) returned _
-    and after Storage.lock(lock, _) returned _ {
-      lock != :recorder or Storage.has_name returned true
-    }
 }
 
 // Returns only once the reading is on the disk.
@@ -139,10 +119,10 @@ pub fn Recorder.save(edit self, reading: Reading) -> Record {
     after Storage.sync() returned _ { journal.is_in_place(old @header) returned true }
   }
 
-  // No reader sees the block until it's synced, and no other recorder is let in.
+  // No reader sees the block until it's synced, and no other writer is let in.
   claim before Storage.write(_, _) { contents_lock_is(:own) }
   claim before Storage.sync() { contents_lock_is(:own) }
-  claim Storage.lock(:recorder, _) never called
+  claim Storage.lock(:writer, _) never called
   claim if succeeds { contents_lock_is(:release) }
 
   // Whatever happens, it touches only one page that it found free, and those that it found to mark.
@@ -160,13 +140,13 @@ pub fn Recorder.save(edit self, reading: Reading) -> Record {
 
   if @has_failed { fail CannotRecord.failed_before }
   @has_failed = true
-  if not journal.is_in_place(@header) { fail CannotRecord.displaced }
+  if not journal.is_in_place(@header) { fail CannotWrite.displaced }
   free = passing.at_save(@header.ring, @next, @unreadable) else fail CannotRecord.blind
   mark(@header.ring, free.to_mark)
   @next = free.number
-  record = Record { number: Number.of(@next) else fail CannotRecord.out_of_numbers, reading }
+  record = Record { number: Number.of(@next) else fail CannotWrite.out_of_numbers, reading }
   write_and_sync(@header.ring, record.number, @header.ring.encode_record(record))
-  if not journal.is_in_place(@header) { fail CannotRecord.displaced }
+  if not journal.is_in_place(@header) { fail CannotWrite.displaced }
   @next += 1
   @unreadable = 0
   @has_failed = false

@@ -1,5 +1,6 @@
 import ./fake_disk { FakeDisk, Fate }
 import ./formatting
+import ./posix { SystemError }
 import ./samples { reading_at }
 
 with Storage = FakeDisk {}
@@ -39,7 +40,7 @@ test "a reading isn't called saved if the journal goes just before or during its
   var recorder = new_journal(3)
   if each(false, true) { Storage.has_name.answer_next(true) }
   Storage.has_name.answer_next(false)
-  expect recorder.save(reading_at(1)) fails CannotRecord.displaced
+  expect recorder.save(reading_at(1)) fails CannotWrite.displaced
 }
 
 test "a recorder doesn't write to a file that lost its name before it was locked" {
@@ -47,7 +48,7 @@ test "a recorder doesn't write to a file that lost its name before it was locked
   storage.write_all(4096, "x")  // A recorder would put a marker here.
   before = copy Storage.cache
   Storage.has_name.answer_next(false)
-  expect Recorder.start() fails CannotRecord.in_use
+  expect Recorder.start() fails CannotWrite.in_use
   expect Storage.cache == before
 }
 

@@ -20,8 +20,9 @@ pub port Storage {
   lock(lock: Lock, action: LockAction) fails SystemError
 }
 
+// Each is a lock on the byte of the file at its position here, which older programs rely on too.
 pub type Lock =
-  | recorder  // Owned for as long as a recorder or a rebuild runs, so that there's only one.
+  | writer    // Owned for as long as a recorder or a rebuild runs, so that there's only one.
   | contents  // Owned while a record is saved, and shared while the ring is read.
 
 // The latest call on a lock did this to the one on the contents.
