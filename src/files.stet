@@ -1,6 +1,6 @@
 // Creates and opens journals by name, in the folder that the operator gave.
 import ./formatting
-import ./layout { Capacity, Header, Ring, Seconds }
+import ./layout { Capacity, Count, Header, Ring, Seconds }
 import ./posix { Access, Folder, Posix, SystemError }
 import ./storage { OpenFile, Storage, is_all_synced }
 
@@ -40,19 +40,33 @@ pub fn create(folder: Folder, name: Str, capacity: Capacity, interval: Seconds) 
   folder.lock()
   if exists(folder, name) { fail Refusal.has_journal }
 
-  draft = "{name}.new"
-  remove(folder, draft)
-  header = Header { ring: Ring { id: Random.below(Int.max_value()), capacity }, interval }
-  file = OpenFile { folder, name: draft, file: folder.open_file(draft, :create) }
-  with Storage = file { formatting.format(header) } catch e {
-    remove(folder, draft)  // The disk may be full, so give its space back.
+  header = Header { ring: new_ring(capacity), interval }
+  draft = start_draft(folder, name)
+  with Storage = draft { formatting.format(header) } catch e {
+    discard(draft)
     fail e
   }
 
-  folder.rename(draft, name)
+  folder.rename(draft.name, name)
   folder.fsync()
   header
 }
+
+// With a new id, no other file's blocks can pass as this ring's.
+pub fn new_ring(capacity: Capacity, replaced: Count = 0) -> Ring {
+  Ring { id: Random.below(Int.max_value()), capacity, replaced }
+}
+
+// Makes an empty file that's to get this name once it's complete. A run that was cut short may have
+// left one.
+pub fn start_draft(folder: Folder, name: Str) -> OpenFile {
+  draft_name = "{name}.new"
+  remove(folder, draft_name)
+  OpenFile { folder, name: draft_name, file: folder.open_file(draft_name, :create) }
+}
+
+// Gives back the space of a draft that failed, since the disk may be full.
+pub fn discard(draft: OpenFile) { remove(draft.folder, draft.name) }
 
 pub fn open(folder: Folder, name: Str, access: Access) -> OpenFile {
   file = folder.open_file(name, access) catch SystemError { cause: :missing, .. } {

@@ -2,7 +2,7 @@
 import ./files
 import ./formatting
 import ./journal { BadJournal, Contents }
-import ./layout { Capacity, Header, Ring, Seconds, max_number }
+import ./layout { Capacity, Header, Seconds, max_number }
 import ./posix { Folder, Identity, Posix, SystemError }
 import ./recovery { Entry, Recovery }
 import ./storage { OpenFile, Storage }
@@ -76,8 +76,7 @@ pub fn run(source: Source, capacity: Capacity, interval: Seconds, accepts_loss: 
   history = history_to_carry(source.contents, capacity, accepts_loss)
   if history.next() > max_number { fail CannotWrite.out_of_numbers }
 
-  // With a new id, the old file's blocks can never pass as the new one's.
-  ring = Ring { id: Random.below(Int.max_value()), capacity, replaced: history.first - 1 }
+  ring = files.new_ring(capacity, replaced: history.first - 1)
   file = source.file
   replace_file(
     file.folder,
@@ -162,20 +161,18 @@ fn replace_file(
 
   claim Posix.rename never called
 
-  draft_name = "{name}.new"
-  files.remove(folder, draft_name)
-  draft = OpenFile { folder, name: draft_name, file: folder.open_file(draft_name, :create) }
+  draft = files.start_draft(folder, name)
   {
     found = fill(draft, header, entries)
     new_file = draft.file.identity()
-    if not (is_named(folder, name, old_file) and is_named(folder, draft_name, new_file)) {
+    if not (is_named(folder, name, old_file) and is_named(folder, draft.name, new_file)) {
       fail CannotWrite.displaced
     }
 
     kept_name = keep(folder, name, old_file)
     {
       folder.fsync()
-      folder.rename_over(draft_name, name)
+      folder.rename_over(draft.name, name)
       folder.fsync()
     } catch e {
       // The first failure is the one to report. If this fails too, either journal is whole.
@@ -185,7 +182,7 @@ fn replace_file(
 
     Rebuilt { header, recovery: found, kept_name }
   } catch e {
-    files.remove(folder, draft_name) catch _ {}  // The disk may be full, so give its space back.
+    files.discard(draft) catch _ {}  // Here too, the first failure is the one to report.
     fail e
   }
 }

@@ -1,7 +1,7 @@
 // These tests call the real C code, each in an empty folder.
 import grants
 import ./faults { FailingPower }
-import ./layout { Record }
+import ./layout { Record, Ring }
 import ./posix { File, Posix }
 import ./recorder { Recorder }
 import ./samples { reading_at }
