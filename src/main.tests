@@ -3,8 +3,10 @@ import system { FakeDisk, FakeEnv, FakeLog, FakeStdin, FakeStdout }
 import tasks
 import time
 import unix { FakeStderr }
+import ./posix { Posix }
 import ./readings { Reading, Value }
 import ./samples
+import ./scratch { bad_sectors_in_journal, bytes_of, hut_folder, is_missing, write_in_journal }
 
 // The runtime makes the folder before main starts.
 fn disk_with_folder() -> FakeDisk {
@@ -44,25 +46,20 @@ test "init makes an empty journal, and only once" {
 }
 
 test "init clears away what an interrupted init left" {
-  _ = Folder.open(grants.writable("hut")).open_file("weather.journal.new", :create)
+  _ = hut_folder().open_file("weather.journal.new", :create)
   expect hut("init --slots 2").code == 0
 }
 
 test "each journal has an id of its own, so that an older one's blocks can't pass as its readings" {
-  folder = Folder.open(grants.writable("hut"))
+  folder = hut_folder()
   expect files.create(folder, "one", 2, 600).ring.id != files.create(folder, "two", 2, 600).ring.id
 }
 
 test "an init that can't sync leaves no journal" {
-  posix.Posix.fdatasync.answer_next(posix.SystemError {
-    call: "fdatasync",
-    cause: :other,
-    message: "no",
-  })
+  Posix.fdatasync.answer_next(posix.SystemError { call: "fdatasync", cause: :other, message: "no" })
 
   expect hut("init --slots 2") == Outcome { code: 3, errors: ["hut: hut: fdatasync: no"] }
-  expect Folder.open(grants.writable("hut"))
-    .open_file("weather.journal.new", :read) fails posix.SystemError { cause: :missing, .. }
+  expect is_missing("weather.journal.new")
   expect hut("check")
     == Outcome { code: 2, errors: ["hut: hut: there's no journal here yet, so run init first"] }
 }
@@ -194,7 +191,7 @@ test "just the long lines are refused, each once, and the lines after them are u
   lines: Lines,
   is_unfinished: Bool,
 ) {
-  files.remove(Folder.open(grants.writable("hut")), journal_name)
+  files.remove(hut_folder(), journal_name)
   _ = hut("init --slots 8")
   var input = "", saved = List<Text>(), warnings = List<Text>()
   for index, (length, filling) in lines {
@@ -224,12 +221,8 @@ test "just the long lines are refused, each once, and the lines after them are u
 
 test "a reading whose sync fails isn't called saved, and recording stops" {
   _ = hut("init --slots 4")
-  posix.Posix.fdatasync.answer_next(())  // This is the sync at startup.
-  posix.Posix.fdatasync.answer_next(posix.SystemError {
-    call: "fdatasync",
-    cause: :other,
-    message: "no",
-  })
+  Posix.fdatasync.answer_next(())  // This is the sync at startup.
+  Posix.fdatasync.answer_next(posix.SystemError { call: "fdatasync", cause: :other, message: "no" })
 
   outcome = hut("record", first_line + second_line)
   expect outcome.code == 3 and outcome.out == ""
@@ -239,7 +232,7 @@ test "a reading whose sync fails isn't called saved, and recording stops" {
 
 test "a second recorder is refused" {
   _ = hut("init --slots 4")
-  folder = Folder.open(grants.writable("hut"))
+  folder = hut_folder()
   with Storage = files.open(folder, journal_name, :update) {
     _ = Recorder.start()
     expect hut("record", first_line)
@@ -250,7 +243,7 @@ test "a second recorder is refused" {
 
 test "a recorder whose journal was removed and made again calls nothing saved" {
   _ = hut("init --slots 4")
-  folder = Folder.open(grants.writable("hut"))
+  folder = hut_folder()
   with Storage = files.open(folder, journal_name, :update) {
     var writer = Recorder.start().0
     files.remove(folder, journal_name)
@@ -358,7 +351,7 @@ type Sent = List<Reading> where it.size <= 8
 
 // The claims allow a line to be refused, so this shows that good ones aren't.
 test "any good readings are saved, and the newest come back just as they were sent" (sent: Sent) {
-  files.remove(Folder.open(grants.writable("hut")), journal_name)
+  files.remove(hut_folder(), journal_name)
   _ = hut("init --slots 5")
   var input = "", saved = "", kept = List<(Moment, Text)>()
   for index, reading in sent {
@@ -391,21 +384,11 @@ test "with no --to, a wait until now is judged by the journal's own interval" {
 test "the drill passes, clears up, and leaves the real journal alone" {
   _ = hut("init --slots 4")
   _ = hut("record", first_line)
-  folder = Folder.open(grants.writable("hut"))
-  before = folder.open_file(journal_name, :read).pread(0, 1 << 20)
+  before = bytes_of(journal_name)
   outcome = hut("drill")
   expect outcome.code == 0 and outcome.out.ends_with("10 of 10 drills ended as they should\n")
-  expect folder.open_file(journal_name, :read).pread(0, 1 << 20) == before
+  expect bytes_of(journal_name) == before
   for ending in ["", ".new", ".1", ".2"] { expect is_missing("drill.journal{ending}") }
-}
-
-fn write_in_journal(at: Size, bytes: [u8]) {
-  file = Folder.open(grants.writable("hut")).open_file(journal_name, :update)
-  expect file.pwrite(at, bytes) == bytes.size
-}
-
-fn journal_bytes() -> List<u8> {
-  Folder.open(grants.writable("hut")).open_file(journal_name, :read).pread(0, 1 << 20)
 }
 
 const header_warning =
@@ -418,7 +401,7 @@ test "with only the header damaged, check and export print what they did before"
   at: HeaderByte,
   has_torn_slot: Bool,
 ) {
-  files.remove(Folder.open(grants.writable("hut")), journal_name)
+  files.remove(hut_folder(), journal_name)
   _ = hut("init --slots 5 --every 90s")
   _ = hut(
     "record",
@@ -430,7 +413,7 @@ test "with only the header damaged, check and export print what they did before"
   checked = hut("check")
   exported = hut("export")
 
-  write_in_journal(at, [~journal_bytes()[at]])
+  write_in_journal(at, [~bytes_of(journal_name)[at]])
   expect hut("check") == Outcome { code: 3, out: checked.out, errors: [header_warning] }
   expect hut("export --every 90s")
     == Outcome { code: 3, out: exported.out, errors: [Text(header_warning)] + exported.errors }
@@ -485,14 +468,14 @@ test "record and init refuse a damaged header, and nothing writes to the file" {
   _ = hut("record", first_line)
   write_in_journal(100, "x")
   write_in_journal(2 * 4096, "x")  // A recorder would put a marker here.
-  before = journal_bytes()
+  before = bytes_of(journal_name)
   expect hut("record", second_line) == Outcome {
     code: 3,
     errors: ["hut: hut/weather.journal: it isn't a journal, or its header is damaged"],
   }
 
   expect hut("init").code == 2 and hut("check").code == 3 and hut("export --every 10m").code == 3
-  expect journal_bytes() == before
+  expect bytes_of(journal_name) == before
 }
 
 test "a file of a journal's size that no journal owns is refused" {
@@ -504,16 +487,11 @@ test "a file of a journal's size that no journal owns is refused" {
   }
 }
 
-fn is_missing(name: Str) -> Bool {
-  _ = Folder.open(grants.writable("hut")).identity_of(name) catch _ { return true }
-  false
-}
-
 // Runs a rebuild that has to be refused, with nothing printed and no file changed.
 fn refused_rebuild(options: Str) -> (u8, List<Text>) {
-  before = journal_bytes()
+  before = bytes_of(journal_name)
   outcome = hut("rebuild {options}")
-  expect outcome.out == "" and journal_bytes() == before
+  expect outcome.out == "" and bytes_of(journal_name) == before
   expect is_missing("weather.journal.new") and is_missing("weather.journal.1")
   (outcome.code, outcome.errors)
 }
@@ -629,7 +607,7 @@ test "a rebuild refuses what check refuses, and a size that init would" {
 
 test "a recorder and a rebuild each keep out the other, and a second rebuild" {
   _ = hut("init --slots 4")
-  folder = Folder.open(grants.writable("hut"))
+  folder = hut_folder()
   busy: List<Text> = ["hut: hut: another recorder is running, or a rebuild"]
   with Storage = files.open(folder, journal_name, :update) {
     _ = Recorder.start()
@@ -642,36 +620,22 @@ test "a recorder and a rebuild each keep out the other, and a second rebuild" {
   expect hut("check").code == 0
 }
 
-fn fail_next_load_of_slot_two() {
-  bytes = journal_bytes()
-  bad_sector = posix.SystemError { call: "pread", cause: :bad_sector, message: "no" }
-  posix.Posix.pread.answer_next(bytes[..4096])
-
-  // All of the slots are read at once, and then each alone.
-  posix.Posix.pread.answer_next(bad_sector)
-  posix.Posix.pread.answer_next(bytes[4096..2 * 4096])
-  posix.Posix.pread.answer_next(bad_sector)
-}
-
 test "a slot that can't be read is refused before a ring that's too small" {
   _ = hut("init --slots 4")
   _ = hut("record", first_line.repeat(3))
-  bytes = journal_bytes()
-  accepts_loss = each(false, true)
-  fail_next_load_of_slot_two()
-  if accepts_loss {
-    expect hut("rebuild --slots 2 --accept-loss").out.contains("lost #2: the disk can't read it")
-    expect hut("rebuild").out.contains("lost #2: the disk can't read it")
-  } else {
-    expect hut("rebuild --slots 2") == Outcome {
-      code: 3,
-      errors: [
-        "hut: hut: 1 slot can't be read, so try again later, or give up what may be there with --accept-loss",
-      ],
-    }
-
-    expect journal_bytes() == bytes and is_missing("weather.journal.1")
+  before = bytes_of(journal_name)
+  refusal = with Posix = bad_sectors_in_journal([2]) { hut("rebuild --slots 2") }
+  expect refusal == Outcome {
+    code: 3,
+    errors: [
+      "hut: hut: 1 slot can't be read, so try again later, or give up what may be there with --accept-loss",
+    ],
   }
+
+  expect bytes_of(journal_name) == before and is_missing("weather.journal.1")
+  accepted = with Posix = bad_sectors_in_journal([2]) { hut("rebuild --slots 2 --accept-loss") }
+  expect accepted.out.contains("lost #2: the disk can't read it")
+  expect hut("rebuild").out.contains("lost #2: the disk can't read it")
 }
 
 // A line for each of these times of day, such as "05:00 05:10".
@@ -682,8 +646,8 @@ fn lines_at(times: Str) -> Text {
 test "record refuses a journal with another's header, and changes nothing" {
   _ = hut("init --slots 8")
   _ = hut("record", lines_at("05:00 05:10 05:20"))
-  write_in_journal(0, files.create(Folder.open(grants.writable("hut")), "other", 8, 600).encode())
-  before = journal_bytes()
+  write_in_journal(0, files.create(hut_folder(), "other", 8, 600).encode())
+  before = bytes_of(journal_name)
   expect hut("record", lines_at("05:30")) == Outcome {
     code: 3,
     errors: [
@@ -691,13 +655,13 @@ test "record refuses a journal with another's header, and changes nothing" {
     ],
   }
 
-  expect journal_bytes() == before
+  expect bytes_of(journal_name) == before
 }
 
 test "a misplaced block costs one number, and its slot is used again a lap later" {
   _ = hut("init --slots 5")
   _ = hut("record", first_line.repeat(2))
-  write_in_journal(4 * 4096, journal_bytes()[4096..2 * 4096])
+  write_in_journal(4 * 4096, bytes_of(journal_name)[4096..2 * 4096])
   for number in [3, 5, 6, 7, 8, 9] {
     expect hut("record", first_line).out == "saved #{number} 2027-01-06T05:30:00Z\n"
     losses = hut("check").out.lines().filter(line => line.starts_with("lost")).join("\n")
@@ -708,7 +672,7 @@ test "a misplaced block costs one number, and its slot is used again a lap later
 
 test "a torn reading beyond a slot that was passed over is reported by check, export and rebuild" {
   _ = hut("init --slots 8")
-  unused = journal_bytes()[4096..2 * 4096]
+  unused = bytes_of(journal_name)[4096..2 * 4096]
   _ = hut("record", lines_at("05:00 05:10"))
   sound_report = hut("check").out
   sound_export = hut("export --to 2027-01-06T05:25:00Z").out
@@ -739,8 +703,8 @@ test "a torn reading beyond a slot that was passed over is reported by check, ex
 test "export and rebuild warn of other slots that can't be read too" {
   _ = hut("init --slots 3")
   write_in_journal(3 * 4096, "snow")
-  fail_next_load_of_slot_two()
-  outcome = hut(each("export", "rebuild --accept-loss"))
+  command = each("export", "rebuild --accept-loss")
+  outcome = with Posix = bad_sectors_in_journal([2]) { hut(command) }
   expect outcome.code == 0 and not outcome.out.contains("other slots")
   expect outcome.errors.first_items(2)
     == ["hut: other slots that are damaged: 1", "hut: other slots that can't be read: 1"]
@@ -786,8 +750,7 @@ test "a block from the file that a rebuild replaced doesn't pass as one of the n
   _ = hut("init --slots 4")
   _ = hut("record", first_line + second_line)
   _ = hut("rebuild")
-  kept = Folder.open(grants.writable("hut")).open_file("weather.journal.1", :read)
-  write_in_journal(4096, kept.pread(4096, 4096))
+  write_in_journal(4096, bytes_of("weather.journal.1")[4096..2 * 4096])
   expect hut("check") == Outcome {
     out: """
       recovered 1 whole reading out of #1 to #2

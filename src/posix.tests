@@ -1,7 +1,8 @@
 // These tests call the real C code, each in an empty folder.
+import ./scratch { hut_folder }
 
 test "bytes are written, synced and read at an offset" {
-  file = Folder.open(grants.writable("hut")).open_file("a", :create)
+  file = hut_folder().open_file("a", :create)
   expect file.pwrite(2, "snow") == 4
   file.fdatasync()
   file.drop_cache()
@@ -12,7 +13,7 @@ test "bytes are written, synced and read at an offset" {
 }
 
 test "a failed call is reported with its name" {
-  folder = Folder.open(grants.writable("hut"))
+  folder = hut_folder()
   expect folder.open_file("a", :update) fails SystemError { cause: :missing, .. }
   _ = folder.open_file("a", :create)
   expect folder.open_file("a", :create) fails SystemError { cause: :exists, .. }
@@ -20,7 +21,7 @@ test "a failed call is reported with its name" {
 }
 
 test "a rename never replaces a file" {
-  folder = Folder.open(grants.writable("hut"))
+  folder = hut_folder()
   folder.lock()
   _ = folder.open_file("a", :create)
   _ = folder.open_file("b", :create)
@@ -32,7 +33,7 @@ test "a rename never replaces a file" {
 }
 
 test "a link keeps the very file that a rename replaces, and never replaces one itself" {
-  folder = Folder.open(grants.writable("hut"))
+  folder = hut_folder()
   first = folder.open_file("a", :create).identity()
   second = folder.open_file("b", :create).identity()
   expect folder.link("a", "b") fails SystemError { call: "link", cause: :exists, .. }
@@ -43,7 +44,7 @@ test "a link keeps the very file that a rename replaces, and never replaces one 
 }
 
 test "a locked byte keeps out another owner until it's released" {
-  folder = Folder.open(grants.writable("hut"))
+  folder = hut_folder()
   first = folder.open_file("a", :create)
   second = folder.open_file("a", :update)
   first.lock_byte(0, each(LockAction.share, :own))

@@ -1,60 +1,63 @@
 // These tests call the real C code, each in an empty folder.
-import grants
 import ./faults { FailingPower }
+import ./files { journal_name }
 import ./layout { Record, Ring }
-import ./posix { File, Posix }
+import ./posix { Posix }
 import ./recorder { Recorder }
 import ./samples { reading_at }
+import ./scratch { bad_sectors_in_journal, bytes_of, hut_folder, is_missing, write_in_journal }
 
+const draft_name = "weather.journal.new"
 const header = Header { ring: Ring { id: 7, capacity: 3, replaced: 4 }, interval: 600 }
 const history = Recovery { first: 5, entries: [:kept(reading_at(5)), :lost(:unreadable)] }
 
-fn hut() -> Folder { Folder.open(grants.writable("hut")) }
-
-// Makes an empty journal named "j".
 fn new_journal() -> Identity {
-  _ = files.create(hut(), "j", 2, 600)
-  hut().identity_of("j")
+  _ = files.create(hut_folder(), journal_name, 2, 600)
+  hut_folder().identity_of(journal_name)
 }
 
 fn replace_journal() -> Rebuilt {
-  replace_file(hut(), "j", hut().identity_of("j"), header, history.entries)
+  replace_file(
+    hut_folder(),
+    journal_name,
+    hut_folder().identity_of(journal_name),
+    header,
+    history.entries,
+  )
 }
 
-fn loaded(name: Str = "j") -> Contents {
-  folder = hut()
+fn loaded(name: Str = journal_name) -> Contents {
+  folder = hut_folder()
   with Storage = files.open(folder, name, :read) { journal.load(needs_header: false) }
-}
-
-fn bytes_of(name: Str) -> List<u8> { hut().open_file(name, :read).pread(0, 1 << 20) }
-
-fn is_missing(name: Str) -> Bool {
-  _ = hut().identity_of(name) catch SystemError { cause: :missing, .. } { return true }
-  false
 }
 
 test "the new file takes the name, and the very same old file is kept" {
   old_file = new_journal()
-  before = bytes_of("j")
-  expect replace_journal() == Rebuilt { header, recovery: history, kept_name: "j.1" }
-  expect loaded().recovery == history and is_missing("j.new")
-  expect hut().identity_of("j.1") == old_file and bytes_of("j.1") == before
+  before = bytes_of(journal_name)
+  expect replace_journal() == Rebuilt { header, recovery: history, kept_name: "weather.journal.1" }
+  expect loaded().recovery == history and is_missing(draft_name)
+  expect hut_folder().identity_of("weather.journal.1") == old_file
+    and bytes_of("weather.journal.1") == before
 }
 
 test "the old file gets the lowest number that's free, and earlier ones are left alone" {
   _ = new_journal()
-  one = hut().open_file("j.1", :create).identity()
-  three = hut().open_file("j.3", :create).identity()
-  expect replace_journal().kept_name == "j.2" and replace_journal().kept_name == "j.4"
-  expect hut().identity_of("j.1") == one and hut().identity_of("j.3") == three
+  one = hut_folder().open_file("weather.journal.1", :create).identity()
+  three = hut_folder().open_file("weather.journal.3", :create).identity()
+  expect replace_journal().kept_name == "weather.journal.2"
+    and replace_journal().kept_name == "weather.journal.4"
+  expect hut_folder().identity_of("weather.journal.1") == one
+    and hut_folder().identity_of("weather.journal.3") == three
 }
 
 test "what a rebuild that was cut short left is cleared away, or used" {
   old_file = new_journal()
-  _ = hut().open_file("j.new", :create)
-  hut().link("j", "j.1")
-  expect replace_journal().kept_name == "j.1"
-  expect hut().identity_of("j.1") == old_file and is_missing("j.2") and is_missing("j.new")
+  _ = hut_folder().open_file(draft_name, :create)
+  hut_folder().link(journal_name, "weather.journal.1")
+  expect replace_journal().kept_name == "weather.journal.1"
+  expect hut_folder().identity_of("weather.journal.1") == old_file
+    and is_missing("weather.journal.2")
+    and is_missing(draft_name)
 }
 
 test "after a failure, the old file is the journal and nothing else is left" {
@@ -73,8 +76,10 @@ test "after a failure, the old file is the journal and nothing else is left" {
   }
 
   expect replace_journal() fails SystemError { call: "any", .. }
-  expect hut().identity_of("j") == old_file and is_missing("j.1") and is_missing("j.new")
-  expect replace_journal().kept_name == "j.1"
+  expect hut_folder().identity_of(journal_name) == old_file
+    and is_missing("weather.journal.1")
+    and is_missing(draft_name)
+  expect replace_journal().kept_name == "weather.journal.1"
 }
 
 test "a file that doesn't read back as it was written never becomes the journal" {
@@ -87,24 +92,29 @@ test "a file that doesn't read back as it was written never becomes the journal"
   }
 
   expect replace_journal() fails CannotRebuild.not_as_written
-  expect hut().identity_of("j") == old_file and is_missing("j.1") and is_missing("j.new")
+  expect hut_folder().identity_of(journal_name) == old_file
+    and is_missing("weather.journal.1")
+    and is_missing(draft_name)
 }
 
 test "a journal that's been moved or replaced meanwhile is left as it is" {
   old_file = new_journal()
-  hut().rename("j", "aside")
+  hut_folder().rename(journal_name, "aside")
   other = if each(false, true) { some(new_journal()) } else { none }
-  expect replace_file(hut(), "j", old_file, header, []) fails CannotWrite.displaced
-  expect if other is some(file) { hut().identity_of("j") == file } else { is_missing("j") }
-  expect is_missing("j.1") and is_missing("j.new")
+  expect replace_file(hut_folder(), journal_name, old_file, header, []) fails CannotWrite.displaced
+  expect if other is some(file) {
+    hut_folder().identity_of(journal_name) == file
+  } else {
+    is_missing(journal_name)
+  }
+
+  expect is_missing("weather.journal.1") and is_missing(draft_name)
 }
 
 fn rebuilt(capacity: Capacity, accepts_loss: Bool = false) -> Rebuilt {
-  folder = hut()
-  run(open(folder, "j"), capacity, 600, accepts_loss)
+  folder = hut_folder()
+  run(open(folder, journal_name), capacity, 600, accepts_loss)
 }
-
-fn write_in_journal(at: Size, bytes: [u8]) { _ = hut().open_file("j", :update).pwrite(at, bytes) }
 
 test "a journal that has used all of its numbers isn't rebuilt" {
   _ = new_journal()
@@ -115,54 +125,26 @@ test "a journal that has used all of its numbers isn't rebuilt" {
 
 test "after two power cuts anywhere, the history is whole and the first file is still there" {
   old_file = new_journal()
-  folder = hut()
-  with Storage = files.open(folder, "j", :update) {
+  folder = hut_folder()
+  with Storage = files.open(folder, journal_name, :update) {
     var writer = Recorder.start().0
     for minute in 1..=3 { _ = writer.save(reading_at(minute)) }
   }
 
   before = loaded().recovery
-  bytes = bytes_of("j")
+  bytes = bytes_of(journal_name)
   for steps_left in [each(0..8), each(0..8)] {
     with Posix = FailingPower { steps_left } {
-      _ = run(open(folder, "j"), 3, 600, false) catch SystemError(_) { continue }
+      _ = run(open(folder, journal_name), 3, 600, false) catch SystemError(_) { continue }
     }
 
     expect false
   }
 
   expect loaded().recovery == before and rebuilt(3).recovery == before
-  expect folder.identity_of("j.1") == old_file and bytes_of("j.1") == bytes and is_missing("j.new")
-}
-
-// These pages of one file can't be read.
-data BadSectors { file: Identity, pages: List<Int> }
-
-BadSectors is Posix {
-  fn open(self, _folder: grants.Writable) -> Folder { panic("the folder is already open") }
-
-  fn pread(self, file: File, at: Size, size: Size) -> List<u8> {
-    if file.identity() == @file and @pages.any(page => at <= page * 4096 < at + size) {
-      fail SystemError { call: "pread", cause: :bad_sector, message: "Input/output error" }
-    }
-
-    file.pread(at, size)
-  }
-
-  forward lock,
-    fsync,
-    open_file,
-    rename,
-    rename_over,
-    link,
-    unlink,
-    identity_of,
-    identity,
-    size,
-    pwrite,
-    fdatasync,
-    drop_cache,
-    lock_byte
+  expect folder.identity_of("weather.journal.1") == old_file
+    and bytes_of("weather.journal.1") == bytes
+    and is_missing(draft_name)
 }
 
 type Slots = Int where 2 <= it <= 7
@@ -195,7 +177,7 @@ fn harm(ring: Ring, round: Round) -> List<Int> {
   bad_pages
 }
 
-// The model is the ticket's: a list of numbers, whose oldest goes only when there are too many.
+// The model is a list of numbers, whose oldest goes only when there are too many.
 fn Recovery.fit(edit self, capacity: Int) {
   while @entries.size > capacity {
     _ = @entries.remove(0)
@@ -206,15 +188,15 @@ fn Recovery.fit(edit self, capacity: Int) {
 test "whatever the harm, the history carries over, and is only cut when that's accepted" (
   rounds: Rounds,
 ) {
-  folder = hut()
-  for ending in ["", ".1", ".2", ".3", ".4"] { files.remove(folder, "j{ending}") }
+  folder = hut_folder()
+  for ending in ["", ".1", ".2", ".3", ".4"] { files.remove(folder, "{journal_name}{ending}") }
   _ = new_journal()
   for round in rounds {
     pages = harm(loaded().ring, round)
-    bytes = bytes_of("j")
+    bytes = bytes_of(journal_name)
     var model = Recovery { first: 1, entries: [] }
-    kept_name = with Posix = BadSectors { file: folder.identity_of("j"), pages } {
-      source = open(folder, "j")
+    kept_name = with Posix = bad_sectors_in_journal(pages) {
+      source = open(folder, journal_name)
       model = Recovery { ..source.contents.recovery, other_damaged: 0, other_unreadable: 0 }
       if pages.size > 0 {
         expect run(source, round.capacity, 600, false) fails CannotRebuild.unreadable(count)
@@ -231,7 +213,7 @@ test "whatever the harm, the history carries over, and is only cut when that's a
     }
 
     expect bytes_of(kept_name) == bytes
-    with Storage = files.open(folder, "j", :update) {
+    with Storage = files.open(folder, journal_name, :update) {
       var (writer, found) = Recorder.start()
       expect found == model
       for minute in 0..round.saves {
