@@ -1,6 +1,7 @@
 // These tests call the real C code, each in an empty folder.
 import ./faults { FailingPower }
 import ./files { journal_name }
+import ./harms { Harm, inflict }
 import ./layout { Record, Ring }
 import ./posix { Posix }
 import ./recorder { Recorder }
@@ -149,7 +150,6 @@ test "after two power cuts anywhere, the history is whole and the first file is 
 
 type Slots = Int where 2 <= it <= 7
 type Few = Int where 0 <= it <= 9
-type Harm = torn | stale | unwritten | misplaced | unreadable
 type Harms = List<(Few, Harm)> where it.size <= 3
 
 // Slots and perhaps the header are harmed, the journal is rebuilt, and more readings are saved.
@@ -160,16 +160,12 @@ type Rounds = List<Round> where 2 <= it.size <= 4
 // Returns the pages that can't be read.
 fn harm(ring: Ring, round: Round) -> List<Int> {
   var bad_pages = List<Int>()
-  for (place, kind) in round.harms {
-    slot = place % ring.capacity
-    at = ring.offset_of(slot)
-    first_lap = ring.replaced + 1 + (slot - ring.replaced).floor_mod(ring.capacity)
-    match kind {
-      :torn => write_in_journal(at + 100, "x")
-      :stale => write_in_journal(at, ring.encode_marker(first_lap, :torn))
-      :unwritten => write_in_journal(at, ring.encode_unused())
-      :misplaced => write_in_journal(at, Ring { ..ring, id: -1 }.encode_unused())
-      :unreadable => _ = bad_pages.push_unique(slot + 1)
+  folder = hut_folder()
+  with Storage = files.open(folder, journal_name, :update) {
+    for (place, kind) in round.harms {
+      slot = place % ring.capacity
+      inflict(kind, ring, slot)
+      if kind is :unreadable { _ = bad_pages.push_unique(slot + 1) }
     }
   }
 

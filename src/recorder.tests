@@ -1,5 +1,6 @@
 import ./fake_disk { FakeDisk, Fate }
 import ./formatting
+import ./harms { DamagingHarm, damaging_harms, inflict }
 import ./posix { SystemError }
 import ./samples { reading_at }
 
@@ -388,20 +389,8 @@ test "whichever reads fail, a saved reading is only written over by one that's a
   }
 }
 
-type Harm = torn | from_next_slot | from_other_journal
-
-fn spoil(ring: Ring, slot: Size, harm: Harm) {
-  storage.write_all(ring.offset_of(slot), match harm {
-    :torn => List.filled(4096, u8(0))
-    :from_next_slot => ring.encode_record(Record { number: slot + 2, reading: reading_at(0) })
-    :from_other_journal => Ring { ..ring, id: 2 }.encode_unused()
-  })
-
-  Storage.sync()
-}
-
 // What befalls each slot of a ring.
-type Harms = List<Harm?> where 2 <= it.size <= 6
+type Harms = List<DamagingHarm?> where 2 <= it.size <= 6
 
 test "two laps heal any damage, unless most blocks belong elsewhere and nothing is changed" (
   harms: Harms,
@@ -411,7 +400,7 @@ test "two laps heal any damage, unless most blocks belong elsewhere and nothing 
   var recorder = new_journal(capacity)
   for minute in 0..earlier { _ = recorder.save(reading_at(minute)) }
   for slot, harm in harms {
-    if harm is some(kind) { spoil(recorder.header.ring, slot, kind) }
+    if harm is some(kind) { inflict(kind, recorder.header.ring, slot) }
   }
 
   if 2 * harms.count(harm => harm is some(:from_next_slot | :from_other_journal)) > capacity {
@@ -434,7 +423,7 @@ test "two laps heal any damage, unless most blocks belong elsewhere and nothing 
 
 test "a running recorder doesn't give a reading a number that's been reported as lost" {
   var recorder = new_journal(10)
-  spoil(recorder.header.ring, 2, each(Harm.all))
+  inflict(each(damaging_harms), recorder.header.ring, 2)
   recorder = Recorder.start().0
   for minute in 1..=2 { _ = recorder.save(reading_at(minute)) }
   lost = journal.load().recovery.lost_runs()
@@ -448,20 +437,20 @@ test "a running recorder doesn't give a reading a number that's been reported as
 test "a running recorder passes over damage in a full ring too" {
   var recorder = new_journal(10)
   for minute in 1..=12 { _ = recorder.save(reading_at(minute)) }
-  for slot in 2..5 { spoil(recorder.header.ring, slot, :torn) }
+  for slot in 2..5 { inflict(:wiped, recorder.header.ring, slot) }
   for number in 16..=26 { expect recorder.save(reading_at(number)).number == number }
 }
 
 test "a running recorder whose newest reading is damaged loses only that number" {
   var recorder = new_journal(3)
   for minute in 1..=4 { _ = recorder.save(reading_at(minute)) }
-  spoil(recorder.header.ring, 0, each(Harm.all))
+  inflict(each(damaging_harms), recorder.header.ring, 0)
   for number in 5..=8 { expect recorder.save(reading_at(number)).number == number }
 }
 
 test "torn slots don't end a row that can't be read, and a save that stops there marks none" {
   var recorder = new_journal(each(3, 8))
-  spoil(recorder.header.ring, 1, :torn)
+  inflict(:wiped, recorder.header.ring, 1)
   Storage.bad_pages = [1, 3, 4]
   before = copy Storage.cache
   expect recorder.save(reading_at(1)) fails CannotRecord.blind
@@ -472,7 +461,7 @@ test "torn slots don't end a row that can't be read, and a save that stops there
 test "wherever the power fails as a save passes a torn slot, that number stays lost" {
   var recorder = new_journal(5)
   _ = recorder.save(reading_at(1))
-  spoil(recorder.header.ring, 1, :torn)
+  inflict(:wiped, recorder.header.ring, 1)
   recorder.fail_save_after(each(0..=9))
   expect recorder.save(reading_at(2)) fails SystemError { .. }
   Storage.cut_power(each(Fate.dropped, Fate.landed, Fate.cut_at(100)))
@@ -480,7 +469,7 @@ test "wherever the power fails as a save passes a torn slot, that number stays l
 }
 
 // These slots are harmed, and then one reading is saved.
-type Turn = List<(Index, Harm)> where it.size <= 2
+type Turn = List<(Index, DamagingHarm)> where it.size <= 2
 type Turns = List<Turn> where it.size <= 8
 
 // Returns what's recovered after each save, with two laps of quiet turns at the end. With restarts,
@@ -490,7 +479,7 @@ fn history_of(capacity: Slots, turns: Turns, restarts: Bool) -> List<Recovery> {
   Storage.durable = []
   var recorder = new_journal(capacity), history = List<Recovery>(), newest = 0
   for minute, turn in turns + List.filled(2 * capacity, []) {
-    for (slot, harm) in turn { spoil(recorder.header.ring, slot % capacity, harm) }
+    for (slot, harm) in turn { inflict(harm, recorder.header.ring, slot % capacity) }
     reported = journal.load()
     is_lap_unknown = reported.slots.all(slot => slot is :damaged(_)) and newest > capacity
     if restarts {
