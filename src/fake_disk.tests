@@ -13,7 +13,8 @@ pub shared type FakeDisk {
   pub dirty_pages: List<Int> = [],
   pub bad_pages: List<Int> = [],  // Reading one of these fails.
   pub max_transfer: Size = 1 << 30,
-  pub calls_left: Int? = none,  // Once this many have been made, every call fails.
+  pub calls_left: Int? = none,            // Once this many have been made, every call fails.
+  pub countdown_waits_for: Text? = none,  // No call is counted until one of this name.
   pub loses_next_sync: Bool = false,
 }
 
@@ -21,7 +22,20 @@ pub fn disk_error(call: Str, cause: Cause = :bad_sector) -> SystemError {
   SystemError { call, cause, message: "Input/output error" }
 }
 
+// Lets this many calls through, counting from the next one of this name. Every call then fails.
+pub fn FakeDisk.fail_after(edit self, count: Int, counting_from: Str) {
+  @calls_left = count
+  @countdown_waits_for = counting_from
+}
+
+pub fn FakeDisk.stop_failing(edit self) {
+  @calls_left = none
+  @countdown_waits_for = none
+}
+
 fn FakeDisk.count_call(edit self, call: Str) fails SystemError {
+  if @countdown_waits_for is some(awaited) and call != awaited { return }
+  @countdown_waits_for = none
   left = @calls_left else return
   if left == 0 { fail disk_error(call, :other) }
   @calls_left = left - 1
@@ -47,7 +61,7 @@ pub fn FakeDisk.cut_power(edit self, fate: Fate) {
 
   @dirty_pages.clear()
   @cache = copy @durable
-  @calls_left = none
+  @stop_failing()
 }
 
 pub FakeDisk is Storage {

@@ -11,12 +11,10 @@ fn new_journal(capacity: Int) -> Recorder {
   Recorder.start().0
 }
 
-// Lets a save make its checks, and this many more calls, before every call fails.
-fn Recorder.fail_save_after(self, calls: Int) {
-  pages = if @next == 1 { 2 } else { 3 }  // the header, any slot before its own, and its own
-  reads_per_page = 4096.ceil_div(Storage.max_transfer)
-  Storage.calls_left = 2 + pages * reads_per_page + calls
-}
+fn fail_after_next_write() { Storage.fail_after(1, counting_from: "pwrite") }
+
+// This many calls get through, counting from the next one on a lock.
+fn fail_after_lock(calls: Int) { Storage.fail_after(calls, counting_from: "fcntl") }
 
 test "saved readings survive a power cut, and the ring keeps the newest" {
   var recorder = new_journal(3)
@@ -172,7 +170,7 @@ test "a whole reading ends a row of slots that can't be read, even one that was 
 
 test "a torn write isn't reported again as a new loss, a lap later" {
   var recorder = new_journal(2)
-  recorder.fail_save_after(2)
+  fail_after_next_write()
   expect recorder.save(reading_at(1)) fails SystemError { call: "fdatasync", .. }
   Storage.cut_power(:cut_at(100))
   recorder = Recorder.start().0
@@ -214,7 +212,23 @@ test "a save moves past a carried loss that couldn't be read at startup" {
   for number in [1, 3] { expect recorder.save(reading_at(number)).number == number }
 }
 
-type Calls = Int where 0 <= it <= 11
+const short_transfer = 1500
+const most_calls = 13
+
+test "the steps below can fail at any call of a save, or of a start that marks a slot" {
+  var recorder = new_journal(3)
+  Storage.max_transfer = short_transfer
+  fail_after_lock(most_calls)
+  expect recorder.save(reading_at(1)) succeeds
+
+  Storage.stop_failing()
+  Storage.max_transfer = 1 << 30
+  inflict(:wiped, recorder.header.ring, 1)
+  fail_after_lock(most_calls)
+  expect Recorder.start() succeeds
+}
+
+type Calls = Int where 0 <= it <= most_calls
 type Slots = Int where 2 <= it <= 5
 
 type Step =
@@ -236,11 +250,11 @@ test "whatever fails, what was called saved is kept for a lap, and nothing else 
   // Each reading is unique, and this has the number that it was written with.
   var tried = List<(Int, Reading)>()
   for minute, step in steps {
-    if has_short_writes { Storage.max_transfer = 1500 }
+    if has_short_writes { Storage.max_transfer = short_transfer }
     match step {
       :save => {}
-      :power_cut(calls, _) | :kill(calls) => recorder.fail_save_after(calls)
-      :two_cuts(_, _) => recorder.fail_save_after(2)
+      :power_cut(calls, _) | :kill(calls) => fail_after_lock(calls)
+      :two_cuts(_, _) => fail_after_next_write()
       :failed_sync => Storage.loses_next_sync = true
     }
 
@@ -253,12 +267,12 @@ test "whatever fails, what was called saved is kept for a lap, and nothing else 
       saved.push(record)
     }
 
-    Storage.calls_left = none
+    Storage.stop_failing()
     if step is :power_cut(_, fate) { Storage.cut_power(fate) }
     if step is :two_cuts(calls, fate) {
       Storage.cut_power(fate)
       Storage.max_transfer = 1 << 30
-      Storage.calls_left = 7 + calls  // The marker's write is the eleventh call.
+      fail_after_lock(calls)
       _ = some(Recorder.start()) catch _ { none }
       Storage.cut_power(fate)
     }
@@ -459,13 +473,20 @@ test "torn slots don't end a row that can't be read, and a save that stops there
 }
 
 test "wherever the power fails as a save passes a torn slot, that number stays lost" {
-  var recorder = new_journal(5)
-  _ = recorder.save(reading_at(1))
-  inflict(:wiped, recorder.header.ring, 1)
-  recorder.fail_save_after(each(0..=9))
-  expect recorder.save(reading_at(2)) fails SystemError { .. }
-  Storage.cut_power(each(Fate.dropped, Fate.landed, Fate.cut_at(100)))
-  expect Recorder.start().1.entries[..2] == [:kept(reading_at(1)), :lost(:torn)]
+  fate = each(Fate.dropped, Fate.landed, Fate.cut_at(100))
+  var calls = 0
+  loop {
+    var recorder = new_journal(5)
+    _ = recorder.save(reading_at(1))
+    inflict(:wiped, recorder.header.ring, 1)
+    Storage.calls_left = calls
+    outcome = some(recorder.save(reading_at(2))) catch SystemError(_) { none }
+    if outcome is some(record) { expect record.number == 3 and Storage.calls_left == 0 }
+    Storage.cut_power(fate)
+    expect Recorder.start().1.entries[..2] == [:kept(reading_at(1)), :lost(:torn)]
+    if outcome is not none { break }
+    calls += 1
+  }
 }
 
 // These slots are harmed, and then one reading is saved.

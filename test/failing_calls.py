@@ -21,6 +21,7 @@ INIT = [
     ("print", "created weather.journal: 3 slots, 16384 bytes, a reading every 600s"),
 ]
 READ_SLOTS = ("pread", JOURNAL, PAGE, 3 * PAGE)
+READ_EACH_SLOT = [("pread", JOURNAL, page * PAGE, PAGE) for page in [1, 2, 3]]
 READ_HEADER = ("pread", JOURNAL, 0, PAGE)
 LOAD = [
     ("posix_fadvise", JOURNAL, 0, 0, os.POSIX_FADV_DONTNEED),  # A size of 0 means all of the file.
@@ -107,14 +108,13 @@ assert run == (3, [SYNC_PARENT], f'hut: "{os.path.realpath("hut")}": the system 
 for error in [errno.EIO, errno.EBADMSG, errno.EILSEQ]:
     torn_journal()
     run = watch("hut", "check", failing_at=LOAD.index(READ_SLOTS), error=error)
-    alone = [("pread", JOURNAL, page * PAGE, PAGE) for page in [1, 2, 3]]
-    assert (run.code, run.events) == (0, LOAD + alone + CHECK[len(LOAD) :]), run
+    assert (run.code, run.events) == (0, LOAD + READ_EACH_SLOT + CHECK[len(LOAD) :]), run
 
 # Without the header, check reads slots until more than half agree, and then goes on as usual.
 for error in [errno.EIO, errno.EBADMSG, errno.EILSEQ]:
     torn_journal()
     run = watch("hut", "check", failing_at=LOAD.index(READ_HEADER), error=error)
-    assert (run.code, run.events) == (3, CHECK[:2] + alone + CHECK[2:]), run
+    assert (run.code, run.events) == (3, CHECK[:2] + READ_EACH_SLOT + CHECK[2:]), run
     assert "header of weather.journal is damaged or can't be read" in run.errors, run
 
 # A save passes over a bad sector, since that may hold a saved reading.
