@@ -121,8 +121,8 @@ fn rebuild_journal(folder: Folder, options: Rebuild) {
   }
 
   source = rebuild.open(folder, journal_name)
-  warn_if_headless(source.contents)
-  interval = interval_of(source.contents, options.interval).seconds()
+  warn_if_headless(source.contents.header)
+  interval = interval_of(source.contents.header, options.interval).seconds()
   capacity = options.slots else source.contents.ring.capacity
   rebuilt = rebuild.run(source, capacity, interval, options.accept_loss)
   warn_of(source.contents.recovery.other_slot_lines())
@@ -168,31 +168,31 @@ fn load(folder: Folder) -> journal.Contents {
     journal.load(needs_header: false)
   }
 
-  warn_if_headless(contents)
+  warn_if_headless(contents.header)
   contents
 }
 
 // A command that does without the header warns of that, and takes the interval from the operator.
 // If it only reads the journal, it then exits with 3, since the header is still to be mended.
-fn warn_if_headless(contents: journal.Contents) {
-  if contents.header is none {
+fn warn_if_headless(header: Header?) {
+  if header is none {
     warn(
       "the header of {journal_name} is damaged or can't be read, so this goes by its slots alone"
     )
   }
 }
 
-fn interval_of(contents: journal.Contents, given: Interval?) -> Duration {
-  match (contents.header, given) {
-    (some(header), none) => Duration.from_seconds(header.interval)
+fn interval_of(header: Header?, given: Interval?) -> Duration {
+  match (header, given) {
+    (some(whole), none) => Duration.from_seconds(whole.interval)
     (none, some(stated)) => stated
     (some(_), some(_)) => fail IntervalProblem.needless
     (none, none) => fail IntervalProblem.unknown
   }
 }
 
-fn exit_code_after_reading(contents: journal.Contents) -> u8 {
-  if contents.header is none { failed } else { 0 }
+fn exit_code_after_reading(header: Header?) -> u8 {
+  if header is none { failed } else { 0 }
 }
 
 fn check(folder: Folder) -> u8 {
@@ -205,7 +205,7 @@ fn check(folder: Folder) -> u8 {
 
   contents = load(folder)
   io.write_stdout("{contents.recovery.report().join("\n")}\n")
-  exit_code_after_reading(contents)
+  exit_code_after_reading(contents.header)
 }
 
 fn print_stretch(folder: Folder, stretch: Stretch, fetched: Fetched?, given: Interval?) -> u8 {
@@ -241,19 +241,14 @@ fn print_stretch(folder: Folder, stretch: Stretch, fetched: Fetched?, given: Int
   // The damaged and unreadable slots that no row can show get a warning.
   claim before export.rows(found, _) { warn_of(found.other_slot_lines()) returned _ }
 
-  contents = load(folder)
-  warn_of(contents.recovery.other_slot_lines())
-  interval = interval_of(contents, given)
-  resumes_at = contents.recovery.next()
+  // Letting go of the slots leaves their memory for the rows.
+  journal.Contents { header, recovery: found, .. } = take load(folder)
+  warn_of(found.other_slot_lines())
+  interval = interval_of(header, given)
+  resumes_at = found.next()
   if fetched is some(number) and number >= resumes_at { fail WrongJournal { resumes_at } }
-  print_rows(export.rows(contents.recovery, Request {
-    stretch,
-    interval,
-    now: Clock.now(),
-    fetched,
-  }))
-
-  exit_code_after_reading(contents)
+  print_rows(export.rows(found, Request { stretch, interval, now: Clock.now(), fetched }))
+  exit_code_after_reading(header)
 }
 
 spec fn csv_of(rows: [export.Row]) -> [u8] {
