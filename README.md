@@ -105,8 +105,6 @@ After a failure or a power cut, the journal is the old one or the whole new one,
 leave weather.journal.new, which the next rebuild removes. It may also leave weather.journal.N as a
 second name for the journal in use, and the next rebuild keeps the old file under that name.
 
-A build from before `rebuild` may misreport a rebuilt journal or refuse it, so update every copy.
-
 ## When `record` refuses
 A refusal harms no saved reading. Where the table says to **rebuild**, the history stays in one
 journal. Only if it says to **start afresh**, or `rebuild` can't be used, stop any recorder, set the
@@ -141,7 +139,8 @@ and you have to start afresh.
 
 ### Another journal's header
 If more than half of the slots hold blocks that belong elsewhere, the header has probably been replaced
-by another journal's. To get the readings back, wipe the header of a copy, so that the slots alone say
+by another journal's. That counts as whole, so a rebuild would carry over losses and not the readings.
+To get the readings back, wipe the header of a copy, so that the slots alone say
 which journal it is, and export that with the interval that you gave `init`. The export exits with 3.
 
     mkdir copy && cp data/weather.journal copy/
@@ -158,25 +157,38 @@ If they aren't yours, or the copy is refused, leave the header alone, since it's
 overwritten. `$hut data export` has what's left, and after a plain `rebuild` you can record again.
 
 ## Limits
-- **Unreadable slots can hide a whole lap.** `record` only counts those that follow the last whole
-  reading. If every reading of the newest lap is hidden, and the next slot can be read only because
-  that lap passed it over, a new reading gets a number that's already a lap old. It's called saved and
-  isn't written over early, but once the others can be read, it's shown as a stale gap, and a rebuild
-  carries over that gap. One bad slot can do that in a ring of 2 or 3, but it takes about a hundred in
-  a ring of 10,000.
-- **If a read fault hides the newest reading, a lower number may still be given out.** Say that #3 was
-  passed over and #4 was saved, and `record` then starts while #4 can't be read. The next reading gets
-  #3, which `--after 4` never brings. So after read faults, fetch again from below the lost numbers.
-- **If every slot is damaged, the numbers can go back,** since nothing says which lap the ring had
-  reached. Only a recorder that's still running knows. Otherwise, fetch from 0.
-- **Nothing tells which number a damaged slot held.** Say that a read fault made `record` pass over a
-  slot, and the newest reading, just beyond it, is then damaged. Until the ring is full, the report only
-  says `other slots that are damaged: 1`, and an export has a warning but no `lost` row. A full ring may
-  blame the number that the slot held a lap earlier, as in `lost #4` for #14 in a ring of 10.
-- **Another journal's header counts as whole,** if its checksum is right and it's for a file of this
-  size. Nothing tells whether the header or the slots are the strangers. So the slots are reported as
-  lost, and `record` refuses to start. Unless you wipe the header first, as above, a rebuild carries
-  over those losses and not the readings.
+A fetch misses a reading whose number is given out again, or out of order. That can happen in these ways.
+- **A fetch can print a reading that was never synced,** if `record` was killed just after writing it.
+  If the power then fails before it reaches the disk, another reading gets its number.
+- **An older copy of the journal that's put back gives out numbers again,** with no warning. A restart
+  does so too if every slot is damaged, since nothing then says which lap it was. Fetch from 0 after either.
+- **A read fault can hide the newest reading.** Say that #3 was passed over, and #4 was saved but is
+  now unreadable. An export only warns of it, `--after 4` is refused, and if `record` starts now, the
+  next reading gets #3. So after read faults, fetch again from below the lost numbers.
+- **Unreadable slots can hide a whole lap,** if the next slot is one that the lap passed over. A new
+  reading then gets a number that's already a lap old. It's called saved, but becomes a stale gap once
+  the others can be read. One bad slot can do that in a ring of 2 or 3, and about a hundred in 10,000.
+
+The report has to guess which number a damaged or unreadable slot held.
+- **A passing read fault on the oldest reading makes it look replaced.** With 12 readings in 10 slots,
+  an unreadable #3 is shown as `lost #13`. It comes back, but only to a fetch from below 3.
+- **A damaged reading just beyond a slot that was passed over gets no `lost` row of its own.** It's only
+  counted under `other slots`, or in a full ring it may be blamed on the number from a lap earlier.
+- **Damage to the unused slots after the newest reading counts as lost numbers.** If 990 of 1,000 are
+  wiped, the next reading replaces #1. A rebuild into a smaller ring with `--accept-loss` keeps the
+  newest numbers, so it can keep only those losses and drop every reading.
+- **Without the header, the file's size is believed.** If whole slots were cut off, their readings are
+  gone with no gap. If any were added, the newest readings may be called lost, and a rebuild drops them
+  without `--accept-loss`. So compare the size with the one that `init` printed before you rebuild.
+
+There are a few other limits.
+- **Readers hold up a save.** `record` waits, with no warning, while any `check` or `export` reads the
+  ring. If they keep overlapping, or one is suspended, it goes on waiting, and a power cut loses that line.
+- **One failed read of the header stops `record`.** If that's the read after a sync, the line is called
+  `NOT saved` though it's in the journal, and sending it again keeps it twice.
+- **A rebuilt file gets its owner and permissions as in `init`,** so mode 600 may come back as 644.
+- **A build from before `rebuild` may misreport a rebuilt journal or refuse it,** so update every copy.
+- **A folder whose name has a newline, or isn't UTF-8, can't be used,** and is called missing.
 
 ## What's proved
 The proofs cover the Stet code, in runs that don't crash or run out of memory. They stop where it calls
@@ -185,8 +197,8 @@ power cut leaves a synced slot as it is, and all of a rename or none, and that t
 while it's read.
 
 Each proof is about one run of one command. **That a number is never given out again, or out of order,
-isn't proved, and isn't always so.** One fetch after another can therefore miss a reading. Limits and
-REVIEWS.md have the cases.
+isn't proved, and isn't always so.** One fetch after another can therefore miss a reading. Limits has
+the cases.
 
 Below, a *lap* is as many numbers as the ring has slots.
 
