@@ -60,6 +60,8 @@ pub fn new_ring(capacity: Capacity, replaced: Count = 0) -> Ring {
 // Makes an empty file that's to get this name once it's complete. A run that was cut short may have
 // left one.
 pub fn start_draft(folder: Folder, name: Str) -> OpenFile {
+  claim if succeeds { result.name == "{name}.new" and result.name != name }
+
   draft_name = "{name}.new"
   remove(folder, draft_name)
   OpenFile { folder, name: draft_name, file: folder.open_file(draft_name, :create) }
